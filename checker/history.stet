@@ -1,0 +1,48 @@
+// Recorded operations, and the link from each read to the write whose value it returned.
+//
+// A history is a list of operations, and each is known by its position in that list. Positions
+// order one client's operations, and say nothing about those of two different clients.
+
+import json
+
+// A read returns none if it found nothing at its key.
+pub type Action = write(Text) | read(Text?)
+
+pub data Operation { client: Text, key: Text, action: Action }
+
+// The writes at these two positions have the same value, so a read of it could come from either.
+pub data DuplicateValue { value: Text, first: Size, second: Size }
+
+// Where an operation's value came from. A write's value is its own. A read found nothing, returned
+// the write at some position, or invented a value that nobody wrote to its key.
+pub type Origin = own | nothing | write(Size) | invented
+
+// Returns the origin of each operation's value.
+pub fn link_reads(operations: [Operation]) -> List<Origin> {
+  writes = writes_by_value(operations)
+  operations.map(operation => origin_of(operation, operations, writes))
+}
+
+fn writes_by_value(operations: [Operation]) -> Map<Text, Size> {
+  var writes = Map<Text, Size>()
+  for position, operation in operations {
+    :write(value) = operation.action else continue
+    if writes.get(value) is some(first) { fail DuplicateValue { value, first, second: position } }
+    writes[value] = position
+  }
+
+  writes
+}
+
+fn origin_of(operation: Operation, operations: [Operation], writes: Map<Text, Size>) -> Origin {
+  :read(returned) = operation.action else return :own
+  value = returned else return :nothing
+  write = writes.get(value) else return :invented
+  if operations[write].key == operation.key { :write(write) } else { :invented }
+}
+
+DuplicateValue is Shown {
+  fn text(self) -> Text {
+    "the history is ambiguous: #{@first} and #{@second} both write {json.quote(@value)}"
+  }
+}
