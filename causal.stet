@@ -4,10 +4,22 @@
 pub module
 
 import ./checker/history
+import ./checker/report
+import ./checker/witness { Finding }
 
 pub type Action = history.Action
 pub type Operation = history.Operation
 pub type DuplicateValue = history.DuplicateValue
+
+pub type Guarantee = report.Guarantee
+pub type Report = report.Report
+pub type Verdict = report.Verdict
+pub type Violation = report.Violation
+
+pub type Witness = witness.Witness
+pub type Anomaly = witness.Anomaly
+pub type Step = witness.Step
+pub type Link = witness.Link
 
 // Records that a client wrote a value to a key. No other write may have the same value.
 pub fn write(client: Str, key: Str, value: Str) -> Operation {
@@ -17,4 +29,23 @@ pub fn write(client: Str, key: Str, value: Str) -> Operation {
 // Records that a client read a value from a key, or with none, that it found nothing there.
 pub fn read(client: Str, key: Str, value: Str?) -> Operation {
   Operation { client, key, action: :read(value) }
+}
+
+// Judges a history by every guarantee. Each client's operations have to be in the order that it
+// made them, and different clients' may be mixed in any way. Every key starts out empty.
+pub fn check(operations: [Operation]) -> Report fails DuplicateValue {
+  origins = history.link_reads(operations)
+
+  var findings = Map<Guarantee, Finding>()
+  if origins.find(:invented) is some(position) {
+    findings[:no_invented_values] = Finding { anomaly: :invented_value, chain: [position] }
+  }
+
+  var violations = List<Violation>()
+  for guarantee in Guarantee.all {
+    finding = findings.get(guarantee) else continue
+    violations.push(Violation { guarantee, witness: finding.witness(operations, origins) })
+  }
+
+  Report { violations }
 }

@@ -1,0 +1,24 @@
+// The guarantees, and a verdict on each.
+
+import ./witness { Witness }
+
+pub table Guarantee  | title: Str {
+  // A read only returns a value that someone wrote to its key.
+  no_invented_values | "no invented values"
+}
+
+pub type Verdict = holds | violated(Witness)
+
+pub data Violation { guarantee: Guarantee, witness: Witness }
+
+// There's one violation for each guarantee that was broken, in the order of Guarantee.all.
+pub data Report { violations: List<Violation> }
+
+pub fn Report.verdict(self, guarantee: Guarantee) -> Verdict {
+  found = @violations.first_where(violation => violation.guarantee == guarantee) else return :holds
+  :violated(found.witness)
+}
+
+pub fn Report.holds(self, guarantee: Guarantee) -> Bool {
+  not @violations.any(violation => violation.guarantee == guarantee)
+}

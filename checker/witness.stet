@@ -1,0 +1,32 @@
+// The chain of operations that shows a violation.
+
+import ./history { Operation, Origin }
+
+// Why a step comes after the one before it: the same client made it later, or it read that write.
+pub type Link = client_order | read_of_write
+
+// An operation and its position in the history. The first step of a chain has no link.
+pub data Step { link: Link?, position: Size, operation: Operation }
+
+// What a chain shows.
+// - invented_value: its one step reads a value that nobody wrote to that key.
+pub type Anomaly = invented_value
+
+pub data Witness { anomaly: Anomaly, steps: List<Step> }
+
+// A witness as the searches find it, with only the positions of its operations.
+pub data Finding { anomaly: Anomaly, chain: List<Size> }
+
+pub fn Finding.witness(self, operations: [Operation], origins: [Origin]) -> Witness {
+  var steps = List<Step>()
+  for position in @chain {
+    link = steps.last().map(previous => link_from(previous.position, origins[position]))
+    steps.push(Step { link, position, operation: operations[position] })
+  }
+
+  Witness { anomaly: @anomaly, steps }
+}
+
+fn link_from(previous: Size, origin: Origin) -> Link {
+  if origin == :write(previous) { :read_of_write } else { :client_order }
+}
