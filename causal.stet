@@ -4,6 +4,7 @@
 pub module
 
 import ./checker/history
+import ./checker/order { Order }
 import ./checker/report
 import ./checker/witness { Finding }
 
@@ -34,18 +35,24 @@ pub fn read(client: Str, key: Str, value: Str?) -> Operation {
 // Judges a history by every guarantee. Each client's operations have to be in the order that it
 // made them, and different clients' may be mixed in any way. Every key starts out empty.
 pub fn check(operations: [Operation]) -> Report fails DuplicateValue {
-  origins = history.link_reads(operations)
-
-  var findings = Map<Guarantee, Finding>()
-  if origins.find(:invented) is some(position) {
-    findings[:no_invented_values] = Finding { anomaly: :invented_value, chain: [position] }
-  }
+  order = Order(operations, history.link_reads(operations))
+  findings = find_violations(order)
 
   var violations = List<Violation>()
   for guarantee in Guarantee.all {
     finding = findings.get(guarantee) else continue
-    violations.push(Violation { guarantee, witness: finding.witness(operations, origins) })
+    violations.push(Violation { guarantee, witness: finding.witness(operations, order.origins) })
   }
 
   Report { violations }
+}
+
+fn find_violations(order: Order) -> Map<Guarantee, Finding> {
+  var findings = Map<Guarantee, Finding>()
+  if order.origins.find(:invented) is some(position) {
+    findings[:no_invented_values] = Finding { anomaly: :invented_value, chain: [position] }
+  }
+
+  if order.find_cycle() is some(cycle) { findings[:no_cycles] = cycle }
+  findings
 }

@@ -5,6 +5,9 @@ import ./witness { Witness }
 pub table Guarantee  | title: Str {
   // A read only returns a value that someone wrote to its key.
   no_invented_values | "no invented values"
+
+  // No operation is among its own causes.
+  no_cycles          | "no cycles"
 }
 
 pub type Verdict = holds | violated(Witness)

@@ -10,7 +10,8 @@ pub data Step { link: Link?, position: Size, operation: Operation }
 
 // What a chain shows.
 // - invented_value: its one step reads a value that nobody wrote to that key.
-pub type Anomaly = invented_value
+// - cycle: it ends at the write that it starts with.
+pub type Anomaly = invented_value | cycle
 
 pub data Witness { anomaly: Anomaly, steps: List<Step> }
 
