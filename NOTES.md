@@ -17,3 +17,5 @@
 ## Other rules
 - A read that returns a value that was only written to another key has invented it.
 - The empty text is a value like any other, and isn't the same as finding nothing.
+- An invented value is neither older nor newer than any other, so its read is never also stale.
+- In a cycle, two clients' writes that lead to each other are neither older nor newer than each other. One client's writes always keep their order.

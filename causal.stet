@@ -4,8 +4,10 @@
 pub module
 
 import ./checker/history
+import ./checker/misses
 import ./checker/order { Order }
 import ./checker/report
+import ./checker/stale
 import ./checker/witness { Finding }
 
 pub type Action = history.Action
@@ -54,5 +56,14 @@ fn find_violations(order: Order) -> Map<Guarantee, Finding> {
   }
 
   if order.find_cycle() is some(cycle) { findings[:no_cycles] = cycle }
+
+  var first_stale: Size? = none
+  misses.for_each_miss(order, miss => { first_stale = min(first_stale else miss.read, miss.read) })
+  if first_stale is some(read) { findings[:no_stale_reads] = stale.explain(order, read) }
+
+  if findings.values().min_by(finding => finding.chain.size) is some(shortest) {
+    findings[:causal_consistency] = shortest
+  }
+
   findings
 }

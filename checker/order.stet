@@ -63,6 +63,15 @@ fn graph_of(size: Size, edges: [(Int, Int)]) -> Graph {
 
 pub fn Order.size(self) -> Size { @origins.size }
 
+pub fn Order.writes_to_key_of(self, read: Size) -> List<Size> {
+  var writes = List<Size>()
+  for position, origin in @origins {
+    if origin is :own and @keys[position] == @keys[read] { writes.push(position) }
+  }
+
+  writes
+}
+
 // Finds the first read that leads to the write that it read, and a shortest cycle through the two.
 pub fn Order.find_cycle(self) -> Finding? {
   for read, origin in @origins {

@@ -8,6 +8,12 @@ pub table Guarantee  | title: Str {
 
   // No operation is among its own causes.
   no_cycles          | "no cycles"
+
+  // No read returns nothing, or an overwritten value, when a newer write is among its causes.
+  no_stale_reads     | "no stale reads"
+
+  // All of the above.
+  causal_consistency | "causal consistency"
 }
 
 pub type Verdict = holds | violated(Witness)

@@ -11,7 +11,10 @@ pub data Step { link: Link?, position: Size, operation: Operation }
 // What a chain shows.
 // - invented_value: its one step reads a value that nobody wrote to that key.
 // - cycle: it ends at the write that it starts with.
-pub type Anomaly = invented_value | cycle
+// - missed_write: it leads from a write to a read that found nothing at that key.
+// - overwritten_value: it leads from a write to a read of it, by way of another write to that key,
+//   which is `steps[overwrite]`.
+pub type Anomaly = invented_value | cycle | missed_write | overwritten_value(overwrite: Size)
 
 pub data Witness { anomaly: Anomaly, steps: List<Step> }
 
