@@ -1,0 +1,77 @@
+import causal { Guarantee, Operation, Witness }
+import random
+import ./helpers { broken }
+import ./histories { Draft, history_of, interleaved, random_history }
+import ./model { Model }
+
+fn expect_model_agrees(history: [Operation]) {
+  model = Model(history)
+  report = causal.check(history)
+  for guarantee in Guarantee.all {
+    first = model.first_to_break(guarantee)
+    expect report.holds(guarantee) == (first is none)
+    :violated(witness) = report.verdict(guarantee) else continue
+    expect_real_links(model, history, witness)
+
+    read =
+      witness.steps[if witness.anomaly is :cycle { 1 } else { witness.steps.size - 1 }].position
+    links = witness.steps.size - 1
+    if guarantee is :causal_consistency {
+      expect model.breaks(read, guarantee)
+      expect report.violations.all(other => other.witness.steps.size >= witness.steps.size)
+    } else {
+      expect read == first
+    }
+
+    if guarantee is :no_cycles { expect links == model.cycle_links(read) }
+    if guarantee is :no_stale_reads { expect links == model.stale_links(read) }
+  }
+}
+
+fn expect_real_links(model: Model, history: [Operation], witness: Witness) {
+  for at, step in witness.steps {
+    expect step.operation == history[step.position]
+    expect match step.link {
+      none => at == 0
+      some(:client_order) => model.in_order(witness.steps[at - 1].position, step.position)
+      some(:read_of_write) => model.is_read_by(witness.steps[at - 1].position, step.position)
+    }
+  }
+}
+
+type Few = Int where 0 <= it <= 2
+data Move { client: Few, key: Few, pick: Few? }
+type Moves = List<Move> where it.size <= 20
+
+test "the model agrees on generated histories" (moves: Moves, sees_future: Bool) {
+  drafts = moves.map(move => Draft { client: move.client, key: move.key, pick: move.pick })
+  expect_model_agrees(history_of(drafts, sees_future))
+}
+
+test "the model agrees on histories that are nearly right, in any interleaving" (seed: u64) {
+  var rng = random.new(seed)
+  for _ in 0..10 {
+    history = random_history(edit rng)
+    mixed = interleaved(history, edit rng)
+    expect_model_agrees(history)
+    expect_model_agrees(mixed)
+    expect broken(mixed) == broken(history)
+  }
+}
+
+test "the model agrees on every history of four operations by two clients on two keys" {
+  set_time_limit(120s)
+
+  // Since interleaving doesn't matter, one client's operations all come first.
+  for first_session in 2..=4 {
+    for number in 0..10.pow(4) {
+      drafts = List.filled_by(4, at => {
+        digit = number / 10.pow(at) % 10
+        pick = if digit < 8 { some(digit / 2) } else { none }
+        Draft { client: Int(at >= first_session), key: digit % 2, pick }
+      })
+
+      expect_model_agrees(history_of(drafts, true))
+    }
+  }
+}

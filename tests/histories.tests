@@ -1,0 +1,52 @@
+// Makes histories for the tests.
+
+import causal { Operation, read, write }
+import random { Rng }
+
+// An operation whose value is still to be filled in. A read's number picks what it returns.
+pub data Draft { client: Int, key: Int, pick: Int? }
+
+// Each write's value is its position. A read picks from nothing and the writes to its key: all of
+// them if it may see the future, and otherwise those that are listed before it.
+pub fn history_of(drafts: [Draft], sees_future: Bool) -> List<Operation> {
+  List.filled_by(drafts.size, position => {
+    draft = drafts[position]
+    (client, key) = ("c{draft.client}", "k{draft.key}")
+    pick = draft.pick else return write(client, key, "{position}")
+    var choices: List<Text?> = [none]
+    for at, other in drafts[..if sees_future { drafts.size } else { position }] {
+      if other.pick is none and other.key == draft.key { choices.push("{at}") }
+    }
+
+    read(client, key, choices[choices.size - 1 - pick % choices.size])
+  })
+}
+
+// Most reads return the latest write, so that a violation is often the only one, and far in.
+pub fn random_history(edit rng: Rng) -> List<Operation> {
+  (clients, keys) = (rng.between(1, 6), rng.between(1, 4))
+  lag = [0.05, 0.2, 0.6][rng.below(3)]
+  drafts = List.filled_by(rng.between(4, 28), _ => {
+    pick = if rng.chance(lag) { rng.between(1, 4) } else { 0 }
+    Draft {
+      client: rng.below(clients),
+      key: rng.below(keys),
+      pick: if rng.chance(0.45) { none } else { pick },
+    }
+  })
+
+  var history = history_of(drafts, rng.chance(0.2))
+  if rng.chance(0.1) {
+    history[rng.below(history.size)].action = :read("{rng.below(9)}")
+  }
+
+  history
+}
+
+// The same sessions, mixed in another way.
+pub fn interleaved(history: [Operation], edit rng: Rng) -> List<Operation> {
+  var sessions = history.reversed().group_by(operation => operation.client)
+  var turns = history.map(operation => operation.client)
+  rng.shuffle(edit turns)
+  turns.map(client => sessions[client].pop() else panic("there's a turn for each operation"))
+}

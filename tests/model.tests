@@ -1,0 +1,86 @@
+// A slow and plain checker, written from the definitions. It shares only the types with the
+// package.
+
+import causal { Guarantee, Operation }
+
+// `distances[a][b]` is the fewest links in a chain from a to b, of at least one link.
+pub type Model { operations: List<Operation>, distances: List<List<Int?>> = [] }
+
+pub fn Model.new(operations: [Operation]) -> Model {
+  var model = Model { operations }
+  all = model.all()
+  var distances = all.map(a => all.map(b => {
+    if model.in_order(a, b) or model.is_read_by(a, b) { some(1) } else { none }
+  }))
+
+  for via in all {
+    for a in all {
+      first = distances[a][via] else continue
+      for b in all {
+        total = first + (distances[via][b] else continue)
+        distances[a][b] = min(total, distances[a][b] else total)
+      }
+    }
+  }
+
+  Model { operations, distances }
+}
+
+fn Model.all(self) -> List<Int> { List.filled_by(@operations.size, position => position) }
+fn Model.is_write(self, a: Int) -> Bool { @operations[a].action is :write(_) }
+fn Model.same_key(self, a: Int, b: Int) -> Bool { @operations[a].key == @operations[b].key }
+fn Model.leads_to(self, a: Int, b: Int) -> Bool { @distances[a][b] is not none }
+
+pub fn Model.in_order(self, a: Int, b: Int) -> Bool {
+  a < b and @operations[a].client == @operations[b].client
+}
+
+pub fn Model.is_read_by(self, write: Int, read: Int) -> Bool {
+  @operations[write].action is :write(value)
+    and @operations[read].action == :read(value)
+    and @same_key(write, read)
+}
+
+fn Model.source(self, read: Int) -> Int? { @all().find_where(write => @is_read_by(write, read)) }
+
+fn Model.is_older(self, a: Int, b: Int) -> Bool {
+  if @operations[a].client == @operations[b].client { return a < b }
+  @leads_to(a, b) and not @leads_to(b, a)
+}
+
+// The writes to a read's key that are newer than what it returned.
+fn Model.newer_writes(self, read: Int) -> List<Int> {
+  writes = @all().filter(write => @is_write(write) and @same_key(write, read))
+  if @operations[read].action == :read(none) { return writes }
+  source = @source(read) else return []
+  writes.filter(write => @is_older(source, write))
+}
+
+// Whether this operation is a read that breaks the guarantee.
+pub fn Model.breaks(self, read: Int, guarantee: Guarantee) -> Bool {
+  match guarantee {
+    :no_invented_values => @operations[read].action is :read(some(_)) and @source(read) is none
+    :no_cycles => @source(read) is some(write) and @leads_to(read, write)
+    :no_stale_reads => @newer_writes(read).any(write => @leads_to(write, read))
+    :causal_consistency =>
+      [Guarantee.no_invented_values, :no_cycles, :no_stale_reads].any(part => @breaks(read, part))
+  }
+}
+
+pub fn Model.first_to_break(self, guarantee: Guarantee) -> Int? {
+  @all().find_where(read => @breaks(read, guarantee))
+}
+
+// The fewest links in a cycle through this read and its write.
+pub fn Model.cycle_links(self, read: Int) -> Int? { 1 + try @distances[read][try @source(read)] }
+
+// The fewest links that show that this read is stale.
+pub fn Model.stale_links(self, read: Int) -> Int? {
+  source = @source(read)
+  lengths = @newer_writes(read).filter_map(write => {
+    to_write = if source is some(start) { try @distances[start][write] } else { 0 }
+    some(to_write + try @distances[write][read])
+  })
+
+  lengths.min()
+}
