@@ -7,6 +7,7 @@ import ./checker/history
 import ./checker/misses
 import ./checker/order { Order }
 import ./checker/report
+import ./checker/sessions { Sessions }
 import ./checker/stale
 import ./checker/witness { Finding }
 
@@ -50,16 +51,18 @@ pub fn check(operations: [Operation]) -> Report fails DuplicateValue {
 }
 
 fn find_violations(order: Order) -> Map<Guarantee, Finding> {
-  var findings = Map<Guarantee, Finding>()
+  var sessions = Sessions(order), first_stale: Size? = none
+  misses.for_each_miss(order, miss => {
+    sessions.judge(order, miss)
+    first_stale = min(first_stale else miss.read, miss.read)
+  })
+
+  var findings = sessions.findings(order)
+  if first_stale is some(read) { findings[:no_stale_reads] = stale.explain(order, read) }
+  if order.find_cycle() is some(cycle) { findings[:no_cycles] = cycle }
   if order.origins.find(:invented) is some(position) {
     findings[:no_invented_values] = Finding { anomaly: :invented_value, chain: [position] }
   }
-
-  if order.find_cycle() is some(cycle) { findings[:no_cycles] = cycle }
-
-  var first_stale: Size? = none
-  misses.for_each_miss(order, miss => { first_stale = min(first_stale else miss.read, miss.read) })
-  if first_stale is some(read) { findings[:no_stale_reads] = stale.explain(order, read) }
 
   if findings.values().min_by(finding => finding.chain.size) is some(shortest) {
     findings[:causal_consistency] = shortest

@@ -2,14 +2,22 @@
 
 import ./witness { Witness }
 
+// A read *misses* a write to its key if that write is among its causes, and yet it returns nothing
+// or an older value.
 pub table Guarantee  | title: Str {
+  // A client never misses a write that it made.
+  read_your_writes   | "read your writes"
+
+  // A client never misses a write that it has read.
+  monotonic_reads    | "monotonic reads"
+
   // A read only returns a value that someone wrote to its key.
   no_invented_values | "no invented values"
 
   // No operation is among its own causes.
   no_cycles          | "no cycles"
 
-  // No read returns nothing, or an overwritten value, when a newer write is among its causes.
+  // No read misses any write.
   no_stale_reads     | "no stale reads"
 
   // All of the above.

@@ -56,9 +56,16 @@ fn Model.newer_writes(self, read: Int) -> List<Int> {
   writes.filter(write => @is_older(source, write))
 }
 
+// Whether the client that made the operation `at` had read this write before then.
+fn Model.had_read(self, at: Int, write: Int) -> Bool {
+  @all().any(read => @in_order(read, at) and @is_read_by(write, read))
+}
+
 // Whether this operation is a read that breaks the guarantee.
 pub fn Model.breaks(self, read: Int, guarantee: Guarantee) -> Bool {
   match guarantee {
+    :read_your_writes => @newer_writes(read).any(write => @in_order(write, read))
+    :monotonic_reads => @newer_writes(read).any(write => @had_read(read, write))
     :no_invented_values => @operations[read].action is :read(some(_)) and @source(read) is none
     :no_cycles => @source(read) is some(write) and @leads_to(read, write)
     :no_stale_reads => @newer_writes(read).any(write => @leads_to(write, read))
