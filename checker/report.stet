@@ -4,24 +4,30 @@ import ./witness { Witness }
 
 // A read *misses* a write to its key if that write is among its causes, and yet it returns nothing
 // or an older value.
-pub table Guarantee  | title: Str {
+pub table Guarantee   | title: Str {
   // A client never misses a write that it made.
-  read_your_writes   | "read your writes"
+  read_your_writes    | "read your writes"
 
   // A client never misses a write that it has read.
-  monotonic_reads    | "monotonic reads"
+  monotonic_reads     | "monotonic reads"
+
+  // Whoever has read a write never misses its writer's earlier writes, or goes back to one.
+  monotonic_writes    | "monotonic writes"
+
+  // Whoever has read a write never misses what its writer had read, or goes back to that.
+  writes_follow_reads | "writes follow reads"
 
   // A read only returns a value that someone wrote to its key.
-  no_invented_values | "no invented values"
+  no_invented_values  | "no invented values"
 
   // No operation is among its own causes.
-  no_cycles          | "no cycles"
+  no_cycles           | "no cycles"
 
   // No read misses any write.
-  no_stale_reads     | "no stale reads"
+  no_stale_reads      | "no stale reads"
 
   // All of the above.
-  causal_consistency | "causal consistency"
+  causal_consistency  | "causal consistency"
 }
 
 pub type Verdict = holds | violated(Witness)

@@ -17,3 +17,8 @@ pub fn Sightings.add(edit self, sighting: Sighting) {
 pub fn Sightings.furthest_before(self, position: Size) -> Sighting? {
   @rising.get(@rising.partition_point(sighting => sighting.read < position) - 1)
 }
+
+// The first sighting of this write or a later one.
+pub fn Sightings.first_reaching(self, write: Size) -> Sighting? {
+  @rising.get(@rising.partition_point(sighting => sighting.write < write))
+}

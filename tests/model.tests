@@ -61,11 +61,24 @@ fn Model.had_read(self, at: Int, write: Int) -> Bool {
   @all().any(read => @in_order(read, at) and @is_read_by(write, read))
 }
 
+// Whether a read's client had read a write that has to come after some other, as `must_precede`
+// says, and then missed that other write or went back to it.
+fn Model.sees_out_of_order(self, read: Int, must_precede: fn(Int, Int) -> Bool) -> Bool {
+  newer = @newer_writes(read)
+  source = @source(read)
+  @all().filter(write => @had_read(read, write)).any(seen => {
+    newer.any(write => must_precede(write, seen))
+      or (source is some(write) and must_precede(write, seen) and newer.has(seen))
+  })
+}
+
 // Whether this operation is a read that breaks the guarantee.
 pub fn Model.breaks(self, read: Int, guarantee: Guarantee) -> Bool {
   match guarantee {
     :read_your_writes => @newer_writes(read).any(write => @in_order(write, read))
     :monotonic_reads => @newer_writes(read).any(write => @had_read(read, write))
+    :monotonic_writes => @sees_out_of_order(read, (a, b) => @in_order(a, b))
+    :writes_follow_reads => @sees_out_of_order(read, (a, b) => @had_read(b, a))
     :no_invented_values => @operations[read].action is :read(some(_)) and @source(read) is none
     :no_cycles => @source(read) is some(write) and @leads_to(read, write)
     :no_stale_reads => @newer_writes(read).any(write => @leads_to(write, read))

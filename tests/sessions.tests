@@ -61,3 +61,63 @@ test "an unrelated write that's read in between doesn't hide a backward read" {
 
   expect chain(history, :monotonic_reads) == [0, 1, 3, 5]
 }
+
+test "seeing a client's second write without its first breaks monotonic writes" {
+  history = [
+    write("ann", "x", "1"),
+    write("ann", "y", "2"),
+    read("bo", "y", "2"),
+    read("bo", "x", none),
+  ]
+  expect broken_sessions(history) == [:monotonic_writes]
+  expect chain(history, :monotonic_writes) == [0, 1, 2, 3]
+}
+
+test "so does seeing its two writes to one key in the wrong order" {
+  history = [
+    write("ann", "x", "1"),
+    write("ann", "x", "2"),
+    read("bo", "x", "2"),
+    read("bo", "x", "1"),
+  ]
+  expect broken_sessions(history) == [:monotonic_reads, :monotonic_writes]
+  expect chain(history, :monotonic_writes) == [0, 1, 2, 3]
+}
+
+test "seeing a reply without its post breaks writes follow reads" {
+  history = [
+    write("ann", "post", "1"),
+    read("bo", "post", "1"),
+    write("bo", "reply", "2"),
+    read("cy", "reply", "2"),
+    read("cy", "post", none),
+  ]
+
+  expect broken_sessions(history) == [:writes_follow_reads]
+  expect chain(history, :writes_follow_reads) == [0, 1, 2, 3, 4]
+}
+
+test "so does seeing an edit and then the value that was edited" {
+  history = [
+    write("ann", "x", "1"),
+    read("bo", "x", "1"),
+    write("bo", "x", "2"),
+    read("cy", "x", "2"),
+    read("cy", "x", "1"),
+  ]
+
+  expect broken_sessions(history) == [:monotonic_reads, :writes_follow_reads]
+  expect chain(history, :writes_follow_reads) == [0, 1, 2, 3, 4]
+}
+
+test "a write needn't follow what its client only read afterward" {
+  history = [
+    write("ann", "post", "1"),
+    write("bo", "reply", "2"),
+    read("bo", "post", "1"),
+    read("cy", "reply", "2"),
+    read("cy", "post", none),
+  ]
+
+  expect broken(history) == []
+}
