@@ -41,6 +41,23 @@ fn origin_of(operation: Operation, operations: [Operation], writes: Map<Text, Si
   if operations[write].key == operation.key { :write(write) } else { :invented }
 }
 
+Operation is Shown {
+  fn text(self) -> Text {
+    (client, key) = (name_text(@client), name_text(@key))
+    match @action {
+      :write(value) => "{client} writes {json.quote(value)} to {key}"
+      :read(some(value)) => "{client} reads {json.quote(value)} from {key}"
+      :read(none) => "{client} finds nothing at {key}"
+    }
+  }
+}
+
+// Anything but a plain word is quoted, so that a name can't be taken for part of the report.
+fn name_text(name: Str) -> Text {
+  is_plain = name.bytes.all(byte => byte.is_letter() or byte.is_digit() or "_-./:".has(byte))
+  if is_plain and not name.is_empty() { name } else { json.quote(name) }
+}
+
 DuplicateValue is Shown {
   fn text(self) -> Text {
     "the history is ambiguous: #{@first} and #{@second} both write {json.quote(@value)}"

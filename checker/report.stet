@@ -45,3 +45,20 @@ pub fn Report.verdict(self, guarantee: Guarantee) -> Verdict {
 pub fn Report.holds(self, guarantee: Guarantee) -> Bool {
   not @violations.any(violation => violation.guarantee == guarantee)
 }
+
+// Prints every verdict. A witness that several guarantees share is only written out once.
+Report is Shown {
+  fn text(self) -> Text {
+    Guarantee.all.map(guarantee => "{guarantee.title}: {@verdict_text(guarantee)}").join("\n")
+  }
+}
+
+fn Report.verdict_text(self, guarantee: Guarantee) -> Text {
+  :violated(witness) = @verdict(guarantee) else return "holds"
+  first = @violations.first_where(violation => violation.witness == witness)
+  if first is some(earlier) and earlier.guarantee != guarantee {
+    return "VIOLATED, as shown for {earlier.guarantee.title}"
+  }
+
+  "VIOLATED, since {witness}"
+}

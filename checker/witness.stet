@@ -18,6 +18,36 @@ pub type Anomaly = invented_value | cycle | missed_write | overwritten_value(ove
 
 pub data Witness { anomaly: Anomaly, steps: List<Step> }
 
+// Prints as a sentence, and then a line for each step.
+Witness is Shown {
+  fn text(self) -> Text {
+    width = @steps.map(step => "#{step.position}".size).max() else 0
+    var lines: List<Text> = [@summary()]
+    for step in @steps {
+      link = match step.link {
+        none => ""
+        some(:client_order) => "and later"
+        some(:read_of_write) => "seen when"
+      }
+
+      lines.push("  {link.pad_start(9)} {"#{step.position}".pad_end(width)} {step.operation}")
+    }
+
+    lines.join("\n")
+  }
+}
+
+fn Witness.summary(self) -> Text {
+  (first, last) = (@steps[0].position, @steps[@steps.size - 1].position)
+  match @anomaly {
+    :invented_value => "#{last} reads a value that nobody wrote to that key"
+    :cycle => "#{first} is among its own causes"
+    :missed_write => "#{last} finds nothing, though the write at #{first} comes before it"
+    :overwritten_value(overwrite) =>
+      "#{last} reads the value of #{first}, which #{@steps[overwrite].position} had overwritten"
+  }
+}
+
 // A witness as the searches find it, with only the positions of its operations.
 pub data Finding { anomaly: Anomaly, chain: List<Size> }
 

@@ -1,0 +1,29 @@
+import causal { read, write }
+import ./helpers { witness_for }
+
+test "an overwritten value's witness names both writes, and lines up its positions" {
+  var history = [write("ann", "x", "1")] + List.filled(9, read("bo", "y", none))
+  history.extend([write("ann", "x", "2"), read("ann", "x", "1")])
+  expect "{witness_for(history, :read_your_writes)}" == """
+    #11 reads the value of #0, which #10 had overwritten
+                #0  ann writes "1" to x
+      and later #10 ann writes "2" to x
+      and later #11 ann reads "1" from x
+    """
+}
+
+test "a cycle's witness comes back to where it began" {
+  expect "{witness_for([read("ann", "x", "1"), write("ann", "x", "1")], :no_cycles)}" == """
+    #1 is among its own causes
+                #1 ann writes "1" to x
+      seen when #0 ann reads "1" from x
+      and later #1 ann writes "1" to x
+    """
+}
+
+test "odd names and values are quoted, and stay on their line" {
+  expect "{witness_for([read("", "my key", "a\nb")], :no_invented_values)}" == """
+    #0 reads a value that nobody wrote to that key
+                #0 "" reads "a\\nb" from "my key"
+    """
+}
