@@ -31,7 +31,7 @@ pub fn write(client: Str, key: Str, value: Str) -> Operation {
 }
 
 // Records that a client read a value from a key, or with none, that it found nothing there.
-pub fn read(client: Str, key: Str, value: Str?) -> Operation {
+pub fn read(client: Str, key: Str, take value: Text?) -> Operation {
   Operation { client, key, action: :read(value) }
 }
 

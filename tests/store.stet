@@ -1,0 +1,90 @@
+// A replicated store whose guarantees can be turned off, to record histories from.
+
+import causal { Operation, read, write }
+import random { Rng }
+
+pub data Setup {
+  clients: Size = 6,
+  keys: Size = 5,
+  replicas: Size = 3,
+
+  // A client always uses the same replica.
+  is_sticky: Bool = true,
+
+  // A replica holds a write back until it has its client's earlier writes.
+  keeps_write_order: Bool = true,
+
+  // A replica holds a write back until it has the writes that its client had read.
+  follows_reads: Bool = true,
+
+  // A replica keeps the write that arrived last, and not the one that was made last. Replicas then
+  // disagree about the order of unrelated writes.
+  last_arrival_wins: Bool = false,
+}
+
+// A write is known by its position in the history, which is its value too.
+data Write { position: Size, key: Size, needs: List<Size> }
+data Message { write: Write, due: Size }
+data Session { last_write: Size? = none, writes_read: List<Size> = [] }
+type Replica { values: List<Size?>, has: List<Bool>, inbox: List<Message> = [] }
+
+pub fn record(setup: Setup, size: Size, edit rng: Rng) -> List<Operation> {
+  empty = Replica { values: List.filled(setup.keys, none), has: List.filled(size, false) }
+  var replicas = List.filled(setup.replicas, empty)
+  var sessions = List.filled(setup.clients, Session {}), history = List<Operation>()
+  for position in 0..size {
+    (client, key) = (rng.below(setup.clients), rng.below(setup.keys))
+    home = if setup.is_sticky { client % setup.replicas } else { rng.below(setup.replicas) }
+    edit session = sessions[client]
+    if rng.chance(0.5) {
+      found = replicas[home].values[key]
+      if found is some(source) and setup.follows_reads { session.writes_read.push(source) }
+      history.push(read("c{client}", "k{key}", found.map(source => "{source}")))
+    } else {
+      made = Write { position, key, needs: session.needs_of_write(setup, position) }
+      for number, edit replica in replicas {
+        if number == home {
+          replica.apply(setup, made)
+        } else {
+          replica.inbox.push(Message { write: made, due: position + delay(edit rng) })
+        }
+
+        replica.catch_up(setup, position)
+      }
+
+      history.push(write("c{client}", "k{key}", "{position}"))
+    }
+  }
+
+  history
+}
+
+fn Session.needs_of_write(edit self, setup: Setup, position: Size) -> List<Size> {
+  if not setup.keeps_write_order { return @writes_read }
+
+  // The last write already waits for what was read before it.
+  var needs = replace(edit @writes_read, [])
+  if replace(edit @last_write, position) is some(last) { needs.push(last) }
+  needs
+}
+
+// Most messages are quick, and a few are slow enough for their replies to overtake them.
+fn delay(edit rng: Rng) -> Size {
+  rng.below(if rng.chance(0.3) { 60 } else { 3 })
+}
+
+fn Replica.catch_up(edit self, setup: Setup, now: Size) {
+  for message in replace(edit @inbox, []) {
+    if message.due <= now and message.write.needs.all(needed => @has[needed]) {
+      @apply(setup, message.write)
+    } else {
+      @inbox.push(message)
+    }
+  }
+}
+
+fn Replica.apply(edit self, setup: Setup, made: Write) {
+  @has[made.position] = true
+  is_superseded = @values[made.key] is some(current) and current > made.position
+  if setup.last_arrival_wins or not is_superseded { @values[made.key] = made.position }
+}

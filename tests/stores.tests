@@ -1,0 +1,38 @@
+// These ask what a tester would, and don't rely on the checker's definitions or on the model.
+
+import causal { Guarantee }
+import random
+import ./helpers { broken }
+import ./store { Setup }
+
+fn broken_by(setup: Setup, size: Size, seed: u64) -> List<Guarantee> {
+  var rng = random.new(seed)
+  broken(store.record(setup, size, edit rng))
+}
+
+test "a causal store is never accused, even if its replicas disagree" (seed: u64) {
+  expect broken_by(Setup { last_arrival_wins: each(false, true) }, 300, seed) == []
+}
+
+test "a store is only accused of breaking what it doesn't promise" (seed: u64) {
+  setup = Setup { keeps_write_order: each(false, true), follows_reads: each(false, true) }
+  found = broken_by(setup, 300, seed)
+  expect not found.any(
+    guarantee => guarantee is :read_your_writes | :monotonic_reads | :no_invented_values
+      | :no_cycles
+  )
+
+  if setup.keeps_write_order { expect not found.has(:monotonic_writes) }
+  if setup.follows_reads { expect not found.has(:writes_follow_reads) }
+}
+
+test "each faulty store is caught" {
+  set_time_limit(120s)
+
+  // A reply seldom overtakes its post and is then read in time, so that takes a long history.
+  (size, seed) = (40_000, u64(each(1..=3)))
+  overall: List<Guarantee> = [:no_stale_reads, :causal_consistency]
+  expect broken_by(Setup { keeps_write_order: false }, size, seed) == [:monotonic_writes] + overall
+  expect broken_by(Setup { follows_reads: false }, size, seed) == [:writes_follow_reads] + overall
+  expect broken_by(Setup { is_sticky: false }, size, seed) == Guarantee.all[..4] + overall
+}
