@@ -25,7 +25,10 @@ pub data Setup {
 // A write is known by its position in the history, which is its value too.
 data Write { position: Size, key: Size, needs: List<Size> }
 data Message { write: Write, due: Size }
-data Session { last_write: Size? = none, writes_read: List<Size> = [] }
+
+// The writes that a client's next write has to wait for, apart from those that are everywhere.
+data Session { needs: List<Size> = [] }
+
 type Replica { values: List<Size?>, has: List<Bool>, inbox: List<Message> = [] }
 
 pub fn record(setup: Setup, size: Size, edit rng: Rng) -> List<Operation> {
@@ -38,10 +41,12 @@ pub fn record(setup: Setup, size: Size, edit rng: Rng) -> List<Operation> {
     edit session = sessions[client]
     if rng.chance(0.5) {
       found = replicas[home].values[key]
-      if found is some(source) and setup.follows_reads { session.writes_read.push(source) }
+      if found is some(source) and setup.follows_reads { session.needs.push_unique(source) }
       history.push(read("c{client}", "k{key}", found.map(source => "{source}")))
     } else {
-      made = Write { position, key, needs: session.needs_of_write(setup, position) }
+      session.needs.retain(needed => not replicas.all(replica => replica.has[needed]))
+      made = Write { position, key, needs: session.needs }
+      if setup.keeps_write_order { session.needs.push(position) }
       for number, edit replica in replicas {
         if number == home {
           replica.apply(setup, made)
@@ -57,15 +62,6 @@ pub fn record(setup: Setup, size: Size, edit rng: Rng) -> List<Operation> {
   }
 
   history
-}
-
-fn Session.needs_of_write(edit self, setup: Setup, position: Size) -> List<Size> {
-  if not setup.keeps_write_order { return @writes_read }
-
-  // The last write already waits for what was read before it.
-  var needs = replace(edit @writes_read, [])
-  if replace(edit @last_write, position) is some(last) { needs.push(last) }
-  needs
 }
 
 // Most messages are quick, and a few are slow enough for their replies to overtake them.

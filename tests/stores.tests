@@ -17,11 +17,8 @@ test "a causal store is never accused, even if its replicas disagree" (seed: u64
 test "a store is only accused of breaking what it doesn't promise" (seed: u64) {
   setup = Setup { keeps_write_order: each(false, true), follows_reads: each(false, true) }
   found = broken_by(setup, 300, seed)
-  expect not found.any(
-    guarantee => guarantee is :read_your_writes | :monotonic_reads | :no_invented_values
-      | :no_cycles
-  )
-
+  expect not found.has(:read_your_writes) and not found.has(:monotonic_reads)
+  expect not found.has(:no_invented_values) and not found.has(:no_cycles)
   if setup.keeps_write_order { expect not found.has(:monotonic_writes) }
   if setup.follows_reads { expect not found.has(:writes_follow_reads) }
 }
