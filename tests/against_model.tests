@@ -12,6 +12,7 @@ fn expect_model_agrees(history: [Operation]) {
     expect report.holds(guarantee) == (first is none)
     :violated(witness) = report.verdict(guarantee) else continue
     expect_real_links(model, history, witness)
+    expect has_shape_of(guarantee, witness)
 
     read =
       witness.steps[if witness.anomaly is :cycle { 1 } else { witness.steps.size - 1 }].position
@@ -36,6 +37,28 @@ fn expect_real_links(model: Model, history: [Operation], witness: Witness) {
       some(:client_order) => model.in_order(witness.steps[at - 1].position, step.position)
       some(:read_of_write) => model.is_read_by(witness.steps[at - 1].position, step.position)
     }
+  }
+}
+
+// In a shape, `o` is a link of client order, `r` is a read of a write and `W` is the missed write.
+fn has_shape_of(guarantee: Guarantee, witness: Witness) -> Bool {
+  var shape =
+    witness.steps[1..].map(step => if step.link == :client_order { "o" } else { "r" }).join("")
+  match witness.anomaly {
+    :missed_write => shape.insert(0, "W")
+    :overwritten_value(overwrite) => shape.insert(overwrite, "W")
+    :invented_value | :cycle => {}
+  }
+
+  match guarantee {
+    :read_your_writes => shape.ends_with("Wo")
+    :monotonic_reads => shape.ends_with("Wro")
+    :monotonic_writes => shape.ends_with("Woro") or shape == "oWro"
+    :writes_follow_reads => shape.ends_with("Wroro") or shape == "roWro"
+    :no_invented_values => witness.anomaly is :invented_value
+    :no_cycles => witness.anomaly is :cycle
+    :no_stale_reads => shape.contains("W")
+    :causal_consistency => true
   }
 }
 
