@@ -19,6 +19,12 @@ pub type Origin = own | nothing | write(Size) | invented
 
 // Returns the origin of each operation's value.
 pub fn link_reads(operations: [Operation]) -> List<Origin> {
+  claim fails == has_duplicates(operations)
+  claim if succeeds {
+    result.size == operations.size
+      and every at, origin in result { is_origin(operations, at, origin) }
+  }
+
   writes = writes_by_value(operations)
   operations.map(operation => origin_of(operation, operations, writes))
 }
@@ -26,6 +32,11 @@ pub fn link_reads(operations: [Operation]) -> List<Origin> {
 fn writes_by_value(operations: [Operation]) -> Map<Text, Size> {
   var writes = Map<Text, Size>()
   for position, operation in operations {
+    invariant every value, at in writes { at < position and operations[at].action == :write(value) }
+    invariant every at in 0..position {
+      if operations[at].action is :write(value) { writes.get(value) == at }
+    }
+
     :write(value) = operation.action else continue
     if writes.get(value) is some(first) { fail DuplicateValue { value, first, second: position } }
     writes[value] = position
@@ -39,6 +50,35 @@ fn origin_of(operation: Operation, operations: [Operation], writes: Map<Text, Si
   value = returned else return :nothing
   write = writes.get(value) else return :invented
   if operations[write].key == operation.key { :write(write) } else { :invented }
+}
+
+pub spec fn has_duplicates(operations: [Operation]) -> Bool {
+  any second, operation in operations {
+    operation.action is :write(_)
+      and any first in 0..second { operations[first].action == operation.action }
+  }
+}
+
+// Whether the second operation read what the first wrote.
+pub fn is_read_by(write: Operation, read: Operation) -> Bool {
+  write.key == read.key
+    and write.action is :write(value)
+    and read.action is :read(some(returned))
+    and returned == value
+}
+
+pub spec fn is_invented(operations: [Operation], read: Operation) -> Bool {
+  read.action is :read(some(_)) and every write in operations { not is_read_by(write, read) }
+}
+
+spec fn is_origin(operations: [Operation], at: Int, origin: Origin) -> Bool {
+  operation = operations.get(at) else return false
+  match origin {
+    :own => operation.action is :write(_)
+    :nothing => operation.action is :read(none)
+    :write(write) => write < operations.size and is_read_by(operations[write], operation)
+    :invented => is_invented(operations, operation)
+  }
 }
 
 Operation is Shown {

@@ -45,7 +45,7 @@ pub fn record(setup: Setup, size: Size, edit rng: Rng) -> List<Operation> {
       history.push(read("c{client}", "k{key}", found.map(source => "{source}")))
     } else {
       session.needs.retain(needed => not replicas.all(replica => replica.has[needed]))
-      made = Write { position, key, needs: session.needs }
+      made = Write { position, key, needs: copy session.needs }
       if setup.keeps_write_order { session.needs.push(position) }
       for number, edit replica in replicas {
         if number == home {
