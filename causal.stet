@@ -3,6 +3,7 @@
 
 pub module
 
+import ./checker/evidence { is_evidence }
 import ./checker/history
 import ./checker/misses
 import ./checker/order { Order }
@@ -39,6 +40,9 @@ pub fn read(client: Str, key: Str, take value: Text?) -> Operation {
 // made them, and different clients' may be mixed in any way. Every key starts out empty.
 pub fn check(operations: [Operation]) -> Report fails DuplicateValue {
   claim fails == history.has_duplicates(operations)
+  claim if succeeds {
+    every violation in result.violations { is_evidence(violation.witness, operations) }
+  }
 
   order = Order(operations, history.link_reads(operations))
   findings = find_violations(order)
@@ -46,7 +50,12 @@ pub fn check(operations: [Operation]) -> Report fails DuplicateValue {
   var violations = List<Violation>()
   for guarantee in Guarantee.all {
     finding = findings.get(guarantee) else continue
-    violations.push(Violation { guarantee, witness: finding.witness(operations, order.origins) })
+    found = finding.witness(operations, order.origins)
+    if not is_evidence(found, operations) {
+      panic("the search for {guarantee} made a false witness")
+    }
+
+    violations.push(Violation { guarantee, witness: found })
   }
 
   Report { violations }
