@@ -1,0 +1,113 @@
+// Proves that a store that kept its promise is never accused. The promise is stated from the
+// store's side, without chains or witnesses. Users of the package can't import this file.
+
+import ./causal { Operation, Step, Witness }
+import ./checker/evidence { is_chain, is_evidence }
+import ./checker/history { has_duplicates, is_read_by }
+
+// Holds (a, b) if the store knew of the operation at position a when it served the one at b.
+pub type Knowledge = Set<(Int, Int)>
+
+pub proof fn causal_store_is_never_accused(operations: [Operation], known: Knowledge) {
+  require respects_causes(operations, known), serves_newest(operations, known)
+
+  claim if causal.check(operations) returns report { report.violations.is_empty() }
+
+  if causal.check(operations) returns report and report.violations.first() is some(violation) {
+    nothing_is_evidence(operations, known, violation.witness)
+  }
+}
+
+// The store knew of the client's earlier operations, of the write that it returned, and of all that
+// those had known of. Nothing else has to be ordered.
+pub spec fn respects_causes(operations: [Operation], known: Knowledge) -> Bool {
+  size = operations.size
+  (every a in 0..size { not known.has((a, a)) })
+    and (every a in 0..size {
+      every b in 0..size {
+        if (a < b and operations[a].client == operations[b].client)
+            or is_read_by(operations[a], operations[b]) {
+          known.has((a, b))
+        }
+      }
+    })
+    and every a in 0..size {
+      every b in 0..size {
+        every c in 0..size {
+          if known.has((a, b)) and known.has((b, c)) { known.has((a, c)) }
+        }
+      }
+    }
+}
+
+// A read found nothing only if the store knew of no write to its key. Otherwise it returned any
+// write that none of the known ones had replaced.
+pub spec fn serves_newest(operations: [Operation], known: Knowledge) -> Bool {
+  every read, operation in operations {
+    match operation.action {
+      :write(_) => true
+      :read(none) => every write in 0..operations.size {
+        not knew_write(operations, known, write, read)
+      }
+      :read(some(_)) => any source in 0..operations.size {
+        is_read_by(operations[source], operation) and every write in 0..operations.size {
+          not (knew_write(operations, known, write, read) and known.has((source, write)))
+        }
+      }
+    }
+  }
+}
+
+pub spec fn knew_write(operations: [Operation], known: Knowledge, write: Size, read: Size) -> Bool {
+  write < operations.size
+    and read < operations.size
+    and operations[write].action is :write(_)
+    and operations[write].key == operations[read].key
+    and known.has((write, read))
+}
+
+proof fn nothing_is_evidence(operations: [Operation], known: Knowledge, witness: Witness) {
+  require respects_causes(operations, known), serves_newest(operations, known)
+  require not has_duplicates(operations)
+
+  claim not is_evidence(witness, operations)
+
+  steps = witness.steps
+  if is_evidence(witness, operations) and steps.size > 1 {
+    chain_was_known(operations, known, steps, 0, steps.size - 1)
+    if witness.anomaly is :overwritten_value(overwrite) {
+      chain_was_known(operations, known, steps, 0, overwrite)
+      chain_was_known(operations, known, steps, overwrite, steps.size - 1)
+    }
+  }
+}
+
+proof fn chain_was_known(
+  operations: [Operation],
+  known: Knowledge,
+  steps: [Step],
+  from: Size,
+  to: Size,
+) {
+  require respects_causes(operations, known), is_chain(steps, operations), from < to < steps.size
+
+  claim known.has((steps[from].position, steps[to].position))
+
+  if from < to - 1 { chain_was_known(operations, known, steps, from, to - 1) }
+}
+
+// The promise allows two clients to see two unrelated writes in opposite orders, so the proof above
+// covers such a history.
+pub proof fn either_order_keeps_the_promise(operations: [Operation], known: Knowledge) {
+  require operations == [
+    causal.write("ann", "x", "1"),
+    causal.write("bo", "x", "2"),
+    causal.read("ann", "x", "2"),
+    causal.read("bo", "x", "1"),
+  ]
+  require every a: Int {
+    every b: Int { known.has((a, b)) == (0 <= a < 2 <= b < 4) }
+  }
+
+  claim respects_causes(operations, known) and serves_newest(operations, known)
+}
