@@ -44,40 +44,46 @@ pub fn check(operations: [Operation]) -> Report fails DuplicateValue {
     every violation in result.violations { is_evidence(violation.witness, operations) }
   }
 
-  order = Order(operations, history.link_reads(operations))
-  findings = find_violations(order)
-
-  var violations = List<Violation>()
-  for guarantee in Guarantee.all {
-    finding = findings.get(guarantee) else continue
-    found = finding.witness(operations, order.origins)
-    if not is_evidence(found, operations) {
-      panic("the search for {guarantee} made a false witness")
-    }
-
-    violations.push(Violation { guarantee, witness: found })
+  claim if succeeds {
+    result.holds(:no_invented_values)
+      == not operations.any(read => history.is_invented(operations, read))
   }
 
-  Report { violations }
-}
+  claim if succeeds {
+    result.holds(:causal_consistency) == result.violations.is_empty()
+  }
 
-fn find_violations(order: Order) -> Map<Guarantee, Finding> {
+  order = Order(operations, history.link_reads(operations))
   var sessions = Sessions(order), first_stale: Size? = none
   misses.for_each_miss(order, miss => {
     sessions.judge(order, miss)
     first_stale = min(first_stale else miss.read, miss.read)
   })
 
-  var findings = sessions.findings(order)
-  if first_stale is some(read) { findings[:no_stale_reads] = stale.explain(order, read) }
-  if order.find_cycle() is some(cycle) { findings[:no_cycles] = cycle }
-  if order.origins.find(:invented) is some(position) {
-    findings[:no_invented_values] = Finding { anomaly: :invented_value, chain: [position] }
+  var violations = Guarantee.all.filter_map(guarantee => {
+    finding = try match guarantee {
+      :read_your_writes | :monotonic_reads | :monotonic_writes | :writes_follow_reads =>
+        sessions.finding(order, guarantee)
+      :no_invented_values => order.find_invented_value()
+      :no_cycles => order.find_cycle()
+      :no_stale_reads => first_stale.map(read => stale.explain(order, read))
+      :causal_consistency => none  // It follows from the others.
+    }
+
+    Violation { guarantee, witness: checked_witness(finding, operations, order) }
+  })
+
+  if violations.min_by(violation => violation.witness.steps.size) is some(shortest) {
+    violations.push(Violation { guarantee: :causal_consistency, witness: shortest.witness })
   }
 
-  if findings.values().min_by(finding => finding.chain.size) is some(shortest) {
-    findings[:causal_consistency] = shortest
-  }
+  Report { violations }
+}
 
-  findings
+fn checked_witness(finding: Finding, operations: [Operation], order: Order) -> Witness {
+  claim is_evidence(result, operations)
+
+  found = finding.witness(operations, order.origins)
+  if not is_evidence(found, operations) { panic("a search made a false witness") }
+  found
 }

@@ -22,6 +22,8 @@ pub type Order {
 }
 
 pub fn Order.new(operations: [Operation], take origins: List<Origin>) -> Order {
+  claim result.origins == old origins
+
   clients = numbered(operations.map(operation => operation.client[..]))
   keys = numbered(operations.map(operation => operation.key[..]))
   next_of_client = next_occurrences(clients)
@@ -70,6 +72,10 @@ pub fn Order.writes_to_key_of(self, read: Size) -> List<Size> {
   }
 
   writes
+}
+
+pub fn Order.find_invented_value(self) -> Finding? {
+  Finding { anomaly: :invented_value, chain: [try @origins.find(:invented)] }
 }
 
 // Finds the first read that leads to the write that it read, and a shortest cycle through the two.

@@ -36,8 +36,8 @@ fn Sessions.consider(edit self, guarantee: Guarantee, miss: Miss, find: fn(Seen)
   if find(@seen) is some(breach) { @breaches[guarantee] = breach }
 }
 
-pub fn Sessions.findings(self, order: Order) -> Map<Guarantee, Finding> {
-  Map.of(@breaches.entry_list(), entry => (entry.key, entry.value.explain(order)))
+pub fn Sessions.finding(self, order: Order, guarantee: Guarantee) -> Finding? {
+  @breaches.get(guarantee)?.explain(order)
 }
 
 // If the read returned a value, this adds the chain that shows it to be the older one.
