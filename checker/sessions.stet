@@ -108,7 +108,7 @@ type Seen {
   // By reader, writer and key.
   at_key: Map<(Size, Size, Size), Sightings> = Map(),
 
-  // By writer and key, the clients who read one of those writes.
+  // By writer and key, the clients who read one of those writes and then wrote something.
   relays: Map<(Size, Size), List<Size>> = Map(),
 
   // By reader and write, where it first read that write.
@@ -116,11 +116,17 @@ type Seen {
 }
 
 fn Seen.new(order: Order) -> Seen {
+  var last_writes = Map<Size, Size>()
+  for position, origin in order.origins {
+    if origin is :own { last_writes[order.clients[position]] = position }
+  }
+
   var seen = Seen {}
   for read, origin in order.origins {
     :write(write) = origin else continue
     (reader, writer, key) = (order.clients[read], order.clients[write], order.keys[read])
-    if not seen.at_key.has((reader, writer, key)) {
+    writes_later = last_writes.get(reader) is some(last) and last > read
+    if writes_later and not seen.at_key.has((reader, writer, key)) {
       seen.relays.get_or_insert((writer, key), []).push(reader)
     }
 

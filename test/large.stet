@@ -29,10 +29,14 @@ fn long_relay(turns: Size) -> List<Operation> {
   history + [read("c0", "x", "0")]
 }
 
-// Writers answer each other. Watchers only read, and always find one key empty that all have
-// written.
+// Writers answer each other. Watchers only read, and always find one key empty, though every writer
+// wrote to it and visitors saw each of those values.
 fn lost_key(writers: Size, rounds: Size) -> List<Operation> {
   var history = List.filled_by(writers, n => write("w{n}", "lost", "lost {n}"))
+  for visitor in 0..writers {
+    for n in 0..writers { history.push(read("visitor{visitor}", "lost", "lost {n}")) }
+  }
+
   for round in 0..rounds {
     (writer, watcher) = ("w{round % writers}", "watcher{round % 7}")
     if round > 0 { history.push(read(writer, "x", "{round - 1}")) }
