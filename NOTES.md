@@ -19,3 +19,4 @@
 - The empty text is a value like any other, and isn't the same as finding nothing.
 - An invented value is neither older nor newer than any other, so its read is never also stale.
 - In a cycle, two clients' writes that lead to each other are neither older nor newer than each other. One client's writes always keep their order.
+- The graph library holds 2^30 links, so `check` may panic on more than about 500 million operations.
