@@ -2,9 +2,11 @@
 
 import causal { Guarantee, Operation, read, write }
 import random
+import /tests/crowd { crowd_of, hidden, lone_violation }
 import /tests/store { Setup }
 
 data WrongVerdicts { title: Text, broken: List<Guarantee> }
+data WrongReport { title: Text, guarantee: Guarantee, report: Text }
 
 fn try_history(title: Str, history: [Operation], expected: [Guarantee]) {
   start = Clock.monotonic()
@@ -12,6 +14,21 @@ fn try_history(title: Str, history: [Operation], expected: [Guarantee]) {
   Console.print("{title}: {history.size} operations in {Clock.monotonic() - start}")
   broken = report.violations.map(violation => violation.guarantee)
   if broken != expected { fail WrongVerdicts { title, broken } }
+}
+
+// Puts a lone violation of each guarantee after the crowd, and compares the whole report.
+fn try_crowd(title: Str, others: [Operation]) {
+  start = Clock.monotonic()
+  for guarantee in Guarantee.all {
+    history = lone_violation(guarantee)
+    (mixed, expected) = hidden(history, others, List.filled(history.size, others.size))
+    report = causal.check(mixed)
+    if report != expected or report.holds(guarantee) {
+      fail WrongReport { title, guarantee, report: "{report}" }
+    }
+  }
+
+  Console.print("{title}: each lone violation in {Clock.monotonic() - start}")
 }
 
 fn recorded(setup: Setup, size: Size) -> List<Operation> {
@@ -68,4 +85,6 @@ fn main() {
     [:read_your_writes, :monotonic_reads, :monotonic_writes, :writes_follow_reads] + stale,
   )
   try_history("a lost key", lost_key(100, 250_000), [:monotonic_writes] + stale)
+  try_crowd("5,000 writers", crowd_of(5000, 0))
+  try_crowd("70,000 readers", crowd_of(10, 70_000))
 }
