@@ -40,6 +40,7 @@ pub fn read(client: Str, key: Str, take value: Text?) -> Operation {
 // made them, and different clients' may be mixed in any way. Every key starts out empty.
 pub fn check(operations: [Operation]) -> Report fails DuplicateValue {
   claim fails == history.has_duplicates(operations)
+  claim if fails duplicate { history.names_two_writes(duplicate, operations) }
   claim if succeeds {
     every violation in result.violations { is_evidence(violation.witness, operations) }
   }

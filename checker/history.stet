@@ -20,6 +20,7 @@ pub type Origin = own | nothing | write(Size) | invented
 // Returns the origin of each operation's value.
 pub fn link_reads(operations: [Operation]) -> List<Origin> {
   claim fails == has_duplicates(operations)
+  claim if fails duplicate { names_two_writes(duplicate, operations) }
   claim if succeeds {
     result.size == operations.size
       and every at, origin in result { is_origin(operations, at, origin) }
@@ -57,6 +58,12 @@ pub spec fn has_duplicates(operations: [Operation]) -> Bool {
     operation.action is :write(_)
       and any first in 0..second { operations[first].action == operation.action }
   }
+}
+
+pub spec fn names_two_writes(duplicate: DuplicateValue, operations: [Operation]) -> Bool {
+  duplicate.first < duplicate.second < operations.size
+    and operations[duplicate.first].action == :write(duplicate.value)
+    and operations[duplicate.second].action == :write(duplicate.value)
 }
 
 // Whether the second operation read what the first wrote.

@@ -38,6 +38,13 @@ pub data Violation { guarantee: Guarantee, witness: Witness }
 pub data Report { violations: List<Violation> }
 
 pub fn Report.verdict(self, guarantee: Guarantee) -> Verdict {
+  claim (result is :holds) == @holds(guarantee)
+  claim if result is :violated(witness) {
+    any violation in @violations {
+      violation.guarantee == guarantee and violation.witness == witness
+    }
+  }
+
   found = @violations.first_where(violation => violation.guarantee == guarantee) else return :holds
   :violated(found.witness)
 }
