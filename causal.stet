@@ -3,7 +3,7 @@
 
 pub module
 
-import ./checker/evidence { is_evidence }
+import ./checker/evidence { is_against, is_evidence }
 import ./checker/history
 import ./checker/misses
 import ./checker/order { Order }
@@ -42,7 +42,10 @@ pub fn check(operations: [Operation]) -> Report fails DuplicateValue {
   claim fails == history.has_duplicates(operations)
   claim if fails duplicate { history.names_two_writes(duplicate, operations) }
   claim if succeeds {
-    every violation in result.violations { is_evidence(violation.witness, operations) }
+    every violation in result.violations {
+      is_evidence(violation.witness, operations)
+        and is_against(violation.witness, violation.guarantee)
+    }
   }
 
   claim if succeeds {
@@ -71,7 +74,7 @@ pub fn check(operations: [Operation]) -> Report fails DuplicateValue {
       :causal_consistency => none  // It follows from the others.
     }
 
-    Violation { guarantee, witness: checked_witness(finding, operations, order) }
+    Violation { guarantee, witness: checked_witness(finding, guarantee, operations, order) }
   })
 
   if violations.min_by(violation => violation.witness.steps.size) is some(shortest) {
@@ -81,10 +84,16 @@ pub fn check(operations: [Operation]) -> Report fails DuplicateValue {
   Report { violations }
 }
 
-fn checked_witness(finding: Finding, operations: [Operation], order: Order) -> Witness {
-  claim is_evidence(result, operations)
+fn checked_witness(
+  finding: Finding,
+  guarantee: Guarantee,
+  operations: [Operation],
+  order: Order,
+) -> Witness {
+  claim is_evidence(result, operations) and is_against(result, guarantee)
 
   found = finding.witness(operations, order.origins)
   if not is_evidence(found, operations) { panic("a search made a false witness") }
+  if not is_against(found, guarantee) { panic("a search blamed the wrong guarantee") }
   found
 }

@@ -2,6 +2,7 @@
 // so a mistake in one of them can't become an accusation.
 
 import ./history { Operation, is_read_by }
+import ./report { Guarantee }
 import ./witness { Link, Step, Witness }
 
 // Whether every step and link is really in the history, and the chain shows its anomaly.
@@ -44,4 +45,31 @@ fn shows_anomaly(witness: Witness, operations: [Operation]) -> Bool {
 
 fn writes_key_of(write: Step, read: Step) -> Bool {
   write.operation.action is :write(_) and write.operation.key == read.operation.key
+}
+
+// Whether a witness is of the kind that this guarantee rules out.
+pub fn is_against(witness: Witness, guarantee: Guarantee) -> Bool {
+  missed = witness.missed_step()
+  match guarantee {
+    :read_your_writes => has_links(witness, missed, [:client_order])
+    :monotonic_reads => has_links(witness, missed, [:read_of_write, :client_order])
+    :monotonic_writes => has_links(witness, missed, [:client_order, :read_of_write, :client_order])
+      or (missed == 1 and has_links(witness, 0, [:client_order, :read_of_write, :client_order]))
+    :writes_follow_reads => has_links(witness, missed, reply_links)
+      or (missed == 2 and has_links(witness, 0, reply_links))
+    :no_invented_values => witness.anomaly is :invented_value
+    :no_cycles => witness.anomaly is :cycle
+    :no_stale_reads => missed is not none
+    :causal_consistency => true
+  }
+}
+
+// From a post to its reader, that client's reply, a reader of the reply and a later operation.
+const reply_links: [Link; 4] = [:read_of_write, :client_order, :read_of_write, :client_order]
+
+// Whether the steps after `start` have just these links.
+fn has_links(witness: Witness, start: Size?, links: [Link]) -> Bool {
+  from = start else return false
+  witness.steps.size - from - 1 == links.size
+    and every at, link in links { witness.steps[from + 1 + at].link == link }
 }

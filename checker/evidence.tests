@@ -55,3 +55,37 @@ test "a witness has to quote the history" {
   expect not is_evidence(witness, recorded())
   expect not is_evidence(Witness { anomaly: :cycle, steps: [] }, recorded())
 }
+
+// The guarantees that a witness could be filed under, apart from causal consistency. Only its links
+// matter here.
+fn opposed(anomaly: Anomaly, links: [Link]) -> List<Guarantee> {
+  witness = claimed(anomaly, 0, links.map(link => (link, Size(0))))
+  expect is_against(witness, :causal_consistency)
+  Guarantee.all[..7].filter(guarantee => is_against(witness, guarantee))
+}
+
+const later = Link.client_order
+const seen = Link.read_of_write
+
+test "a missed write only counts against the session guarantee whose links it has" {
+  expect opposed(:missed_write, [later]) == [:read_your_writes, :no_stale_reads]
+  expect opposed(:missed_write, [seen, later]) == [:monotonic_reads, :no_stale_reads]
+  expect opposed(:missed_write, [later, seen, later]) == [:monotonic_writes, :no_stale_reads]
+  expect opposed(:missed_write, [seen, later, seen, later])
+    == [:writes_follow_reads, :no_stale_reads]
+  expect opposed(:missed_write, [later, seen, later, seen, later]) == [:no_stale_reads]
+}
+
+test "a backward read breaks more if the overwrite followed straight from the older write" {
+  expect opposed(:overwritten_value(1), [later, seen, later])
+    == [:monotonic_reads, :monotonic_writes, :no_stale_reads]
+  expect opposed(:overwritten_value(2), [seen, later, seen, later])
+    == [:monotonic_reads, :writes_follow_reads, :no_stale_reads]
+  expect opposed(:overwritten_value(3), [later, seen, later, seen, later])
+    == [:monotonic_reads, :no_stale_reads]
+}
+
+test "a cycle or an invented value counts against no other guarantee" {
+  expect opposed(:cycle, [seen, later]) == [:no_cycles]
+  expect opposed(:invented_value, []) == [:no_invented_values]
+}

@@ -18,6 +18,15 @@ pub type Anomaly = invented_value | cycle | missed_write | overwritten_value(ove
 
 pub data Witness { anomaly: Anomaly, steps: List<Step> }
 
+// Which step is the write that a stale read missed.
+internal fn Witness.missed_step(self) -> Size? {
+  match @anomaly {
+    :missed_write => 0
+    :overwritten_value(overwrite) => overwrite
+    :invented_value | :cycle => none
+  }
+}
+
 // Prints as a sentence, and then a line for each step.
 Witness is Shown {
   fn text(self) -> Text {
