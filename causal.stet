@@ -39,6 +39,8 @@ pub fn read(client: Str, key: Str, take value: Text?) -> Operation {
 // Judges a history by every guarantee. Each client's operations have to be in the order that it
 // made them, and different clients' may be mixed in any way. Every key starts out empty.
 pub fn check(operations: [Operation]) -> Report fails DuplicateValue {
+  require operations.size <= history.max_operations
+
   claim fails == history.has_duplicates(operations)
   claim if fails duplicate { history.names_two_writes(duplicate, operations) }
   claim if succeeds {

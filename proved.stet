@@ -3,13 +3,14 @@
 
 import ./causal { Operation, Step, Witness }
 import ./checker/evidence { is_chain, is_evidence }
-import ./checker/history { has_duplicates, is_read_by }
+import ./checker/history { has_duplicates, is_read_by, max_operations }
 
 // Holds (a, b) if the store knew of the operation at position a when it served the one at b.
 pub type Knowledge = Set<(Int, Int)>
 
 pub proof fn causal_store_is_never_accused(operations: [Operation], known: Knowledge) {
   require respects_causes(operations, known), serves_newest(operations, known)
+  require operations.size <= max_operations
 
   claim if causal.check(operations) returns report { report.violations.is_empty() }
 

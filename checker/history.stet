@@ -5,6 +5,9 @@
 
 import json
 
+// The most that the graph library can hold.
+pub const max_operations = 1 << 30
+
 // A read returns none if it found nothing at its key.
 pub type Action = write(Text) | read(Text?)
 
@@ -21,10 +24,7 @@ pub type Origin = own | nothing | write(Size) | invented
 pub fn link_reads(operations: [Operation]) -> List<Origin> {
   claim fails == has_duplicates(operations)
   claim if fails duplicate { names_two_writes(duplicate, operations) }
-  claim if succeeds {
-    result.size == operations.size
-      and every at, origin in result { is_origin(operations, at, origin) }
-  }
+  claim if succeeds { are_origins(result, operations) }
 
   writes = writes_by_value(operations)
   operations.map(operation => origin_of(operation, operations, writes))
@@ -76,6 +76,11 @@ pub fn is_read_by(write: Operation, read: Operation) -> Bool {
 
 pub spec fn is_invented(operations: [Operation], read: Operation) -> Bool {
   read.action is :read(some(_)) and every write in operations { not is_read_by(write, read) }
+}
+
+pub spec fn are_origins(origins: [Origin], operations: [Operation]) -> Bool {
+  origins.size == operations.size
+    and every at, origin in origins { is_origin(operations, at, origin) }
 }
 
 spec fn is_origin(operations: [Operation], at: Int, origin: Origin) -> Bool {

@@ -2,11 +2,15 @@
 // and each link is either one client's own order or a read of a write.
 
 import graph { Graph }
+import ./causes { in_order, is_link, is_or_leads_to, is_source, leads_to, same_client, same_key }
 import ./chains { Chains }
-import ./history { Operation, Origin }
+import ./components { Causes, components_of }
+import ./history { Operation, Origin, are_origins, has_duplicates, max_operations }
 import ./witness { Finding }
 
 pub type Order {
+  pub readonly operations: ProofOnly<List<Operation>>,
+
   // These have an item for each operation. Clients and keys are numbered from 0 as they appear.
   pub readonly origins: List<Origin>,
   pub readonly clients: List<Size>,
@@ -20,38 +24,133 @@ pub type Order {
   // own. A cause is never in a later component than its effect.
   pub readonly components: List<u32>,
 }
+  claim @operations.size <= max_operations
+  claim are_origins(@origins, @operations) and are_all_sources(@origins, @operations)
+  claim @clients.size == @operations.size and @keys.size == @operations.size
+  claim every a, client in @clients {
+    every b, other in @clients { (client == other) == same_client(@operations, a, b) }
+  }
+  claim every a, key in @keys {
+    every b, other in @keys { (key == other) == same_key(@operations, a, b) }
+  }
+  claim are_next_of_client(@next_of_client, @operations)
+  claim are_readers(@readers, @origins)
+  claim are_components(@components, @operations)
+
+spec fn are_all_sources(origins: [Origin], operations: [Operation]) -> Bool {
+  every read, origin in origins {
+    every write in 0..operations.size {
+      if is_source(operations, write, read) { origin is :write(source) and source == write }
+    }
+  }
+}
+
+spec fn are_next_of_client(next_of_client: [Size?], operations: [Operation]) -> Bool {
+  next_of_client.size == operations.size
+    and (every at, next in next_of_client {
+      if next is some(later) { in_order(operations, at, later) }
+    })
+    and every at, next in next_of_client {
+      every later in 0..operations.size {
+        if in_order(operations, at, later) { next is some(first) and first <= later }
+      }
+    }
+}
+
+spec fn are_readers(readers: Graph, origins: [Origin]) -> Bool {
+  readers.node_count == origins.size
+    and (every read, origin in origins {
+      if origin is :write(write) {
+        write < origins.size and readers.successors(write).has(u32.wrap(read))
+      }
+    })
+    and every write in 0..origins.size {
+      every read in readers.successors(write) {
+        read < origins.size and origins[read] == :write(write)
+      }
+    }
+}
+
+spec fn are_components(components: [u32], operations: [Operation]) -> Bool {
+  components.size == operations.size
+    and (every component in components { component < components.size })
+    and every a, first in components {
+      every b, second in components {
+        (if leads_to(operations, a, b) { first <= second })
+          and (if first == second { is_or_leads_to(operations, a, b) })
+      }
+    }
+}
 
 pub fn Order.new(operations: [Operation], take origins: List<Origin>) -> Order {
-  claim result.origins == old origins
+  proved require operations.size <= max_operations
+  proved require are_origins(origins, operations) and not has_duplicates(operations)
+
+  claim result.operations == operations
+  claim never panics
 
   clients = numbered(operations.map(operation => operation.client[..]))
   keys = numbered(operations.map(operation => operation.key[..]))
   next_of_client = next_occurrences(clients)
-
-  var read_links = List<(Int, Int)>(), effects_and_causes = List<(Int, Int)>()
-  for position, origin in origins {
-    if next_of_client[position] is some(next) { effects_and_causes.push((next, position)) }
-    :write(write) = origin else continue
-    read_links.push((write, position))
-    effects_and_causes.push((position, write))
+  prove are_all_sources(origins, operations)
+  prove are_next_of_client(next_of_client, operations)
+  readers = readers_of(origins)
+  components = find_components(origins, next_of_client, proof_only(operations))
+  Order {
+    operations: proof_only(operations),
+    origins,
+    clients,
+    keys,
+    next_of_client,
+    readers,
+    components,
   }
-
-  readers = graph_of(origins.size, read_links)
-  components = graph_of(origins.size, effects_and_causes).strongly_connected_components().labels
-  Order { origins, clients, keys, next_of_client, readers, components }
 }
 
 // Gives equal names the same number.
 fn numbered(names: [Str]) -> List<Size> {
+  proved require names.size <= max_operations
+
+  claim result.size == names.size
+  claim every a, name in names {
+    every b, other in names { (result[a] == result[b]) == (name == other) }
+  }
+
   var known = Map<Str, Size>(), numbers = List<Size>()
-  for name in names { numbers.push(known.get_or_insert(name, known.size)) }
+  for position, name in names {
+    invariant numbers.size == position and known.size <= position
+    invariant every at, number in numbers { known.get(names[at]) == number }
+    invariant every _, number in known { number < known.size }
+    invariant every a, number in known {
+      every b, other in known {
+        if number == other { a == b }
+      }
+    }
+
+    numbers.push(known.get_or_insert(name, known.size))
+  }
+
   numbers
 }
 
 // For each position, the next one that has the same number.
 fn next_occurrences(numbers: [Size]) -> List<Size?> {
+  proved require numbers.size <= max_operations
+
+  claim result.size == numbers.size
+  claim every at, next in result { is_first_from(next, numbers, numbers[at], at + 1) }
+
   var next = List<Size?>.filled(numbers.size, none), upcoming = Map<Size, Size>()
   for position, number in reverse numbers {
+    invariant upcoming.size <= numbers.size - position
+    invariant every at in position..numbers.size {
+      is_first_from(next[at], numbers, numbers[at], at + 1)
+    }
+
+    invariant every any_number: Size {
+      is_first_from(upcoming.get(any_number), numbers, any_number, position)
+    }
+
     next[position] = upcoming.get(number)
     upcoming[number] = position
   }
@@ -59,8 +158,135 @@ fn next_occurrences(numbers: [Size]) -> List<Size?> {
   next
 }
 
-fn graph_of(size: Size, edges: [(Int, Int)]) -> Graph {
-  Graph.from_edges(size, edges) else panic("a graph can't hold more than 2^30 links")
+spec fn is_first_from(found: Size?, numbers: [Size], number: Int, from: Int) -> Bool {
+  (if found is some(at) { from <= at < numbers.size and numbers[at] == number })
+    and every at, other in numbers {
+      if at >= from and other == number { found is some(first) and first <= at }
+    }
+}
+
+fn readers_of(origins: [Origin]) -> Graph {
+  proved require origins.size <= max_operations
+  proved require every origin in origins {
+    if origin is :write(write) { write < origins.size }
+  }
+
+  claim are_readers(result, origins)
+
+  var links = List<(Int, Int)>()
+  for read, origin in origins {
+    invariant links.size <= read
+    invariant every link in links {
+      0 <= link.1 < read and origins[link.1] is :write(write) and write == link.0
+    }
+
+    invariant every at in 0..read {
+      if origins[at] is :write(write) { links.has((write, at)) }
+    }
+
+    if origin is :write(write) { links.push((write, read)) }
+  }
+
+  Graph.from_edges(origins.size, links) else panic("a graph can hold a link for each operation")
+}
+
+fn find_components(
+  origins: [Origin],
+  next_of_client: [Size?],
+  operations: ProofOnly<List<Operation>>,
+) -> List<u32> {
+  proved require operations.size <= max_operations
+  proved require are_origins(origins, operations) and are_all_sources(origins, operations)
+  proved require are_next_of_client(next_of_client, operations)
+
+  claim are_components(result, operations)
+
+  var direct =
+    List.filled_by(origins.size, position => Causes { previous: position, source: position })
+  for position, origin in origins {
+    invariant components.are_causes(direct, operations)
+    invariant every at in 0..position {
+      if next_of_client[at] is some(next) { direct[next].previous == at }
+    }
+
+    invariant every at in 0..position {
+      if origins[at] is :write(write) { direct[at].source == write }
+    }
+
+    if next_of_client[position] is some(next) { direct[next].previous = position }
+    if origin is :write(write) { direct[position].source = write }
+  }
+
+  found = components_of(direct, operations)
+  prove every a in 0..found.size {
+    every b in 0..found.size {
+      if leads_to(operations, a, b) { found[a] <= found[b] }
+    }
+  } by {
+    steps_pass_on(operations, origins, next_of_client, a, b, at => is_no_later(found, a, at))
+  }
+
+  found
+}
+
+spec fn is_no_later(components: [u32], a: Int, b: Int) -> Bool {
+  0 <= a < components.size and 0 <= b < components.size and components[a] <= components[b]
+}
+
+// Induction over chains, a step at a time: what's true of `a`, and is passed on to each client's
+// next operation and to each write's readers, is true of all that `a` leads to.
+proof fn steps_pass_on(
+  operations: [Operation],
+  origins: [Origin],
+  next_of_client: [Size?],
+  a: Int,
+  b: Int,
+  holds: fn(Int) -> Bool,
+) {
+  require origins.size == operations.size,
+    are_all_sources(origins, operations),
+    are_next_of_client(next_of_client, operations)
+  require holds(a)
+  require every at, next in next_of_client {
+    if next is some(later) and holds(at) { holds(later) }
+  }
+
+  require every read, origin in origins {
+    if origin is :write(write) and holds(write) { holds(read) }
+  }
+
+  claim if leads_to(operations, a, b) { holds(b) }
+
+  prove every from in 0..operations.size {
+    every to in 0..operations.size {
+      if in_order(operations, from, to) and holds(from) { holds(to) }
+    }
+  } by {
+    session_passes_on(operations, next_of_client, from, to, holds)
+  }
+
+  causes.is_passed_on(operations, a, b, holds)
+}
+
+proof fn session_passes_on(
+  operations: [Operation],
+  next_of_client: [Size?],
+  a: Int,
+  b: Int,
+  holds: fn(Int) -> Bool,
+) {
+  require are_next_of_client(next_of_client, operations), in_order(operations, a, b), holds(a)
+  require every at, next in next_of_client {
+    if next is some(later) and holds(at) { holds(later) }
+  }
+
+  decreases b - a
+
+  claim holds(b)
+
+  if next_of_client[a] is some(next) and next < b {
+    session_passes_on(operations, next_of_client, next, b, holds)
+  }
 }
 
 pub fn Order.size(self) -> Size { @origins.size }
