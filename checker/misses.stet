@@ -4,42 +4,166 @@
 // Vector clocks would need a number for each client at each operation. This takes one writer at a
 // time instead, so it does the same work in memory that doesn't grow with the number of clients.
 
+import ./causes { is_write }
+import ./definitions { misses }
+import ./horizons {
+  Edge, Horizon, are_edges, are_horizons, edges_by_effect, find_horizons, is_session,
+}
 import ./order { Order }
 
 // `write` is the first of one client's writes that `read` missed.
 pub data Miss { read: Size, write: Size }
 
-// A link between two components of the order.
-data Edge { cause: u32, effect: u32 }
-
 // What the search needs of a read, kept together so that it doesn't jump about in memory.
 data Read { position: u32, component: u32, source: Source? }
 data Source { position: u32, component: u32, client: u32 }
 
-// How an operation stands to one client's writes: those at positions before `past_end` lead to it,
-// and it leads to those from `future_start` on.
-data Horizon { past_end: u32, future_start: u32 }
+pub type MissFinder { edges: List<Edge>, reads: Map<Size, List<Read>>, horizons: List<Horizon> }
 
-// Calls `visit` once for each stale read and each client that made a write that it missed.
-pub fn for_each_miss(order: Order, visit: fn(Miss)) {
-  edges = edges_by_effect(order)
-  reads = reads_by_key(order)
-  var horizons = List.filled(order.size(), Horizon { past_end: 0, future_start: 0 })
-  for writer, writes in writes_by_client(order) {
-    find_horizons(order, edges, writes, edit horizons)
-    for key, writes_to_key in writes.group_by(write => order.keys[write]) {
-      for read in reads.get(key) else continue {
-        write = first_missed(read, writer, writes_to_key, horizons) else continue
-        visit(Miss { read: read.position, write })
+pub spec fn MissFinder.is_for(self, order: Order) -> Bool {
+  are_edges(@edges, order)
+    and are_reads(@reads, order, order.size())
+    and @horizons.size == order.size()
+}
+
+pub fn MissFinder.new(order: Order) -> MissFinder {
+  claim result.is_for(order)
+  claim never panics
+
+  MissFinder {
+    edges: edges_by_effect(order),
+    reads: reads_by_key(order),
+    horizons: List.filled(order.size(), Horizon { past_end: 0, future_start: 0 }),
+  }
+}
+
+// Returns a Miss for each read that missed any of these writes, which `writer` made.
+pub fn MissFinder.find(edit self, order: Order, writer: Size, writes: [Size]) -> List<Miss> {
+  proved require @is_for(order) and are_writes_by(writes, writer, order)
+
+  claim @is_for(order)
+  claim every miss in result { misses(order.operations, miss.read, miss.write) }
+  claim every write in writes { has_misses_of(result, order, write) }
+  claim never panics
+
+  find_horizons(order, @edges, writes, edit @horizons)
+  var found = List<Miss>()
+  by_key = writes.group_by(write => order.keys[write])
+  for key, writes_to_key in by_key {
+    invariant every miss in found { misses(order.operations, miss.read, miss.write) }
+    invariant every write in writes {
+      _rest.has(order.keys[write]) or has_misses_of(found, order, write)
+    }
+
+    reads = @reads.get(key) else continue
+    spec before = found
+    add_misses(order, reads, writer, writes_to_key, @horizons, edit found)
+    prove every write in writes {
+      if has_misses_of(before, order, write) { has_misses_of(found, order, write) }
+    }
+
+    prove every write in writes_to_key { has_misses_of(found, order, write) }
+    prove every write in writes {
+      if order.keys[write] == key { writes_to_key.has(write) }
+    }
+  }
+
+  found
+}
+
+spec fn are_writes_by(writes: [Size], writer: Int, order: Order) -> Bool {
+  is_session(writes, order) and every write in writes {
+    is_write(order.operations, write) and order.clients[write] == writer
+  }
+}
+
+// Each read that missed this write is in the list.
+pub spec fn has_misses_of(found: [Miss], order: Order, write: Int) -> Bool {
+  every read in 0..order.size() {
+    if misses(order.operations, read, write) { has_miss(found, order, read, write) }
+  }
+}
+
+spec fn has_miss(found: [Miss], order: Order, read: Int, write: Int) -> Bool {
+  any miss in found {
+    miss.read == read
+      and miss.write <= write
+      and causes.same_client(order.operations, miss.write, write)
+  }
+}
+
+fn add_misses(
+  order: Order,
+  reads: [Read],
+  writer: Size,
+  writes: [Size],
+  horizons: [Horizon],
+  edit found: List<Miss>,
+) {
+  proved require are_writes_by(writes, writer, order) and are_horizons(horizons, order, writes)
+  proved require every read in reads { is_read(read, order) }
+  proved require every read in reads {
+    every write in writes { order.keys[write] == order.keys[read.position] }
+  }
+
+  claim (old found).is_prefix_of(found)
+  claim every at in (old found.size)..found.size {
+    misses(order.operations, found[at].read, found[at].write)
+  }
+
+  claim every read in reads {
+    every write in writes {
+      if misses(order.operations, read.position, write) {
+        has_miss(found, order, read.position, write)
       }
     }
+  }
+
+  for done, read in reads {
+    invariant (old found).is_prefix_of(found)
+    invariant every at in (old found.size)..found.size {
+      misses(order.operations, found[at].read, found[at].write)
+    }
+
+    invariant every at in 0..done {
+      every write in writes {
+        if misses(order.operations, reads[at].position, write) {
+          has_miss(found, order, reads[at].position, write)
+        }
+      }
+    }
+
+    write = first_missed(read, writer, writes, horizons, proof_only(order)) else continue
+    found.push(Miss { read: read.position, write })
   }
 }
 
 // `writes` are those that `writer` made to the read's key, and `horizons` are that client's.
-fn first_missed(read: Read, writer: Size, writes: [Size], horizons: [Horizon]) -> Size? {
+fn first_missed(
+  read: Read,
+  writer: Size,
+  writes: [Size],
+  horizons: [Horizon],
+  order: ProofOnly<Order>,
+) -> Size? {
+  proved require are_writes_by(writes, writer, order) and are_horizons(horizons, order, writes)
+  proved require is_read(read, order)
+  proved require every write in writes { order.keys[write] == order.keys[read.position] }
+
+  claim if result is some(first) {
+    writes.has(first) and misses(order.operations, read.position, first)
+  }
+
+  claim every write in writes {
+    if misses(order.operations, read.position, write) { result is some(first) and first <= write }
+  }
+
   past_end = horizons[read.component].past_end
   newer_start = read.source.map(source => newer_writes_start(source, writer, horizons)) else 0
+  prove every write in writes {
+    misses(order.operations, read.position, write) == (newer_start <= write < past_end)
+  }
+
   if newer_start >= past_end { return none }
   write = try writes.get(writes.partition_point(write => write < newer_start))
   if write < past_end { write } else { none }
@@ -53,48 +177,14 @@ fn newer_writes_start(source: Source, writer: Size, horizons: [Horizon]) -> u32 
   max(horizon.future_start, horizon.past_end)
 }
 
-// Works out each component's horizon for the writes of one client.
-fn find_horizons(order: Order, edges: [Edge], writes: [Size], edit horizons: [Horizon]) {
-  horizons.fill(Horizon { past_end: 0, future_start: u32(order.size()) })
-  for write in writes {
-    edit horizon = horizons[order.components[write]]
-    horizon.past_end = u32(write + 1)
-    horizon.future_start = min(horizon.future_start, u32(write))
-  }
-
-  for edge in edges {
-    inherited = horizons[edge.cause].past_end
-    horizons[edge.effect].past_end = max(horizons[edge.effect].past_end, inherited)
-  }
-
-  for edge in reverse edges {
-    inherited = horizons[edge.effect].future_start
-    horizons[edge.cause].future_start = min(horizons[edge.cause].future_start, inherited)
-  }
-}
-
-// In this order, every edge into a component comes before every edge out of it.
-fn edges_by_effect(order: Order) -> List<Edge> {
-  var edges = List<Edge>()
-  for position, component in order.components {
-    if order.next_of_client[position] is some(next) {
-      edges.push(Edge { cause: component, effect: order.components[next] })
-    }
-
-    if order.origins[position] is :write(write) {
-      edges.push(Edge { cause: order.components[write], effect: component })
-    }
-  }
-
-  edges.retain(edge => edge.cause != edge.effect)
-  edges.sort_by_int(edge => edge.effect)
-  edges
-}
-
 // A read of an invented value is left out, since that value is neither older nor newer than any.
 fn reads_by_key(order: Order) -> Map<Size, List<Read>> {
+  claim are_reads(result, order, order.size())
+
   var reads = Map<Size, List<Read>>()
   for position, origin in order.origins {
+    invariant are_reads(reads, order, position)
+
     source: Source? = match origin {
       :own | :invented => continue
       :nothing => none
@@ -112,13 +202,56 @@ fn reads_by_key(order: Order) -> Map<Size, List<Read>> {
   reads
 }
 
-fn writes_by_client(order: Order) -> Map<Size, List<Size>> {
+// These are the reads before `end`, by key.
+spec fn are_reads(reads: Map<Size, List<Read>>, order: Order, end: Int) -> Bool {
+  reads.size <= end
+    and (every key, of_key in reads {
+      of_key.size <= end
+        and every read in of_key { is_read(read, order) and order.keys[read.position] == key }
+    })
+    and every at, origin in order.origins {
+      if at < end and origin is :nothing | :write(_) {
+        reads.get(order.keys[at]) is some(of_key) and any read in of_key { read.position == at }
+      }
+    }
+}
+
+spec fn is_read(read: Read, order: Order) -> Bool {
+  read.position < order.size()
+    and read.component == order.components[read.position]
+    and match read.source {
+      none => order.origins[read.position] is :nothing
+      some(source) => order.origins[read.position] == :write(source.position)
+        and source.component == order.components[source.position]
+        and source.client == order.clients[source.position]
+    }
+}
+
+pub fn writes_by_client(order: Order) -> Map<Size, List<Size>> {
+  claim are_writes(result, order, order.size())
+  claim never panics
+
   var writes = Map<Size, List<Size>>()
   for position, origin in order.origins {
+    invariant are_writes(writes, order, position)
+
     if origin is :own {
       writes.get_or_insert(order.clients[position], []).push(position)
     }
   }
 
   writes
+}
+
+// These are the writes before `end`, by client.
+pub spec fn are_writes(writes: Map<Size, List<Size>>, order: Order, end: Int) -> Bool {
+  writes.size <= end
+    and (every writer, own in writes {
+      own.size <= end and are_writes_by(own, writer, order) and every write in own { write < end }
+    })
+    and every at, client in order.clients {
+      if at < end and is_write(order.operations, at) {
+        writes.get(client) is some(own) and own.has(at)
+      }
+    }
 }

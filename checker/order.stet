@@ -5,6 +5,7 @@ import graph { Graph }
 import ./causes { in_order, is_link, is_or_leads_to, is_source, leads_to, same_client, same_key }
 import ./chains { Chains }
 import ./components { Causes, components_of }
+import ./definitions { is_broken }
 import ./history { Operation, Origin, are_origins, has_duplicates, max_operations }
 import ./witness { Finding }
 
@@ -33,6 +34,7 @@ pub type Order {
   claim every a, key in @keys {
     every b, other in @keys { (key == other) == same_key(@operations, a, b) }
   }
+  claim every client in @clients { client < @clients.size }
   claim are_next_of_client(@next_of_client, @operations)
   claim are_readers(@readers, @origins)
   claim are_components(@components, @operations)
@@ -112,6 +114,7 @@ fn numbered(names: [Str]) -> List<Size> {
   proved require names.size <= max_operations
 
   claim result.size == names.size
+  claim every number in result { number < names.size }
   claim every a, name in names {
     every b, other in names { (result[a] == result[b]) == (name == other) }
   }
@@ -233,6 +236,22 @@ spec fn is_no_later(components: [u32], a: Int, b: Int) -> Bool {
   0 <= a < components.size and 0 <= b < components.size and components[a] <= components[b]
 }
 
+// `steps_pass_on`, for other modules.
+pub proof fn Order.passes_on(self, a: Int, b: Int, holds: fn(Int) -> Bool) {
+  require holds(a)
+  require every at, next in @next_of_client {
+    if next is some(later) and holds(at) { holds(later) }
+  }
+
+  require every read, origin in @origins {
+    if origin is :write(write) and holds(write) { holds(read) }
+  }
+
+  claim if leads_to(@operations, a, b) { holds(b) }
+
+  steps_pass_on(@operations, @origins, @next_of_client, a, b, holds)
+}
+
 // Induction over chains, a step at a time: what's true of `a`, and is passed on to each client's
 // next operation and to each write's readers, is true of all that `a` leads to.
 proof fn steps_pass_on(
@@ -301,11 +320,15 @@ pub fn Order.writes_to_key_of(self, read: Size) -> List<Size> {
 }
 
 pub fn Order.find_invented_value(self) -> Finding? {
+  claim (result is none) == not is_broken(@operations, :no_invented_values)
+
   Finding { anomaly: :invented_value, chain: [try @origins.find(:invented)] }
 }
 
 // Finds the first read that leads to the write that it read, and a shortest cycle through the two.
 pub fn Order.find_cycle(self) -> Finding? {
+  claim (result is none) == not is_broken(@operations, :no_cycles)
+
   for read, origin in @origins {
     if origin is :write(write) and @components[write] == @components[read] {
       return Finding { anomaly: :cycle, chain: [write] + Chains(self, read).to(write) }

@@ -37,6 +37,25 @@ pub data Violation { guarantee: Guarantee, witness: Witness }
 // There's one violation for each guarantee that was broken, in the order of Guarantee.all.
 pub data Report { violations: List<Violation> }
 
+// Causal consistency follows from the other guarantees, and gets the shortest of their witnesses.
+pub fn with_overall_verdict(take violations: List<Violation>) -> Report {
+  spec others = old violations
+
+  claim others.is_prefix_of(result.violations)
+  claim result.violations.size == if others.is_empty() { 0 } else { others.size + 1 }
+  claim if result.violations.last() is some(overall) {
+    overall.guarantee is :causal_consistency
+      and (any other in others { other.witness == overall.witness })
+      and every other in others { overall.witness.steps.size <= other.witness.steps.size }
+  }
+
+  if violations.min_by(violation => violation.witness.steps.size) is some(shortest) {
+    violations.push(Violation { guarantee: :causal_consistency, witness: shortest.witness })
+  }
+
+  Report { violations }
+}
+
 pub fn Report.verdict(self, guarantee: Guarantee) -> Verdict {
   claim (result is :holds) == @holds(guarantee)
   claim if result is :violated(witness) {

@@ -1,0 +1,117 @@
+// What each guarantee means, in terms of the history alone. The claims compare `check` with these.
+
+import ./causes { finds_nothing, in_order, is_source, is_write, leads_to, same_client, same_key }
+import ./history { Operation, is_invented }
+import ./report { Guarantee }
+
+pub spec fn is_broken(operations: [Operation], guarantee: Guarantee) -> Bool {
+  opaque
+  any read in 0..operations.size { breaks(operations, read, guarantee) }
+}
+
+// This is the first read in the list that breaks the guarantee, or none if no read does.
+pub spec fn is_first_to_break(found: Size?, operations: [Operation], guarantee: Guarantee) -> Bool {
+  (if found is some(first) {
+    first < operations.size and breaks(operations, first, guarantee)
+  })
+    and every read in 0..operations.size {
+      if breaks(operations, read, guarantee) { found is some(first) and first <= read }
+    }
+}
+
+// Whether this operation is a read that breaks the guarantee.
+pub spec fn breaks(operations: [Operation], read: Int, guarantee: Guarantee) -> Bool {
+  match guarantee {
+    :no_invented_values => reads_invention(operations, read)
+    :no_cycles => reads_own_effect(operations, read)
+    :no_stale_reads => is_stale(operations, read)
+    :causal_consistency => reads_invention(operations, read)
+      or reads_own_effect(operations, read)
+      or is_stale(operations, read)
+    :read_your_writes | :monotonic_reads | :monotonic_writes
+      | :writes_follow_reads => any write in 0..operations.size {
+        is_behind(operations, read, write) and is_owed(operations, read, write, guarantee)
+      }
+  }
+}
+
+// Whether a session guarantee forbids this read to be behind this write.
+pub spec fn is_owed(operations: [Operation], read: Int, write: Int, guarantee: Guarantee) -> Bool {
+  match guarantee {
+    :read_your_writes => in_order(operations, write, read)
+    :monotonic_reads => had_read(operations, read, write)
+    :monotonic_writes =>
+      saw_later_write(operations, read, write) or went_back_in_session(operations, read, write)
+    :writes_follow_reads =>
+      saw_reply(operations, read, write) or went_back_to_post(operations, read, write)
+    :no_invented_values | :no_cycles | :no_stale_reads | :causal_consistency => false
+  }
+}
+
+// The client that made the operation `at` had read this write before then.
+pub spec fn had_read(operations: [Operation], at: Int, write: Int) -> Bool {
+  any read in 0..operations.size {
+    in_order(operations, read, at) and is_source(operations, write, read)
+  }
+}
+
+// The reader had read something that the write's client wrote after it.
+pub spec fn saw_later_write(operations: [Operation], read: Int, write: Int) -> Bool {
+  any later in 0..operations.size {
+    in_order(operations, write, later) and had_read(operations, read, later)
+  }
+}
+
+// The reader had read the write, and now got an earlier one by the same client.
+pub spec fn went_back_in_session(operations: [Operation], read: Int, write: Int) -> Bool {
+  had_read(operations, read, write) and any source in 0..operations.size {
+    is_source(operations, source, read) and in_order(operations, source, write)
+  }
+}
+
+// The reader had read something whose writer had first read the write.
+pub spec fn saw_reply(operations: [Operation], read: Int, write: Int) -> Bool {
+  any reply in 0..operations.size {
+    had_read(operations, reply, write) and had_read(operations, read, reply)
+  }
+}
+
+// The reader had read the write, and now got one that its writer had read first.
+pub spec fn went_back_to_post(operations: [Operation], read: Int, write: Int) -> Bool {
+  had_read(operations, read, write) and any source in 0..operations.size {
+    is_source(operations, source, read) and had_read(operations, write, source)
+  }
+}
+
+pub spec fn reads_invention(operations: [Operation], read: Int) -> Bool {
+  0 <= read < operations.size and is_invented(operations, operations[read])
+}
+
+pub spec fn reads_own_effect(operations: [Operation], read: Int) -> Bool {
+  any write in 0..operations.size {
+    is_source(operations, write, read) and leads_to(operations, read, write)
+  }
+}
+
+pub spec fn is_stale(operations: [Operation], read: Int) -> Bool {
+  any write in 0..operations.size { misses(operations, read, write) }
+}
+
+pub spec fn misses(operations: [Operation], read: Int, write: Int) -> Bool {
+  leads_to(operations, write, read) and is_behind(operations, read, write)
+}
+
+// The write is to the read's key, and the read returned nothing or an older value.
+pub spec fn is_behind(operations: [Operation], read: Int, write: Int) -> Bool {
+  is_write(operations, write)
+    and same_key(operations, read, write)
+    and (finds_nothing(operations, read) or any source in 0..operations.size {
+      is_source(operations, source, read) and is_older(operations, source, write)
+    })
+}
+
+// In a cycle, only a client's own order can make one write older than another.
+pub spec fn is_older(operations: [Operation], a: Int, b: Int) -> Bool {
+  if same_client(operations, a, b) { return in_order(operations, a, b) }
+  leads_to(operations, a, b) and not leads_to(operations, b, a)
+}

@@ -1,0 +1,175 @@
+// Works out how every operation stands to one client's writes, in two passes over the order.
+
+import ./causes { in_order, is_link, is_or_leads_to, leads_to }
+import ./order { Order }
+
+// How an operation stands to one client's writes: those at positions before `past_end` lead to it,
+// and it leads to those from `future_start` on.
+pub data Horizon { past_end: u32, future_start: u32 }
+
+// A link between two components of the order.
+pub data Edge { cause: u32, effect: u32 }
+
+// Works out each component's horizon for the writes of one client.
+pub fn find_horizons(order: Order, edges: [Edge], writes: [Size], edit horizons: [Horizon]) {
+  proved require are_edges(edges, order)
+    and is_session(writes, order)
+    and horizons.size == order.size()
+
+  claim are_horizons(horizons, order, writes)
+  claim never panics
+
+  horizons.fill(Horizon { past_end: 0, future_start: u32(order.size()) })
+  for done, write in writes {
+    invariant are_sound(horizons, order, writes)
+    invariant every at in 0..done { includes(horizons, order, writes[at]) }
+    invariant every horizon in horizons {
+      horizon.past_end <= if done == 0 { 0 } else { writes[done - 1] + 1 }
+    }
+
+    edit horizon = horizons[order.components[write]]
+    horizon.past_end = u32(write + 1)
+    horizon.future_start = min(horizon.future_start, u32(write))
+  }
+
+  for done, edge in edges {
+    invariant are_sound(horizons, order, writes)
+    invariant every write in writes { includes(horizons, order, write) }
+    invariant every at in 0..done {
+      horizons[edges[at].cause].past_end <= horizons[edges[at].effect].past_end
+    }
+
+    inherited = horizons[edge.cause].past_end
+    horizons[edge.effect].past_end = max(horizons[edge.effect].past_end, inherited)
+  }
+
+  for left, edge in reverse edges {
+    invariant are_sound(horizons, order, writes)
+    invariant every write in writes { includes(horizons, order, write) }
+    invariant every each in edges {
+      horizons[each.cause].past_end <= horizons[each.effect].past_end
+    }
+
+    invariant every at in left..edges.size {
+      horizons[edges[at].cause].future_start <= horizons[edges[at].effect].future_start
+    }
+
+    inherited = horizons[edge.effect].future_start
+    horizons[edge.cause].future_start = min(horizons[edge.cause].future_start, inherited)
+  }
+
+  prove every a in 0..order.size() {
+    every b in 0..order.size() {
+      if leads_to(order.operations, a, b) { rises(horizons, order, a, b) }
+    }
+  } by {
+    order.passes_on(a, b, at => rises(horizons, order, a, at))
+  }
+}
+
+// These are one client's operations, in order.
+pub spec fn is_session(writes: [Size], order: Order) -> Bool {
+  (every write in writes { write < order.size() }) and every b in 0..writes.size {
+    every a in 0..b { in_order(order.operations, writes[a], writes[b]) }
+  }
+}
+
+pub spec fn are_horizons(horizons: [Horizon], order: Order, writes: [Size]) -> Bool {
+  horizons.size == order.size() and every at, component in order.components {
+    every write in writes {
+      (write < horizons[component].past_end) == is_or_leads_to(order.operations, write, at)
+        and (write >= horizons[component].future_start)
+          == is_or_leads_to(order.operations, at, write)
+    }
+  }
+}
+
+// The horizons may still leave out a write, but they take in none wrongly.
+spec fn are_sound(horizons: [Horizon], order: Order, writes: [Size]) -> Bool {
+  horizons.size == order.size() and every at, component in order.components {
+    every write in writes {
+      (if write < horizons[component].past_end { is_or_leads_to(order.operations, write, at) })
+        and if write >= horizons[component].future_start {
+          is_or_leads_to(order.operations, at, write)
+        }
+    }
+  }
+}
+
+// A write's own horizon has it on both sides.
+spec fn includes(horizons: [Horizon], order: Order, write: Int) -> Bool {
+  horizon = horizon_at(horizons, order, write) else return false
+  horizon.future_start <= write < horizon.past_end
+}
+
+spec fn rises(horizons: [Horizon], order: Order, a: Int, b: Int) -> Bool {
+  first = horizon_at(horizons, order, a) else return false
+  second = horizon_at(horizons, order, b) else return false
+  first.past_end <= second.past_end and first.future_start <= second.future_start
+}
+
+spec fn horizon_at(horizons: [Horizon], order: Order, at: Int) -> Horizon? {
+  if 0 <= at < order.size() and horizons.size == order.size() {
+    horizons[order.components[at]]
+  } else {
+    none
+  }
+}
+
+// In this order, every edge into a component comes before every edge out of it.
+pub fn edges_by_effect(order: Order) -> List<Edge> {
+  claim are_edges(result, order)
+  claim never panics
+
+  var edges = List<Edge>()
+  for position, component in order.components {
+    invariant edges.size <= 2 * position
+    invariant every edge in edges { is_edge(edge, order) }
+    invariant every at in 0..position { has_edges_of(edges, order, at) }
+
+    if order.next_of_client[position] is some(next) {
+      edges.push(Edge { cause: component, effect: order.components[next] })
+    }
+
+    if order.origins[position] is :write(write) {
+      edges.push(Edge { cause: order.components[write], effect: component })
+    }
+  }
+
+  edges.retain(edge => edge.cause != edge.effect)
+  edges.sort_by_int(edge => edge.effect)
+  edges
+}
+
+pub spec fn are_edges(edges: [Edge], order: Order) -> Bool {
+  (every edge in edges {
+    edge.cause < edge.effect < order.size() and is_edge(edge, order)
+  })
+    and (every at in 0..order.size() { has_edges_of(edges, order, at) })
+    and every b in 0..edges.size {
+      every a in 0..b { edges[a].effect <= edges[b].effect }
+    }
+}
+
+spec fn is_edge(edge: Edge, order: Order) -> Bool {
+  any a, cause in order.components {
+    any b, effect in order.components {
+      edge == Edge { cause, effect } and leads_to(order.operations, a, b)
+    }
+  }
+}
+
+spec fn has_edges_of(edges: [Edge], order: Order, at: Int) -> Bool {
+  require 0 <= at < order.size()
+
+  (if order.next_of_client[at] is some(next) {
+    joins(edges, order.components[at], order.components[next])
+  })
+    and if order.origins[at] is :write(write) {
+      joins(edges, order.components[write], order.components[at])
+    }
+}
+
+spec fn joins(edges: [Edge], cause: u32, effect: u32) -> Bool {
+  cause == effect or edges.has(Edge { cause, effect })
+}
