@@ -116,7 +116,7 @@ fn judge_misses(order: Order) -> (Sessions, Size?) {
   var finder = MissFinder(order), sessions = Sessions(order), first_stale: Size? = none
   by_client = misses.writes_by_client(order)
   for writer, writes in by_client {
-    invariant finder.is_for(order)
+    invariant finder.is_for(order) and sessions.is_for(order)
     invariant if first_stale is some(first) { is_stale(order.operations, first) }
     invariant every write, client in order.clients {
       every read in 0..order.size() {
@@ -129,6 +129,7 @@ fn judge_misses(order: Order) -> (Sessions, Size?) {
     spec before = first_stale
     found = finder.find(order, writer, writes)
     for done, miss in found {
+      invariant sessions.is_for(order)
       invariant if first_stale is some(first) { is_stale(order.operations, first) }
       invariant if before is some(was) { first_stale is some(first) and first <= was }
       invariant every at in 0..done { first_stale is some(first) and first <= found[at].read }

@@ -14,6 +14,8 @@ import ./order { Order }
 // `write` is the first of one client's writes that `read` missed.
 pub data Miss { read: Size, write: Size }
 
+pub spec fn Miss.is_real(self, order: Order) -> Bool { misses(order.operations, @read, @write) }
+
 // What the search needs of a read, kept together so that it doesn't jump about in memory.
 data Read { position: u32, component: u32, source: Source? }
 data Source { position: u32, component: u32, client: u32 }
@@ -42,7 +44,7 @@ pub fn MissFinder.find(edit self, order: Order, writer: Size, writes: [Size]) ->
   proved require @is_for(order) and are_writes_by(writes, writer, order)
 
   claim @is_for(order)
-  claim every miss in result { misses(order.operations, miss.read, miss.write) }
+  claim every miss in result { miss.is_real(order) }
   claim every write in writes { has_misses_of(result, order, write) }
   claim never panics
 
@@ -50,7 +52,7 @@ pub fn MissFinder.find(edit self, order: Order, writer: Size, writes: [Size]) ->
   var found = List<Miss>()
   by_key = writes.group_by(write => order.keys[write])
   for key, writes_to_key in by_key {
-    invariant every miss in found { misses(order.operations, miss.read, miss.write) }
+    invariant every miss in found { miss.is_real(order) }
     invariant every write in writes {
       _rest.has(order.keys[write]) or has_misses_of(found, order, write)
     }
@@ -107,9 +109,7 @@ fn add_misses(
   }
 
   claim (old found).is_prefix_of(found)
-  claim every at in (old found.size)..found.size {
-    misses(order.operations, found[at].read, found[at].write)
-  }
+  claim every at in (old found.size)..found.size { found[at].is_real(order) }
 
   claim every read in reads {
     every write in writes {
@@ -121,9 +121,7 @@ fn add_misses(
 
   for done, read in reads {
     invariant (old found).is_prefix_of(found)
-    invariant every at in (old found.size)..found.size {
-      misses(order.operations, found[at].read, found[at].write)
-    }
+    invariant every at in (old found.size)..found.size { found[at].is_real(order) }
 
     invariant every at in 0..done {
       every write in writes {
