@@ -26,6 +26,11 @@ pub spec fn in_order(operations: [Operation], a: Int, b: Int) -> Bool {
   a < b and same_client(operations, a, b)
 }
 
+// `later` is the same write, or a later one that its client made to that key.
+pub spec fn is_or_replaces(operations: [Operation], later: Int, write: Int) -> Bool {
+  write <= later and same_client(operations, write, later) and same_key(operations, write, later)
+}
+
 // The read returned this write's value.
 pub spec fn is_source(operations: [Operation], write: Int, read: Int) -> Bool {
   0 <= write < operations.size

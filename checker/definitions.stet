@@ -115,3 +115,52 @@ pub spec fn is_older(operations: [Operation], a: Int, b: Int) -> Bool {
   if same_client(operations, a, b) { return in_order(operations, a, b) }
   leads_to(operations, a, b) and not leads_to(operations, b, a)
 }
+
+// A session guarantee only owes a read the writes that lead to it.
+pub proof fn owed_write_leads_to_read(
+  operations: [Operation],
+  read: Int,
+  write: Int,
+  guarantee: Guarantee,
+) {
+  about is_owed(operations, read, write, guarantee)
+  claim if is_owed(operations, read, write, guarantee) { leads_to(operations, write, read) }
+
+  prove every at in 0..operations.size {
+    every seen in 0..operations.size {
+      if had_read(operations, at, seen) { leads_to(operations, seen, at) }
+    }
+  } by {
+    read_write_leads_on(operations, at, seen)
+  }
+
+  prove every later in 0..operations.size {
+    if in_order(operations, write, later) { leads_to(operations, write, later) }
+  }
+}
+
+proof fn read_write_leads_on(operations: [Operation], at: Int, write: Int) {
+  claim if had_read(operations, at, write) { leads_to(operations, write, at) }
+
+  prove every read in 0..operations.size {
+    if in_order(operations, read, at) and is_source(operations, write, read) {
+      leads_to(operations, write, at)
+    }
+  } by {
+    causes.link_leads(operations, write, read)
+    causes.link_leads(operations, read, at)
+  }
+}
+
+// Causal consistency is broken exactly when some other guarantee is.
+pub proof fn overall_verdict_follows(operations: [Operation]) {
+  claim every guarantee: Guarantee {
+    if is_broken(operations, guarantee) { is_broken(operations, :causal_consistency) }
+  }
+
+  claim if is_broken(operations, :causal_consistency) {
+    is_broken(operations, :no_invented_values)
+      or is_broken(operations, :no_cycles)
+      or is_broken(operations, :no_stale_reads)
+  }
+}

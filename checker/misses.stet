@@ -4,7 +4,7 @@
 // Vector clocks would need a number for each client at each operation. This takes one writer at a
 // time instead, so it does the same work in memory that doesn't grow with the number of clients.
 
-import ./causes { is_write }
+import ./causes { is_or_replaces, is_write }
 import ./definitions { misses }
 import ./horizons {
   Edge, Horizon, are_edges, are_horizons, edges_by_effect, find_horizons, is_session,
@@ -15,6 +15,11 @@ import ./order { Order }
 pub data Miss { read: Size, write: Size }
 
 pub spec fn Miss.is_real(self, order: Order) -> Bool { misses(order.operations, @read, @write) }
+
+// A Miss stands for its client's later writes to that key too.
+pub spec fn Miss.covers(self, order: Order, write: Int) -> Bool {
+  is_write(order.operations, write) and is_or_replaces(order.operations, write, @write)
+}
 
 // What the search needs of a read, kept together so that it doesn't jump about in memory.
 data Read { position: u32, component: u32, source: Source? }
@@ -87,11 +92,7 @@ pub spec fn has_misses_of(found: [Miss], order: Order, write: Int) -> Bool {
 }
 
 spec fn has_miss(found: [Miss], order: Order, read: Int, write: Int) -> Bool {
-  any miss in found {
-    miss.read == read
-      and miss.write <= write
-      and causes.same_client(order.operations, miss.write, write)
-  }
+  any miss in found { miss.read == read and miss.covers(order, write) }
 }
 
 fn add_misses(

@@ -1,6 +1,6 @@
 // What the clients read of each other's writes.
 
-import ./causes { in_order, is_source, is_write, same_client, same_key }
+import ./causes { in_order, is_or_replaces, is_source, is_write, same_key }
 import ./definitions { had_read }
 import ./history { Operation }
 import ./order { Order }
@@ -176,11 +176,6 @@ pub fn Seen.relays_of(self, order: ProofOnly<Order>, writer: Size, key: Size) ->
   }
 
   @relays.get((writer, key)) else []
-}
-
-// `later` is the same write, or a later one that its client made to that key.
-pub spec fn is_or_replaces(operations: [Operation], later: Int, write: Int) -> Bool {
-  write <= later and same_client(operations, write, later) and same_key(operations, write, later)
 }
 
 pub spec fn is_real(sighting: Sighting, order: Order) -> Bool {

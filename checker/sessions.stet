@@ -1,6 +1,11 @@
 // The session guarantees. Each rules out the stale reads whose chains have a certain shape.
 
+import ./causes { in_order, same_client }
 import ./chains { Chains }
+import ./definitions {
+  had_read, is_behind, is_broken, is_owed, saw_later_write, saw_reply, went_back_in_session,
+  went_back_to_post,
+}
 import ./misses { Miss }
 import ./order { Order }
 import ./report { Guarantee }
@@ -14,10 +19,70 @@ data Breach { chain: List<Size>, read_of_source: Size? = none }
 
 fn Breach.read(self) -> Size { @chain[@chain.size - 1] }
 
+spec fn Breach.is_of(self, guarantee: Guarantee, order: Order) -> Bool {
+  @chain.size >= 2
+    and is_behind(order.operations, @read(), @chain[0])
+    and is_owed(order.operations, @read(), @chain[0], guarantee)
+}
+
 // Is given every miss, in any order, and keeps the first read that breaks each guarantee.
 pub type Sessions { seen: Seen, breaches: Map<Guarantee, Breach> = Map() }
 
-pub spec fn Sessions.is_for(self, order: Order) -> Bool { @seen.is_for(order) }
+pub spec fn Sessions.is_for(self, order: Order) -> Bool {
+  @seen.is_for(order) and every guarantee, breach in @breaches { breach.is_of(guarantee, order) }
+}
+
+// It knows that this read, or an earlier one, breaks the guarantee.
+spec fn Sessions.has_caught(self, read: Int, guarantee: Guarantee) -> Bool {
+  @breaches.get(guarantee) is some(breach)
+    and breach.chain.last() is some(caught)
+    and caught <= read
+}
+
+pub spec fn Sessions.improves_on(self, before: Sessions) -> Bool {
+  every guarantee, breach in before.breaches {
+    if breach.chain.last() is some(read) { @has_caught(read, guarantee) }
+  }
+}
+
+// It has caught each guarantee that the read broke by missing this write.
+pub spec fn Sessions.has_judged(self, order: Order, read: Int, write: Int) -> Bool {
+  every guarantee: Guarantee {
+    if is_behind(order.operations, read, write)
+        and is_owed(order.operations, read, write, guarantee) {
+      @has_caught(read, guarantee)
+    }
+  }
+}
+
+pub spec fn Sessions.has_judged_miss(self, order: Order, miss: Miss) -> Bool {
+  every write in 0..order.size() {
+    if miss.covers(order, write) { @has_judged(order, miss.read, write) }
+  }
+}
+
+pub spec fn Sessions.is_finished(self, order: Order) -> Bool {
+  @is_for(order) and every write in 0..order.size() {
+    every read in 0..order.size() {
+      if definitions.misses(order.operations, read, write) { @has_judged(order, read, write) }
+    }
+  }
+}
+
+// A write that the miss stands for breaks the guarantee.
+spec fn is_breach(guarantee: Guarantee, order: Order, miss: Miss) -> Bool {
+  any write in 0..order.size() {
+    miss.covers(order, write) and is_owed(order.operations, miss.read, write, guarantee)
+  }
+}
+
+spec fn is_about(breach: Breach?, guarantee: Guarantee, order: Order, miss: Miss) -> Bool {
+  if breach is some(found) {
+    found.is_of(guarantee, order) and found.read() == miss.read
+  } else {
+    true
+  }
+}
 
 pub fn Sessions.new(order: Order) -> Sessions {
   claim result.is_for(order)
@@ -28,7 +93,7 @@ pub fn Sessions.new(order: Order) -> Sessions {
 pub fn Sessions.judge(edit self, order: Order, miss: Miss) {
   proved require @is_for(order) and miss.is_real(order)
 
-  claim @is_for(order)
+  claim @is_for(order) and @improves_on(old self) and @has_judged_miss(order, miss)
 
   @consider(:read_your_writes, order, miss)
   @consider(:monotonic_reads, order, miss)
@@ -39,7 +104,8 @@ pub fn Sessions.judge(edit self, order: Order, miss: Miss) {
 fn Sessions.consider(edit self, guarantee: Guarantee, order: Order, miss: Miss) {
   proved require @is_for(order) and miss.is_real(order)
 
-  claim @is_for(order)
+  claim @is_for(order) and @improves_on(old self)
+  claim if is_breach(guarantee, order, miss) { @has_caught(miss.read, guarantee) }
 
   if @breaches.get(guarantee) is some(known) and known.read() <= miss.read { return }
   if find_breach(guarantee, order, @seen, miss) is some(breach) { @breaches[guarantee] = breach }
@@ -47,6 +113,9 @@ fn Sessions.consider(edit self, guarantee: Guarantee, order: Order, miss: Miss) 
 
 fn find_breach(guarantee: Guarantee, order: Order, seen: Seen, miss: Miss) -> Breach? {
   proved require seen.is_for(order) and miss.is_real(order)
+
+  claim is_about(result, guarantee, order, miss)
+  claim if is_breach(guarantee, order, miss) { result is not none }
 
   match guarantee {
     :read_your_writes => missed_own_write(order, miss)
@@ -60,6 +129,11 @@ fn find_breach(guarantee: Guarantee, order: Order, seen: Seen, miss: Miss) -> Br
 }
 
 pub fn Sessions.finding(self, order: Order, guarantee: Guarantee) -> Finding? {
+  proved require @is_finished(order)
+    and guarantee is :read_your_writes | :monotonic_reads | :monotonic_writes | :writes_follow_reads
+
+  claim (result is none) == not is_broken(order.operations, guarantee)
+
   @breaches.get(guarantee)?.explain(order)
 }
 
@@ -82,6 +156,13 @@ fn missed_own_write(order: Order, miss: Miss) -> Breach? {
 fn read_backward(order: Order, seen: Seen, miss: Miss) -> Breach? {
   proved require seen.is_for(order) and miss.is_real(order)
 
+  claim is_about(result, :monotonic_reads, order, miss)
+  claim every write in 0..order.size() {
+    if miss.covers(order, write) and had_read(order.operations, miss.read, write) {
+      result is not none
+    }
+  }
+
   earlier = try seen.furthest_at_key(order, miss.read, order.clients[miss.write])
   if earlier.write < miss.write { return none }
   Breach { chain: [earlier.write, earlier.read, miss.read] }
@@ -90,6 +171,13 @@ fn read_backward(order: Order, seen: Seen, miss: Miss) -> Breach? {
 // The client read backward, from one of a writer's values to an earlier one.
 fn writes_reversed(order: Order, seen: Seen, miss: Miss) -> Breach? {
   proved require seen.is_for(order) and miss.is_real(order)
+
+  claim is_about(result, :monotonic_writes, order, miss)
+  claim every write in 0..order.size() {
+    if miss.covers(order, write) and went_back_in_session(order.operations, miss.read, write) {
+      result is not none
+    }
+  }
 
   :write(source) = order.origins[miss.read] else return none
   if order.clients[source] != order.clients[miss.write] { return none }
@@ -100,6 +188,13 @@ fn writes_reversed(order: Order, seen: Seen, miss: Miss) -> Breach? {
 fn missed_earlier_write(order: Order, seen: Seen, miss: Miss) -> Breach? {
   proved require seen.is_for(order) and miss.is_real(order)
 
+  claim is_about(result, :monotonic_writes, order, miss)
+  claim every write in 0..order.size() {
+    if miss.covers(order, write) and saw_later_write(order.operations, miss.read, write) {
+      result is not none
+    }
+  }
+
   later = try seen.furthest_before(order, miss.read, order.clients[miss.write])
   if later.write <= miss.write { return none }
   Breach { chain: [miss.write, later.write, later.read, miss.read] }
@@ -108,6 +203,13 @@ fn missed_earlier_write(order: Order, seen: Seen, miss: Miss) -> Breach? {
 // The client read backward, from a write to a value that its writer had read before making it.
 fn read_and_write_reversed(order: Order, seen: Seen, miss: Miss) -> Breach? {
   proved require seen.is_for(order) and miss.is_real(order)
+
+  claim is_about(result, :writes_follow_reads, order, miss)
+  claim every write in 0..order.size() {
+    if miss.covers(order, write) and went_back_to_post(order.operations, miss.read, write) {
+      result is not none
+    }
+  }
 
   :write(source) = order.origins[miss.read] else return none
   read_of_source = try seen.first_read(proof_only(order), order.clients[miss.write], source)
@@ -119,6 +221,13 @@ fn read_and_write_reversed(order: Order, seen: Seen, miss: Miss) -> Breach? {
 // later one that its writer made to that key.
 fn missed_what_writer_read(order: Order, seen: Seen, miss: Miss) -> Breach? {
   proved require seen.is_for(order) and miss.is_real(order)
+
+  claim is_about(result, :writes_follow_reads, order, miss)
+  claim every write in 0..order.size() {
+    if miss.covers(order, write) and saw_reply(order.operations, miss.read, write) {
+      result is not none
+    }
+  }
 
   for relay in seen.relays_of(
     proof_only(order),

@@ -1,0 +1,130 @@
+// Runs the searches, and checks each witness that they find.
+
+import ./causes
+import ./definitions { is_broken, is_first_to_break, is_stale }
+import ./evidence { is_against, is_evidence }
+import ./history { Operation }
+import ./misses { MissFinder }
+import ./order { Order }
+import ./report { Guarantee, Violation }
+import ./sessions { Sessions }
+import ./stale
+import ./witness { Finding, Witness }
+
+// Finds the violation of each guarantee but causal consistency.
+pub fn find_violations(operations: [Operation], order: Order) -> List<Violation> {
+  proved require order.operations == operations
+
+  claim every violation in result {
+    violation.guarantee is not :causal_consistency
+      and is_evidence(violation.witness, operations)
+      and is_against(violation.witness, violation.guarantee)
+  }
+
+  claim every guarantee: Guarantee {
+    if guarantee is not :causal_consistency {
+      result.any(violation => violation.guarantee == guarantee) == is_broken(operations, guarantee)
+    }
+  }
+
+  (sessions, first_stale) = judge_misses(order)
+  var violations = List<Violation>()
+  for done, guarantee in Guarantee.all {
+    invariant every violation in violations {
+      violation.guarantee is not :causal_consistency
+        and is_evidence(violation.witness, operations)
+        and is_against(violation.witness, violation.guarantee)
+    }
+
+    invariant every each: Guarantee {
+      if each is not :causal_consistency {
+        violations.any(violation => violation.guarantee == each)
+          == (Int(each) < done and is_broken(operations, each))
+      }
+    }
+
+    finding = find(guarantee, order, sessions, first_stale) else continue
+    violations.push(Violation {
+      guarantee,
+      witness: checked_witness(finding, guarantee, operations, order),
+    })
+  }
+
+  violations
+}
+
+// Shows every miss to the session guarantees, and finds the first stale read.
+fn judge_misses(order: Order) -> (Sessions, Size?) {
+  claim result.0.is_finished(order)
+  claim is_first_to_break(result.1, order.operations, :no_stale_reads)
+
+  var finder = MissFinder(order), sessions = Sessions(order), first_stale: Size? = none
+  by_client = misses.writes_by_client(order)
+  for writer, writes in by_client {
+    invariant finder.is_for(order) and sessions.is_for(order)
+    invariant if first_stale is some(first) { is_stale(order.operations, first) }
+    invariant every write, client in order.clients {
+      every read in 0..order.size() {
+        if definitions.misses(order.operations, read, write) and not _rest.has(client) {
+          sessions.has_judged(order, read, write) and first_stale is some(first) and first <= read
+        }
+      }
+    }
+
+    spec before = first_stale
+    spec judged = sessions
+    found = finder.find(order, writer, writes)
+    for done, miss in found {
+      invariant sessions.is_for(order) and sessions.improves_on(judged)
+      invariant every at in 0..done { sessions.has_judged_miss(order, found[at]) }
+      invariant if first_stale is some(first) { is_stale(order.operations, first) }
+      invariant if before is some(was) { first_stale is some(first) and first <= was }
+      invariant every at in 0..done { first_stale is some(first) and first <= found[at].read }
+
+      sessions.judge(order, miss)
+      first_stale = min(first_stale else miss.read, miss.read)
+    }
+
+    prove every write, client in order.clients {
+      if client == writer and causes.is_write(order.operations, write) {
+        writes.has(write) and misses.has_misses_of(found, order, write)
+      }
+    }
+  }
+
+  (sessions, first_stale)
+}
+
+fn find(guarantee: Guarantee, order: Order, sessions: Sessions, first_stale: Size?) -> Finding? {
+  proved require sessions.is_finished(order)
+  proved require is_first_to_break(first_stale, order.operations, :no_stale_reads)
+
+  claim if guarantee is not :causal_consistency {
+    (result is none) == not is_broken(order.operations, guarantee)
+  }
+
+  claim if guarantee is :causal_consistency { result is none }
+
+  match guarantee {
+    :read_your_writes | :monotonic_reads | :monotonic_writes | :writes_follow_reads =>
+      sessions.finding(order, guarantee)
+    :no_invented_values => order.find_invented_value()
+    :no_cycles => order.find_cycle()
+    :no_stale_reads => first_stale.map(read => stale.explain(order, read))
+    :causal_consistency => none  // It follows from the others.
+  }
+}
+
+fn checked_witness(
+  finding: Finding,
+  guarantee: Guarantee,
+  operations: [Operation],
+  order: Order,
+) -> Witness {
+  claim is_evidence(result, operations) and is_against(result, guarantee)
+
+  found = finding.witness(operations, order.origins)
+  if not is_evidence(found, operations) { panic("a search made a false witness") }
+  if not is_against(found, guarantee) { panic("a search blamed the wrong guarantee") }
+  found
+}
