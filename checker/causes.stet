@@ -42,6 +42,13 @@ pub spec fn is_link(operations: [Operation], a: Int, b: Int) -> Bool {
   in_order(operations, a, b) or is_source(operations, a, b)
 }
 
+// Each of these positions links to the next.
+pub spec fn is_path(operations: [Operation], chain: [Size]) -> Bool {
+  chain.size > 0
+    and (every at in chain { at < operations.size })
+    and every step in 1..chain.size { is_link(operations, chain[step - 1], chain[step]) }
+}
+
 // A chain of at least one link and at most this many goes from `a` to `b`.
 pub spec fn leads_within(operations: [Operation], a: Int, b: Int, links: Int) -> Bool {
   opaque

@@ -2,7 +2,9 @@
 // and each link is either one client's own order or a read of a write.
 
 import graph { Graph }
-import ./causes { in_order, is_link, is_or_leads_to, is_source, leads_to, same_client, same_key }
+import ./causes {
+  in_order, is_link, is_or_leads_to, is_source, is_write, leads_to, same_client, same_key,
+}
 import ./chains { Chains }
 import ./components { Causes, components_of }
 import ./definitions { is_broken }
@@ -311,6 +313,16 @@ proof fn session_passes_on(
 pub fn Order.size(self) -> Size { @origins.size }
 
 pub fn Order.writes_to_key_of(self, read: Size) -> List<Size> {
+  proved require read < @size()
+
+  claim every write in result {
+    is_write(@operations, write) and same_key(@operations, read, write)
+  }
+
+  claim every write in 0..@size() {
+    if is_write(@operations, write) and same_key(@operations, read, write) { result.has(write) }
+  }
+
   var writes = List<Size>()
   for position, origin in @origins {
     if origin is :own and @keys[position] == @keys[read] { writes.push(position) }

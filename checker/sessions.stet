@@ -134,11 +134,13 @@ pub fn Sessions.finding(self, order: Order, guarantee: Guarantee) -> Finding? {
 
   claim (result is none) == not is_broken(order.operations, guarantee)
 
-  @breaches.get(guarantee)?.explain(order)
+  @breaches.get(guarantee)?.explain(order, proof_only(guarantee))
 }
 
 // If the read returned a value, this adds the chain that shows it to be the older one.
-fn Breach.explain(self, order: Order) -> Finding {
+fn Breach.explain(self, order: Order, guarantee: ProofOnly<Guarantee>) -> Finding {
+  proved require @is_of(guarantee, order)
+
   :write(source) = order.origins[@read()]
     else return Finding { anomaly: :missed_write, chain: @chain }
 

@@ -1,10 +1,14 @@
 // Explains a stale read by the shortest chain that shows it.
 
 import ./chains { Chains, Start }
+import ./causes { leads_to }
+import ./definitions { is_behind, is_stale }
 import ./order { Order }
 import ./witness { Finding }
 
 pub fn explain(order: Order, read: Size) -> Finding {
+  proved require is_stale(order.operations, read)
+
   writes = order.writes_to_key_of(read)
   :write(source) = order.origins[read] else {
     starts = writes.map(position => Start { position, links: 0 })
@@ -14,7 +18,20 @@ pub fn explain(order: Order, read: Size) -> Finding {
   // The chain has to pass through a newer write, so a second search goes on from all of those.
   from_source = Chains(order, source)
   var starts = List<Start>()
-  for write in writes {
+  for done, write in writes {
+    invariant starts.size <= done
+    invariant every start in starts {
+      start.position < order.size()
+        and is_behind(order.operations, read, start.position)
+        and from_source.links_to(start.position) == start.links
+    }
+
+    invariant every at in 0..done {
+      if is_behind(order.operations, read, writes[at]) {
+        any start in starts { start.position == writes[at] }
+      }
+    }
+
     links = from_source.links_to(write) else continue
     if is_newer(order, write, source) { starts.push(Start { position: write, links }) }
   }
