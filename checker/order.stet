@@ -8,8 +8,8 @@ import ./causes {
 import ./chains { Chains }
 import ./components { Causes, components_of }
 import ./definitions { is_broken }
+import ./finding { Finding }
 import ./history { Operation, Origin, are_origins, has_duplicates, max_operations }
-import ./witness { Finding }
 
 pub type Order {
   pub readonly operations: ProofOnly<List<Operation>>,
@@ -41,7 +41,7 @@ pub type Order {
   claim are_readers(@readers, @origins)
   claim are_components(@components, @operations)
 
-spec fn are_all_sources(origins: [Origin], operations: [Operation]) -> Bool {
+pub spec fn are_all_sources(origins: [Origin], operations: [Operation]) -> Bool {
   every read, origin in origins {
     every write in 0..operations.size {
       if is_source(operations, write, read) { origin is :write(source) and source == write }
@@ -333,6 +333,7 @@ pub fn Order.writes_to_key_of(self, read: Size) -> List<Size> {
 
 pub fn Order.find_invented_value(self) -> Finding? {
   claim (result is none) == not is_broken(@operations, :no_invented_values)
+  claim if result is some(found) { found.is_sound(:no_invented_values, @operations) }
 
   Finding { anomaly: :invented_value, chain: [try @origins.find(:invented)] }
 }
@@ -340,6 +341,8 @@ pub fn Order.find_invented_value(self) -> Finding? {
 // Finds the first read that leads to the write that it read, and a shortest cycle through the two.
 pub fn Order.find_cycle(self) -> Finding? {
   claim (result is none) == not is_broken(@operations, :no_cycles)
+  claim if result is some(found) { found.is_sound(:no_cycles, @operations) }
+  claim never panics
 
   for read, origin in @origins {
     if origin is :write(write) and @components[write] == @components[read] {

@@ -1,21 +1,23 @@
 // The session guarantees. Each rules out the stale reads whose chains have a certain shape.
 
-import ./causes { in_order, same_client }
+import ./causes { is_path, is_source }
 import ./chains { Chains }
 import ./definitions {
   had_read, is_behind, is_broken, is_owed, saw_later_write, saw_reply, went_back_in_session,
   went_back_to_post,
 }
+import ./finding { Finding, has_links_of }
+import ./history { Operation }
 import ./misses { Miss }
 import ./order { Order }
 import ./report { Guarantee }
 import ./seen { Seen }
 import ./stale
-import ./witness { Finding }
 
 // A chain from a missed write to the read that missed it, in the shape that a guarantee forbids.
-// `read_of_source` is a read that the witness has to take on its way to that write.
-data Breach { chain: List<Size>, read_of_source: Size? = none }
+// If that shape begins at the older write that the read returned, `lead_in` has the steps from
+// there.
+data Breach { chain: List<Size>, lead_in: List<Size> = [] }
 
 fn Breach.read(self) -> Size { @chain[@chain.size - 1] }
 
@@ -23,6 +25,18 @@ spec fn Breach.is_of(self, guarantee: Guarantee, order: Order) -> Bool {
   @chain.size >= 2
     and is_behind(order.operations, @read(), @chain[0])
     and is_owed(order.operations, @read(), @chain[0], guarantee)
+    and @has_shape_of(guarantee, order.operations)
+}
+
+spec fn Breach.has_shape_of(self, guarantee: Guarantee, operations: [Operation]) -> Bool {
+  whole = @lead_in + @chain
+  is_path(operations, whole)
+    and has_links_of(guarantee, operations, whole, 0)
+    and if @lead_in.first() is some(source) {
+      @chain.size == 3
+        and is_source(operations, source, @chain[2])
+        and guarantee is :monotonic_writes | :writes_follow_reads
+    }
 }
 
 // Is given every miss, in any order, and keeps the first read that breaks each guarantee.
@@ -133,6 +147,7 @@ pub fn Sessions.finding(self, order: Order, guarantee: Guarantee) -> Finding? {
     and guarantee is :read_your_writes | :monotonic_reads | :monotonic_writes | :writes_follow_reads
 
   claim (result is none) == not is_broken(order.operations, guarantee)
+  claim if result is some(found) { found.is_sound(guarantee, order.operations) }
 
   @breaches.get(guarantee)?.explain(order, proof_only(guarantee))
 }
@@ -141,11 +156,17 @@ pub fn Sessions.finding(self, order: Order, guarantee: Guarantee) -> Finding? {
 fn Breach.explain(self, order: Order, guarantee: ProofOnly<Guarantee>) -> Finding {
   proved require @is_of(guarantee, order)
 
+  claim result.is_sound(guarantee, order.operations)
+  claim never panics
+
   :write(source) = order.origins[@read()]
     else return Finding { anomaly: :missed_write, chain: @chain }
 
-  if @read_of_source is some(read) { return stale.overwritten([source, read, @chain[0]], @chain) }
-  stale.overwritten(Chains(order, source).to(@chain[0]), @chain)
+  if @lead_in.is_empty() {
+    return stale.overwritten(Chains(order, source).to(@chain[0]), @chain)
+  }
+
+  Finding { anomaly: :overwritten_value(@lead_in.size), chain: @lead_in + @chain }
 }
 
 // The client made the write itself.
@@ -159,6 +180,10 @@ fn read_backward(order: Order, seen: Seen, miss: Miss) -> Breach? {
   proved require seen.is_for(order) and miss.is_real(order)
 
   claim is_about(result, :monotonic_reads, order, miss)
+  claim if result is some(found) {
+    found.lead_in.is_empty() and miss.covers(order, found.chain[0])
+  }
+
   claim every write in 0..order.size() {
     if miss.covers(order, write) and had_read(order.operations, miss.read, write) {
       result is not none
@@ -183,7 +208,7 @@ fn writes_reversed(order: Order, seen: Seen, miss: Miss) -> Breach? {
 
   :write(source) = order.origins[miss.read] else return none
   if order.clients[source] != order.clients[miss.write] { return none }
-  read_backward(order, seen, miss)
+  Breach { ..try read_backward(order, seen, miss), lead_in: [source] }
 }
 
 // The client had read something that the missed write's client wrote after it.
@@ -216,7 +241,8 @@ fn read_and_write_reversed(order: Order, seen: Seen, miss: Miss) -> Breach? {
   :write(source) = order.origins[miss.read] else return none
   read_of_source = try seen.first_read(proof_only(order), order.clients[miss.write], source)
   backward = try read_backward(order, seen, miss)
-  if read_of_source < backward.chain[0] { Breach { ..backward, read_of_source } } else { none }
+  if read_of_source >= backward.chain[0] { return none }
+  Breach { ..backward, lead_in: [source, read_of_source] }
 }
 
 // The client had read something that was written by a client who had read the missed write, or a

@@ -3,11 +3,14 @@
 import ./chains { Chains, Start }
 import ./causes { leads_to }
 import ./definitions { is_behind, is_stale }
+import ./finding { Finding }
 import ./order { Order }
-import ./witness { Finding }
 
 pub fn explain(order: Order, read: Size) -> Finding {
   proved require is_stale(order.operations, read)
+
+  claim result.is_sound(:no_stale_reads, order.operations)
+  claim never panics
 
   writes = order.writes_to_key_of(read)
   :write(source) = order.origins[read] else {
@@ -49,6 +52,8 @@ fn is_newer(order: Order, write: Size, source: Size) -> Bool {
 
 // Joins a chain from a write to its overwrite with one from there to a read of the first write.
 pub fn overwritten(to_overwrite: [Size], to_read: [Size]) -> Finding {
+  proved require to_overwrite.size > 0 and to_overwrite.last() == to_read.first()
+
   overwrite = to_overwrite.size - 1
   Finding { anomaly: :overwritten_value(overwrite), chain: to_overwrite[..overwrite] + to_read }
 }

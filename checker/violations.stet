@@ -3,13 +3,14 @@
 import ./causes
 import ./definitions { is_broken, is_first_to_break, is_stale }
 import ./evidence { is_against, is_evidence }
+import ./finding { Finding }
 import ./history { Operation }
 import ./misses { MissFinder }
 import ./order { Order }
 import ./report { Guarantee, Violation }
 import ./sessions { Sessions }
 import ./stale
-import ./witness { Finding, Witness }
+import ./witness { Witness }
 
 // Finds the violation of each guarantee but causal consistency.
 pub fn find_violations(operations: [Operation], order: Order) -> List<Violation> {
@@ -104,6 +105,8 @@ fn find(guarantee: Guarantee, order: Order, sessions: Sessions, first_stale: Siz
   }
 
   claim if guarantee is :causal_consistency { result is none }
+  claim if result is some(found) { found.is_sound(guarantee, order.operations) }
+  claim never panics
 
   match guarantee {
     :read_your_writes | :monotonic_reads | :monotonic_writes | :writes_follow_reads =>
@@ -121,7 +124,10 @@ fn checked_witness(
   operations: [Operation],
   order: Order,
 ) -> Witness {
+  proved require order.operations == operations and finding.is_sound(guarantee, operations)
+
   claim is_evidence(result, operations) and is_against(result, guarantee)
+  claim never panics
 
   found = finding.witness(operations, order.origins)
   if not is_evidence(found, operations) { panic("a search made a false witness") }

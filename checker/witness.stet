@@ -1,6 +1,6 @@
 // The chain of operations that shows a violation.
 
-import ./history { Operation, Origin }
+import ./history { Operation }
 
 // Why a step comes after the one before it: the same client made it later, or it read that write.
 pub type Link = client_order | read_of_write
@@ -55,21 +55,4 @@ fn Witness.summary(self) -> Text {
     :overwritten_value(overwrite) =>
       "#{last} reads the value of #{first}, which #{@steps[overwrite].position} had overwritten"
   }
-}
-
-// A witness as the searches find it, with only the positions of its operations.
-pub data Finding { anomaly: Anomaly, chain: List<Size> }
-
-pub fn Finding.witness(self, operations: [Operation], origins: [Origin]) -> Witness {
-  var steps = List<Step>()
-  for position in @chain {
-    link = steps.last().map(previous => link_from(previous.position, origins[position]))
-    steps.push(Step { link, position, operation: operations[position] })
-  }
-
-  Witness { anomaly: @anomaly, steps }
-}
-
-fn link_from(previous: Size, origin: Origin) -> Link {
-  if origin == :write(previous) { :read_of_write } else { :client_order }
 }
