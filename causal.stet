@@ -40,6 +40,9 @@ pub fn read(client: Str, key: Str, take value: Text?) -> Operation {
 pub fn check(operations: [Operation]) -> Report fails DuplicateValue {
   require operations.size <= history.max_operations
 
+  claim never panics
+  claim terminates
+
   claim fails == history.has_duplicates(operations)
   claim if fails duplicate { history.names_two_writes(duplicate, operations) }
   claim if succeeds {

@@ -47,6 +47,8 @@ fn writes_by_value(operations: [Operation]) -> Map<Text, Size> {
 }
 
 fn origin_of(operation: Operation, operations: [Operation], writes: Map<Text, Size>) -> Origin {
+  proved require every _, write in writes { write < operations.size }
+
   :read(returned) = operation.action else return :own
   value = returned else return :nothing
   write = writes.get(value) else return :invented
