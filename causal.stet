@@ -3,7 +3,7 @@
 
 pub module
 
-import ./checker/definitions { is_broken }
+import ./checker/definitions { has_best_witness, is_broken }
 import ./checker/evidence { is_against, is_evidence }
 import ./checker/history
 import ./checker/order { Order }
@@ -43,15 +43,11 @@ pub fn check(operations: [Operation]) -> Report fails DuplicateValue {
   claim never panics
   claim terminates
 
+  // A history is refused exactly when it writes a value twice.
   claim fails == history.has_duplicates(operations)
   claim if fails duplicate { history.names_two_writes(duplicate, operations) }
-  claim if succeeds {
-    every violation in result.violations {
-      is_evidence(violation.witness, operations)
-        and is_against(violation.witness, violation.guarantee)
-    }
-  }
 
+  // Each verdict is the one that checker/definitions.stet gives.
   claim if succeeds {
     every guarantee: Guarantee {
       result.holds(guarantee) == not is_broken(operations, guarantee)
@@ -60,6 +56,30 @@ pub fn check(operations: [Operation]) -> Report fails DuplicateValue {
 
   claim if succeeds {
     result.holds(:causal_consistency) == result.violations.is_empty()
+  }
+
+  claim if succeeds { report.are_in_order(result.violations) }
+
+  // A witness is a real chain, which shows that its own guarantee is broken.
+  claim if succeeds {
+    every violation in result.violations {
+      is_evidence(violation.witness, operations)
+        and is_against(violation.witness, violation.guarantee)
+    }
+  }
+
+  // It's for the first read that breaks that guarantee, and takes no detours.
+  claim if succeeds {
+    every violation in result.violations {
+      violation.guarantee is :causal_consistency or has_best_witness(violation, operations)
+    }
+  }
+
+  // Causal consistency gets the shortest of the other witnesses.
+  claim if succeeds and result.verdict(:causal_consistency) is :violated(witness) {
+    (any other in result.violations {
+      other.guarantee is not :causal_consistency and other.witness == witness
+    }) and every other in result.violations { witness.steps.size <= other.witness.steps.size }
   }
 
   order = Order(operations, history.link_reads(operations))

@@ -1,8 +1,11 @@
 // What each guarantee means, in terms of the history alone. The claims compare `check` with these.
 
-import ./causes { finds_nothing, in_order, is_source, is_write, leads_to, same_client, same_key }
+import ./causes {
+  finds_nothing, in_order, is_source, is_write, leads_to, leads_within, same_client, same_key,
+}
 import ./history { Operation, is_invented }
-import ./report { Guarantee }
+import ./report { Guarantee, Violation }
+import ./witness { Anomaly }
 
 pub spec fn is_broken(operations: [Operation], guarantee: Guarantee) -> Bool {
   opaque
@@ -114,6 +117,63 @@ pub spec fn is_behind(operations: [Operation], read: Int, write: Int) -> Bool {
 pub spec fn is_older(operations: [Operation], a: Int, b: Int) -> Bool {
   if same_client(operations, a, b) { return in_order(operations, a, b) }
   leads_to(operations, a, b) and not leads_to(operations, b, a)
+}
+
+pub spec fn has_best_witness(violation: Violation, operations: [Operation]) -> Bool {
+  chain = violation.witness.steps.map(step => step.position)
+  is_best_chain(operations, violation.guarantee, violation.witness.anomaly, chain)
+}
+
+// A witness with these positions is for the first read that breaks the guarantee, and is short.
+pub spec fn is_best_chain(
+  operations: [Operation],
+  guarantee: Guarantee,
+  anomaly: Anomaly,
+  chain: [Size],
+) -> Bool {
+  opaque
+  read = chain.get(if anomaly is :cycle { 1 } else { chain.size - 1 }) else return false
+  is_first_to_break(read, operations, guarantee) and match anomaly {
+    :invented_value => true
+    :cycle => is_source(operations, chain[0], read)
+      and has_no_chain_below(operations, read, chain[0], chain.size - 2)
+    :missed_write => guarantee is not :no_stale_reads or every write in 0..operations.size {
+      if is_behind(operations, read, write) {
+        has_no_chain_below(operations, write, read, chain.size - 1)
+      }
+    }
+    :overwritten_value(overwrite) => overwrite < chain.size
+      and is_behind(operations, read, chain[overwrite])
+      and if guarantee is :no_stale_reads {
+        has_no_overwrite_below(operations, chain[0], read, chain.size - 1)
+      } else {
+        // The rest of the chain has the few links that the guarantee is about.
+        overwrite <= 2 or has_no_chain_below(operations, chain[0], chain[overwrite], overwrite)
+      }
+  }
+}
+
+// No chain from `a` to `b` has fewer links than this.
+pub spec fn has_no_chain_below(operations: [Operation], a: Int, b: Int, least: Int) -> Bool {
+  every links: Size {
+    if leads_within(operations, a, b, links) { links >= least }
+  }
+}
+
+// No chain from a write to a read of it, by way of a newer write, has fewer links than this.
+pub spec fn has_no_overwrite_below(
+  operations: [Operation],
+  source: Int,
+  read: Int,
+  least: Int,
+) -> Bool {
+  every write in 0..operations.size {
+    every links: Size {
+      if is_behind(operations, read, write) and leads_within(operations, source, write, links) {
+        has_no_chain_below(operations, write, read, least - links)
+      }
+    }
+  }
 }
 
 // A session guarantee only owes a read the writes that lead to it.

@@ -1,7 +1,7 @@
 // A witness as the searches find it, with only the positions of its operations.
 
 import ./causes { finds_nothing, is_path, is_source, is_write, same_key }
-import ./definitions { reads_invention }
+import ./definitions { is_best_chain, reads_invention }
 import ./evidence { is_against, is_evidence }
 import ./history { Operation, Origin, are_origins }
 import ./order { are_all_sources }
@@ -42,6 +42,10 @@ pub fn Finding.witness(self, operations: [Operation], origins: [Origin]) -> Witn
 
 fn link_from(previous: Size, origin: Origin) -> Link {
   if origin == :write(previous) { :read_of_write } else { :client_order }
+}
+
+pub spec fn Finding.is_best(self, guarantee: Guarantee, operations: [Operation]) -> Bool {
+  is_best_chain(operations, guarantee, @anomaly, @chain)
 }
 
 // Its witness will pass the checks in evidence.stet.

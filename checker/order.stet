@@ -334,6 +334,7 @@ pub fn Order.writes_to_key_of(self, read: Size) -> List<Size> {
 pub fn Order.find_invented_value(self) -> Finding? {
   claim (result is none) == not is_broken(@operations, :no_invented_values)
   claim if result is some(found) { found.is_sound(:no_invented_values, @operations) }
+  claim if result is some(found) { found.is_best(:no_invented_values, @operations) }
 
   Finding { anomaly: :invented_value, chain: [try @origins.find(:invented)] }
 }
@@ -342,6 +343,7 @@ pub fn Order.find_invented_value(self) -> Finding? {
 pub fn Order.find_cycle(self) -> Finding? {
   claim (result is none) == not is_broken(@operations, :no_cycles)
   claim if result is some(found) { found.is_sound(:no_cycles, @operations) }
+  claim if result is some(found) { found.is_best(:no_cycles, @operations) }
   claim never panics
 
   for read, origin in @origins {

@@ -37,6 +37,12 @@ pub data Violation { guarantee: Guarantee, witness: Witness }
 // There's one violation for each guarantee that was broken, in the order of Guarantee.all.
 pub data Report { violations: List<Violation> }
 
+pub spec fn are_in_order(violations: [Violation]) -> Bool {
+  every b, later in violations {
+    every a in 0..b { Int(violations[a].guarantee) < Int(later.guarantee) }
+  }
+}
+
 // Causal consistency follows from the other guarantees, and gets the shortest of their witnesses.
 pub fn with_overall_verdict(take violations: List<Violation>) -> Report {
   spec others = old violations

@@ -3,8 +3,8 @@
 import ./causes { is_path, is_source }
 import ./chains { Chains }
 import ./definitions {
-  had_read, is_behind, is_broken, is_owed, saw_later_write, saw_reply, went_back_in_session,
-  went_back_to_post,
+  had_read, is_behind, is_broken, is_first_to_break, is_owed, saw_later_write, saw_reply,
+  went_back_in_session, went_back_to_post,
 }
 import ./finding { Finding, has_links_of }
 import ./history { Operation }
@@ -148,6 +148,7 @@ pub fn Sessions.finding(self, order: Order, guarantee: Guarantee) -> Finding? {
 
   claim (result is none) == not is_broken(order.operations, guarantee)
   claim if result is some(found) { found.is_sound(guarantee, order.operations) }
+  claim if result is some(found) { found.is_best(guarantee, order.operations) }
 
   @breaches.get(guarantee)?.explain(order, proof_only(guarantee))
 }
@@ -155,8 +156,10 @@ pub fn Sessions.finding(self, order: Order, guarantee: Guarantee) -> Finding? {
 // If the read returned a value, this adds the chain that shows it to be the older one.
 fn Breach.explain(self, order: Order, guarantee: ProofOnly<Guarantee>) -> Finding {
   proved require @is_of(guarantee, order)
+    and is_first_to_break(@read(), order.operations, guarantee)
 
   claim result.is_sound(guarantee, order.operations)
+  claim result.is_best(guarantee, order.operations)
   claim never panics
 
   :write(source) = order.origins[@read()]

@@ -2,14 +2,15 @@
 
 import ./chains { Chains, Start }
 import ./causes { leads_to }
-import ./definitions { is_behind, is_stale }
+import ./definitions { has_no_chain_below, has_no_overwrite_below, is_behind, is_first_to_break }
 import ./finding { Finding }
 import ./order { Order }
 
 pub fn explain(order: Order, read: Size) -> Finding {
-  proved require is_stale(order.operations, read)
+  proved require is_first_to_break(read, order.operations, :no_stale_reads)
 
   claim result.is_sound(:no_stale_reads, order.operations)
+  claim result.is_best(:no_stale_reads, order.operations)
   claim never panics
 
   writes = order.writes_to_key_of(read)
@@ -39,8 +40,21 @@ pub fn explain(order: Order, read: Size) -> Finding {
     if is_newer(order, write, source) { starts.push(Start { position: write, links }) }
   }
 
-  from_overwrite = Chains.from_any(order, starts).to(read)
-  overwritten(from_source.to(from_overwrite[0]), from_overwrite)
+  from_overwrites = Chains.from_any(order, starts)
+  to_read = from_overwrites.to(read)
+  to_overwrite = from_source.to(to_read[0])
+  spec total = to_overwrite.size + to_read.size - 2
+  prove from_overwrites.links_to(read) == total
+  prove every start in starts {
+    has_no_chain_below(order.operations, source, start.position, start.links)
+  }
+
+  prove every start in starts {
+    has_no_chain_below(order.operations, start.position, read, total - start.links)
+  }
+
+  prove has_no_overwrite_below(order.operations, source, read, total)
+  overwritten(to_overwrite, to_read)
 }
 
 // Whether a write that `source` leads to is newer than it. In a cycle, only a client's own order

@@ -1,13 +1,13 @@
 // Runs the searches, and checks each witness that they find.
 
 import ./causes
-import ./definitions { is_broken, is_first_to_break, is_stale }
+import ./definitions { has_best_witness, is_broken, is_first_to_break, is_stale }
 import ./evidence { is_against, is_evidence }
 import ./finding { Finding }
 import ./history { Operation }
 import ./misses { MissFinder }
 import ./order { Order }
-import ./report { Guarantee, Violation }
+import ./report { Guarantee, Violation, are_in_order }
 import ./sessions { Sessions }
 import ./stale
 import ./witness { Witness }
@@ -16,11 +16,8 @@ import ./witness { Witness }
 pub fn find_violations(operations: [Operation], order: Order) -> List<Violation> {
   proved require order.operations == operations
 
-  claim every violation in result {
-    violation.guarantee is not :causal_consistency
-      and is_evidence(violation.witness, operations)
-      and is_against(violation.witness, violation.guarantee)
-  }
+  claim every violation in result { is_well_shown(violation, operations) }
+  claim are_in_order(result)
 
   claim every guarantee: Guarantee {
     if guarantee is not :causal_consistency {
@@ -31,11 +28,9 @@ pub fn find_violations(operations: [Operation], order: Order) -> List<Violation>
   (sessions, first_stale) = judge_misses(order)
   var violations = List<Violation>()
   for done, guarantee in Guarantee.all {
-    invariant every violation in violations {
-      violation.guarantee is not :causal_consistency
-        and is_evidence(violation.witness, operations)
-        and is_against(violation.witness, violation.guarantee)
-    }
+    invariant every violation in violations { is_well_shown(violation, operations) }
+    invariant are_in_order(violations)
+      and every violation in violations { Int(violation.guarantee) < done }
 
     invariant every each: Guarantee {
       if each is not :causal_consistency {
@@ -52,6 +47,13 @@ pub fn find_violations(operations: [Operation], order: Order) -> List<Violation>
   }
 
   violations
+}
+
+spec fn is_well_shown(violation: Violation, operations: [Operation]) -> Bool {
+  violation.guarantee is not :causal_consistency
+    and is_evidence(violation.witness, operations)
+    and is_against(violation.witness, violation.guarantee)
+    and has_best_witness(violation, operations)
 }
 
 // Shows every miss to the session guarantees, and finds the first stale read.
@@ -106,6 +108,7 @@ fn find(guarantee: Guarantee, order: Order, sessions: Sessions, first_stale: Siz
 
   claim if guarantee is :causal_consistency { result is none }
   claim if result is some(found) { found.is_sound(guarantee, order.operations) }
+  claim if result is some(found) { found.is_best(guarantee, order.operations) }
   claim never panics
 
   match guarantee {
@@ -126,6 +129,8 @@ fn checked_witness(
 ) -> Witness {
   proved require order.operations == operations and finding.is_sound(guarantee, operations)
 
+  claim result.anomaly == finding.anomaly
+    and result.steps.map(step => step.position) == finding.chain
   claim is_evidence(result, operations) and is_against(result, guarantee)
   claim never panics
 
