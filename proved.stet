@@ -1,13 +1,17 @@
-// Proves that a store that kept its promise is never accused. The promise is stated from the
-// store's side, without chains or witnesses. Users of the package can't import this file.
+// Proves that a store that kept its promise is never accused, and that one that broke it is always
+// caught. The promise is stated from the store's side, without chains or witnesses, so these don't
+// rest on checker/definitions.stet. Users of the package can't import this file.
 
 import ./causal { Operation, Step, Witness }
+import ./checker/causes { is_link, is_passed_on, leads_to }
+import ./checker/definitions { is_broken, reads_own_effect }
 import ./checker/evidence { is_chain, is_evidence }
 import ./checker/history { has_duplicates, is_read_by, max_operations }
 
 // Holds (a, b) if the store knew of the operation at position a when it served the one at b.
-pub type Knowledge = Set<(Int, Int)>
+pub type Knowledge = SpecSet<(Int, Int)>
 
+// `check` also claims that it ends without a panic, and only fails on a duplicate value.
 pub proof fn causal_store_is_never_accused(operations: [Operation], known: Knowledge) {
   require respects_causes(operations, known), serves_newest(operations, known)
   require operations.size <= max_operations
@@ -17,6 +21,90 @@ pub proof fn causal_store_is_never_accused(operations: [Operation], known: Knowl
   if causal.check(operations) returns report and report.violations.first() is some(violation) {
     nothing_is_evidence(operations, known, violation.witness)
   }
+}
+
+// If the report is clean, then a store that kept its promise could have given these very answers:
+// one that knew just what leads to each operation.
+pub proof fn clean_report_means_a_causal_history(operations: [Operation], known: Knowledge) {
+  require operations.size <= max_operations
+  require every a in 0..operations.size {
+    every b in 0..operations.size { known.has((a, b)) == leads_to(operations, a, b) }
+  }
+
+  claim if causal.check(operations) returns report and report.holds(:causal_consistency) {
+    respects_causes(operations, known) and serves_newest(operations, known)
+  }
+
+  if causal.check(operations) returns report and report.holds(:causal_consistency) {
+    unfold is_broken(operations, :causal_consistency)
+    prove every at in 0..operations.size { not leads_to(operations, at, at) } by {
+      cycle_has_a_read(operations, at)
+    }
+
+    prove respects_causes(operations, known)
+    prove every read in 0..operations.size {
+      not definitions.breaks(operations, read, :causal_consistency)
+    }
+
+    prove every read in 0..operations.size {
+      every write in 0..operations.size { not definitions.misses(operations, read, write) }
+    }
+
+    prove every read in 0..operations.size { not definitions.reads_invention(operations, read) }
+  }
+}
+
+// The verdict on cycles is defined by reads, and yet it covers every cycle.
+pub proof fn every_cycle_is_found(operations: [Operation]) {
+  require operations.size <= max_operations
+
+  claim if causal.check(operations) returns report {
+    report.holds(:no_cycles) == every at in 0..operations.size { not leads_to(operations, at, at) }
+  }
+
+  unfold is_broken(operations, :no_cycles)
+  prove every at in 0..operations.size {
+    if leads_to(operations, at, at) { is_broken(operations, :no_cycles) }
+  } by {
+    cycle_has_a_read(operations, at)
+  }
+
+  prove every read in 0..operations.size {
+    every write in 0..operations.size {
+      if causes.is_source(operations, write, read) and leads_to(operations, read, write) {
+        leads_to(operations, read, read)
+      }
+    }
+  } by {
+    causes.link_leads(operations, write, read)
+  }
+}
+
+// A client's own order only goes forward in the list, so a chain that comes back has to read a
+// write.
+proof fn cycle_has_a_read(operations: [Operation], at: Int) {
+  claim if leads_to(operations, at, at) {
+    any read in 0..operations.size { reads_own_effect(operations, read) }
+  }
+
+  if every read in 0..operations.size { not reads_own_effect(operations, read) } {
+    prove every from in 0..operations.size {
+      every to in 0..operations.size {
+        if is_link(operations, from, to) and (from == at or is_ahead(operations, at, from)) {
+          is_ahead(operations, at, to)
+        }
+      }
+    } by {
+      causes.link_leads(operations, from, to)
+      prove not reads_own_effect(operations, to)
+    }
+
+    is_passed_on(operations, at, at, later => is_ahead(operations, at, later))
+  }
+}
+
+spec fn is_ahead(operations: [Operation], start: Int, at: Int) -> Bool {
+  leads_to(operations, start, at) and (at > start or not leads_to(operations, at, start))
 }
 
 // The store knew of the client's earlier operations, of the write that it returned, and of all that
