@@ -2,11 +2,12 @@
 // caught. The promise is stated from the store's side, without chains or witnesses, so these don't
 // rest on checker/definitions.stet. Users of the package can't import this file.
 
-import ./causal { Operation, Step, Witness }
+import ./causal { Guarantee, Operation, Step, Witness }
 import ./checker/causes { is_link, is_passed_on, leads_to }
 import ./checker/definitions { is_broken, reads_own_effect }
 import ./checker/evidence { is_chain, is_evidence }
 import ./checker/history { has_duplicates, is_read_by, max_operations }
+import ./checker/interleaving { Mixing }
 
 // Holds (a, b) if the store knew of the operation at position a when it served the one at b.
 pub type Knowledge = SpecSet<(Int, Int)>
@@ -105,6 +106,22 @@ proof fn cycle_has_a_read(operations: [Operation], at: Int) {
 
 spec fn is_ahead(operations: [Operation], start: Int, at: Int) -> Bool {
   leads_to(operations, start, at) and (at > start or not leads_to(operations, at, start))
+}
+
+// How the clients are interleaved in the list changes no verdict, and no refusal.
+pub proof fn interleaving_changes_no_verdict(mixing: Mixing, guarantee: Guarantee) {
+  require mixing.is_fair(), mixing.first.size <= max_operations
+
+  claim has_duplicates(mixing.first) == has_duplicates(mixing.second)
+  claim if causal.check(mixing.first) returns first and causal.check(mixing.second) returns second {
+    first.holds(guarantee) == second.holds(guarantee)
+  }
+
+  interleaving.undoing_is_fair(mixing)
+  interleaving.duplicates_stay(mixing)
+  interleaving.duplicates_stay(mixing.undone())
+  interleaving.broken_stays_broken(mixing, guarantee)
+  interleaving.broken_stays_broken(mixing.undone(), guarantee)
 }
 
 // The store knew of the client's earlier operations, of the write that it returned, and of all that
