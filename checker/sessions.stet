@@ -115,7 +115,9 @@ pub fn Sessions.judge(edit self, order: Order, miss: Miss) {
   @consider(:writes_follow_reads, order, miss)
 }
 
-fn Sessions.consider(edit self, guarantee: Guarantee, order: Order, miss: Miss) {
+// This and `find_breach` are inline so that each guarantee gets its own code, since every miss
+// comes here.
+inline fn Sessions.consider(edit self, guarantee: Guarantee, order: Order, miss: Miss) {
   proved require @is_for(order) and miss.is_real(order)
 
   claim @is_for(order) and @improves_on(old self)
@@ -125,7 +127,7 @@ fn Sessions.consider(edit self, guarantee: Guarantee, order: Order, miss: Miss) 
   if find_breach(guarantee, order, @seen, miss) is some(breach) { @breaches[guarantee] = breach }
 }
 
-fn find_breach(guarantee: Guarantee, order: Order, seen: Seen, miss: Miss) -> Breach? {
+inline fn find_breach(guarantee: Guarantee, order: Order, seen: Seen, miss: Miss) -> Breach? {
   proved require seen.is_for(order) and miss.is_real(order)
 
   claim is_about(result, guarantee, order, miss)
