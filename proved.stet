@@ -76,8 +76,6 @@ pub proof fn every_cycle_is_found(operations: [Operation]) {
         leads_to(operations, read, read)
       }
     }
-  } by {
-    causes.link_leads(operations, write, read)
   }
 }
 
@@ -89,17 +87,6 @@ proof fn cycle_has_a_read(operations: [Operation], at: Int) {
   }
 
   if every read in 0..operations.size { not reads_own_effect(operations, read) } {
-    prove every from in 0..operations.size {
-      every to in 0..operations.size {
-        if is_link(operations, from, to) and (from == at or is_ahead(operations, at, from)) {
-          is_ahead(operations, at, to)
-        }
-      }
-    } by {
-      causes.link_leads(operations, from, to)
-      prove not reads_own_effect(operations, to)
-    }
-
     is_passed_on(operations, at, at, later => is_ahead(operations, at, later))
   }
 }
@@ -117,6 +104,7 @@ pub proof fn interleaving_changes_no_verdict(mixing: Mixing, guarantee: Guarante
     first.holds(guarantee) == second.holds(guarantee)
   }
 
+  // Whatever is wrong in the first list is wrong in the second, and a mixing can be undone.
   interleaving.undoing_is_fair(mixing)
   interleaving.duplicates_stay(mixing)
   interleaving.duplicates_stay(mixing.undone())

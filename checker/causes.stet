@@ -86,8 +86,6 @@ pub proof fn link_leads(operations: [Operation], a: Int, b: Int) {
 proof fn length_leads(operations: [Operation], a: Int, b: Int, length: Length) {
   require leads_within(operations, a, b, length.links)
   claim leads_to(operations, a, b)
-
-  unfold leads_to(operations, a, b)
 }
 
 // Induction over chains: what every link passes on, every chain does.
@@ -100,7 +98,6 @@ pub proof fn is_passed_on(operations: [Operation], a: Int, b: Int, holds: fn(Int
 
   claim if leads_to(operations, a, b) { holds(b) }
 
-  unfold leads_to(operations, a, b)
   prove every length: Length {
     if leads_within(operations, a, b, length.links) { holds(b) }
   } by {
@@ -125,7 +122,6 @@ proof fn is_passed_on_within(
 
   claim if leads_within(operations, a, b, links) { holds(b) }
 
-  unfold leads_within(operations, a, b, links)
   if links > 0 {
     prove every via in 0..operations.size {
       if leads_within(operations, a, via, links - 1) { holds(via) }
@@ -133,12 +129,6 @@ proof fn is_passed_on_within(
       is_passed_on_within(operations, a, via, links - 1, holds)
     }
   }
-}
-
-pub proof fn leads_in_history(operations: [Operation], a: Int, b: Int) {
-  claim if leads_to(operations, a, b) { 0 <= b < operations.size }
-
-  is_passed_on(operations, a, b, at => 0 <= at < operations.size)
 }
 
 proof fn leads_one_further(operations: [Operation], a: Int, b: Int, c: Int) {

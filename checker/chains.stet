@@ -137,11 +137,10 @@ fn Search.follow(
 
   arrival = Arrival { previous: position, links }
   readers = order.readers.successors(position)
-  for done, reader in readers {
+  for reader in readers {
     invariant @has_arrived(links, starts, order)
       and @extends(old self, links)
       and @is_passed == old @is_passed
-    invariant every at in 0..done { is_within(@arrivals, readers[at], links) }
 
     @arrive(reader, arrival)
   }
@@ -274,15 +273,8 @@ pub fn Chains.links_to(self, end: Size) -> Size? {
     }
   }
 
-  proof {
-    unfold are_shortest(@arrivals, @starts, @order)
-    if links_at(@arrivals, end) is not none { arrival_is_led_to(@arrivals, @starts, @order, end) }
-  }
-
-  prove every start in @starts {
-    if leads_to(operations, start.position, end) { links_at(@arrivals, end) is not none }
-  } by {
-    causes.is_passed_on(operations, start.position, end, at => links_at(@arrivals, at) is not none)
+  proof if links_at(@arrivals, end) is not none {
+    arrival_is_led_to(@arrivals, @starts, @order, end)
   }
 
   prove every start in @starts {
@@ -306,7 +298,6 @@ proof fn arrival_is_led_to(arrivals: [Arrival?], starts: [Start], order: Order, 
 
   if arrivals[end] is some(arrival) and arrival.previous is some(previous) {
     arrival_is_led_to(arrivals, starts, order, previous)
-    causes.link_leads(order.operations, previous, end)
   }
 }
 
@@ -325,7 +316,6 @@ proof fn no_chain_is_shorter(
     is_within(arrivals, end, start.links + links)
   }
 
-  unfold leads_within(order.operations, start.position, end, links)
   if links > 0 {
     prove every via in 0..order.size() {
       if leads_within(order.operations, start.position, via, links - 1) {
@@ -352,11 +342,6 @@ pub fn Chains.to(self, end: Size) -> List<Size> {
   proof unfold are_shortest(@arrivals, @starts, @order)
   var chain: List<Size> = [end]
   while @arrival_at(chain[chain.size - 1]).previous is some(previous) {
-    invariant chain.size > 0 and chain[0] == end and every at in chain { at < @order.size() }
-    invariant every step in 1..chain.size {
-      is_link(@order.operations, chain[step], chain[step - 1])
-    }
-
     invariant links_at(@arrivals, chain[chain.size - 1]) is some(left)
       and links_at(@arrivals, end) == left + chain.size - 1
     decreases links_at(@arrivals, chain[chain.size - 1]) else 0

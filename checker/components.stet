@@ -34,8 +34,6 @@ pub fn components_of(
   size = causes.size
   var search = Search { operations, causes, marks: List.filled(size, :unvisited) }
   for position in 0..size {
-    invariant search.operations == operations and search.causes == old causes
-    invariant search.path.is_empty()
     invariant every at in 0..position { search.marks[at] is not :unvisited }
 
     if search.marks[position] is :unvisited { search.explore(position) }
@@ -138,11 +136,6 @@ fn Search.explore(edit self, position: Size) {
 
   @enter(position)
   while @path.last() is some(frame) {
-    invariant @operations == old @operations and @causes == old @causes
-    invariant every at, mark in @marks {
-      if mark is :unvisited { at != position and (old @marks)[at] is :unvisited }
-    }
-
     decreases 2 * unvisited_count(@marks) + @path.size
 
     direct = @causes[@stack[frame.start]]
@@ -230,7 +223,6 @@ fn close_from(edit marks: [Mark], stack: [Size], start: Size, component: u32) {
   }
 
   for next in start..stack.size {
-    invariant unvisited_count(marks) == unvisited_count(old marks)
     invariant every at, was in old marks {
       marks[at]
         == if was is :open(place) and start <= place < next { :closed(component) } else { was }

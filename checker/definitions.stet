@@ -193,10 +193,6 @@ pub proof fn owed_write_leads_to_read(
   } by {
     read_write_leads_on(operations, at, seen)
   }
-
-  prove every later in 0..operations.size {
-    if in_order(operations, write, later) { leads_to(operations, write, later) }
-  }
 }
 
 proof fn read_write_leads_on(operations: [Operation], at: Int, write: Int) {
@@ -207,6 +203,7 @@ proof fn read_write_leads_on(operations: [Operation], at: Int, write: Int) {
       leads_to(operations, write, at)
     }
   } by {
+    // The chain has these two links.
     causes.link_leads(operations, write, read)
     causes.link_leads(operations, read, at)
   }

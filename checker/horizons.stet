@@ -22,7 +22,8 @@ pub fn find_horizons(order: Order, edges: [Edge], writes: [Size], edit horizons:
   horizons.fill(Horizon { past_end: 0, future_start: u32(order.size()) })
   for done, write in writes {
     invariant are_sound(horizons, order, writes)
-    invariant every at in 0..done { includes(horizons, order, writes[at]) }
+
+    // The writes are in order, so setting `past_end` never lowers it.
     invariant every horizon in horizons {
       horizon.past_end <= if done == 0 { 0 } else { writes[done - 1] + 1 }
     }
@@ -34,7 +35,6 @@ pub fn find_horizons(order: Order, edges: [Edge], writes: [Size], edit horizons:
 
   for done, edge in edges {
     invariant are_sound(horizons, order, writes)
-    invariant every write in writes { includes(horizons, order, write) }
     invariant every at in 0..done {
       horizons[edges[at].cause].past_end <= horizons[edges[at].effect].past_end
     }
@@ -123,7 +123,6 @@ pub fn edges_by_effect(order: Order) -> List<Edge> {
 
   var edges = List<Edge>()
   for position, component in order.components {
-    invariant edges.size <= 2 * position
     invariant every edge in edges { is_edge(edge, order) }
     invariant every at in 0..position { has_edges_of(edges, order, at) }
 

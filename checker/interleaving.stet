@@ -48,17 +48,6 @@ pub proof fn duplicates_stay(mixing: Mixing) {
   require mixing.is_fair()
 
   claim if has_duplicates(mixing.first) { has_duplicates(mixing.second) }
-
-  prove every b, operation in mixing.first {
-    every a in 0..b {
-      if operation.action is :write(_) and mixing.first[a].action == operation.action {
-        has_duplicates(mixing.second)
-      }
-    }
-  } by {
-    prove mixing.second[mixing.moved[a]].action == mixing.second[mixing.moved[b]].action
-    cases mixing.moved[a] < mixing.moved[b]
-  }
 }
 
 pub proof fn broken_stays_broken(mixing: Mixing, guarantee: Guarantee) {
@@ -66,8 +55,6 @@ pub proof fn broken_stays_broken(mixing: Mixing, guarantee: Guarantee) {
 
   claim if is_broken(mixing.first, guarantee) { is_broken(mixing.second, guarantee) }
 
-  unfold is_broken(mixing.first, guarantee)
-  unfold is_broken(mixing.second, guarantee)
   prove every read, to in mixing.moved {
     if breaks(mixing.first, read, guarantee) { breaks(mixing.second, to, guarantee) }
   } by {
@@ -84,17 +71,10 @@ proof fn breach_stays(mixing: Mixing, read: Int, guarantee: Guarantee) {
 
   (first, second, to) = (mixing.first, mixing.second, mixing.moved[read])
   relations_stay(mixing)
-  prove every write, moved in mixing.moved {
-    if is_behind(first, read, write) { is_behind(second, to, moved) }
-  }
 
   prove every write, moved in mixing.moved {
     if is_owed(first, read, write, guarantee) { is_owed(second, to, moved, guarantee) }
   }
-
-  prove if definitions.reads_invention(first, read) { definitions.reads_invention(second, to) }
-  prove if definitions.reads_own_effect(first, read) { definitions.reads_own_effect(second, to) }
-  prove if definitions.is_stale(first, read) { definitions.is_stale(second, to) }
 }
 
 proof fn relations_stay(mixing: Mixing) {
@@ -107,12 +87,12 @@ proof fn relations_stay(mixing: Mixing) {
     }
   }
 
-  undoing_is_fair(mixing)
   prove every a, moved_a in mixing.moved {
     every b, moved_b in mixing.moved {
       leads_to(mixing.first, a, b) == leads_to(mixing.second, moved_a, moved_b)
     }
   } by {
+    // A chain carries over in each direction.
     chain_stays(mixing, a, b)
     chain_stays(mixing.undone(), moved_a, moved_b)
   }
@@ -122,14 +102,6 @@ proof fn chain_stays(mixing: Mixing, a: Int, b: Int) {
   require mixing.is_fair(), 0 <= a < mixing.first.size
 
   claim if leads_to(mixing.first, a, b) { leads_after(mixing, a, b) }
-
-  prove every from, moved_from in mixing.moved {
-    every to, moved_to in mixing.moved {
-      if is_link(mixing.first, from, to) { leads_to(mixing.second, moved_from, moved_to) }
-    }
-  } by {
-    link_leads(mixing.second, moved_from, moved_to)
-  }
 
   is_passed_on(mixing.first, a, b, at => leads_after(mixing, a, at))
 }

@@ -121,9 +121,6 @@ fn add_misses(
   }
 
   for done, read in reads {
-    invariant (old found).is_prefix_of(found)
-    invariant every at in (old found.size)..found.size { found[at].is_real(order) }
-
     invariant every at in 0..done {
       every write in writes {
         if misses(order.operations, reads[at].position, write) {

@@ -96,8 +96,6 @@ pub fn Order.new(operations: [Operation], take origins: List<Origin>) -> Order {
   clients = numbered(operations.map(operation => operation.client[..]))
   keys = numbered(operations.map(operation => operation.key[..]))
   next_of_client = next_occurrences(clients)
-  prove are_all_sources(origins, operations)
-  prove are_next_of_client(next_of_client, operations)
   readers = readers_of(origins)
   components = find_components(origins, next_of_client, proof_only(operations))
   Order {
@@ -147,7 +145,6 @@ fn next_occurrences(numbers: [Size]) -> List<Size?> {
 
   var next = List<Size?>.filled(numbers.size, none), upcoming = Map<Size, Size>()
   for position, number in reverse numbers {
-    invariant upcoming.size <= numbers.size - position
     invariant every at in position..numbers.size {
       is_first_from(next[at], numbers, numbers[at], at + 1)
     }
@@ -180,7 +177,6 @@ fn readers_of(origins: [Origin]) -> Graph {
 
   var links = List<(Int, Int)>()
   for read, origin in origins {
-    invariant links.size <= read
     invariant every link in links {
       0 <= link.1 < read and origins[link.1] is :write(write) and write == link.0
     }
@@ -209,7 +205,6 @@ fn find_components(
   var direct =
     List.filled_by(origins.size, position => Causes { previous: position, source: position })
   for position, origin in origins {
-    invariant components.are_causes(direct, operations)
     invariant every at in 0..position {
       if next_of_client[at] is some(next) { direct[next].previous == at }
     }

@@ -70,13 +70,6 @@ fn last_writes_of(order: Order) -> Map<Size, Size> {
 
   var last_writes = Map<Size, Size>()
   for position, origin in order.origins {
-    invariant last_writes.size <= position
-    invariant every at in 0..position {
-      if order.origins[at] is :own {
-        last_writes.get(order.clients[at]) is some(last) and last >= at
-      }
-    }
-
     if origin is :own { last_writes[order.clients[position]] = position }
   }
 

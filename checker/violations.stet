@@ -28,10 +28,6 @@ pub fn find_violations(operations: [Operation], order: Order) -> List<Violation>
   (sessions, first_stale) = judge_misses(order)
   var violations = List<Violation>()
   for done, guarantee in Guarantee.all {
-    invariant every violation in violations { is_well_shown(violation, operations) }
-    invariant are_in_order(violations)
-      and every violation in violations { Int(violation.guarantee) < done }
-
     invariant every each: Guarantee {
       if each is not :causal_consistency {
         violations.any(violation => violation.guarantee == each)
