@@ -36,7 +36,8 @@ pub fn read(client: Str, key: Str, take value: Text?) -> Operation {
 }
 
 // Judges a history by every guarantee. Each client's operations have to be in the order that it
-// made them, and different clients' may be mixed in any way. Every key starts out empty.
+// made them, and different clients' may be mixed in any way. Every key starts out empty. It
+// panics on a history of more than 2^30 operations.
 pub fn check(operations: [Operation]) -> Report fails DuplicateValue {
   require operations.size <= history.max_operations
 

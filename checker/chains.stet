@@ -249,6 +249,7 @@ spec fn are_shortest(arrivals: [Arrival?], starts: [Start], order: Order) -> Boo
     }
 }
 
+// The most links that any of these starts already took.
 pub spec fn latest_of(starts: [Start]) -> Int {
   claim 0 <= result and every start in starts { start.links <= result }
   claim result == 0 or any start in starts { start.links == result }

@@ -150,6 +150,7 @@ fn Search.explore(edit self, position: Size) {
   }
 }
 
+// How far down the stack this frame can get, counting this cause.
 fn Search.lowest(self, cause: Size, frame: Frame) -> Size {
   if @marks[cause] is :open(place) { min(place, frame.low) } else { frame.low }
 }
@@ -173,6 +174,7 @@ fn Search.enter(edit self, position: Size) {
   @path.push(Frame { start: place, low: place })
 }
 
+// The last frame's operation has no unvisited cause, and `low` is as far down as the frame gets.
 spec fn Search.can_leave(self, low: Int) -> Bool {
   frame = @path.last() else return false
   direct = @causes[@stack[frame.start]]
@@ -182,7 +184,7 @@ spec fn Search.can_leave(self, low: Int) -> Bool {
     and stays_above(@marks[direct.source], low)
 }
 
-// Ends the last frame, whose operations are in the same component as the frame's before it.
+// Ends the last frame, whose operations are in the same component as the previous frame's.
 fn Search.merge(edit self, low: Size) {
   proved require @can_leave(low) and low < @path[@path.size - 1].start
 

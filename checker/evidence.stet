@@ -47,7 +47,9 @@ fn writes_key_of(write: Step, read: Step) -> Bool {
   write.operation.action is :write(_) and write.operation.key == read.operation.key
 }
 
-// Whether a witness is of the kind that this guarantee rules out.
+// Whether a witness is of the kind that this guarantee rules out. For a session guarantee, that
+// goes by the links from the missed write on, or from the older write if the client went back to
+// it.
 pub fn is_against(witness: Witness, guarantee: Guarantee) -> Bool {
   missed = witness.missed_step()
   match guarantee {

@@ -25,6 +25,7 @@ pub spec fn Miss.covers(self, order: Order, write: Int) -> Bool {
 data Read { position: u32, component: u32, source: Source? }
 data Source { position: u32, component: u32, client: u32 }
 
+// What the searches for all the writers share. Each search overwrites the horizons.
 pub type MissFinder { edges: List<Edge>, reads: Map<Size, List<Read>>, horizons: List<Horizon> }
 
 pub spec fn MissFinder.is_for(self, order: Order) -> Bool {

@@ -12,6 +12,7 @@ import ./finding { Finding }
 import ./history { Operation, Origin, are_origins, has_duplicates, max_operations }
 
 pub type Order {
+  // The history, which only the claims read.
   pub readonly operations: ProofOnly<List<Operation>>,
 
   // These have an item for each operation. Clients and keys are numbered from 0 as they appear.
@@ -233,7 +234,7 @@ spec fn is_no_later(components: [u32], a: Int, b: Int) -> Bool {
   0 <= a < components.size and 0 <= b < components.size and components[a] <= components[b]
 }
 
-// `steps_pass_on`, for other modules.
+// This is `steps_pass_on`, for an Order that's been built.
 pub proof fn Order.passes_on(self, a: Int, b: Int, holds: fn(Int) -> Bool) {
   require holds(a)
   require every at, next in @next_of_client {

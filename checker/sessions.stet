@@ -53,6 +53,7 @@ spec fn Sessions.has_caught(self, read: Int, guarantee: Guarantee) -> Bool {
     and caught <= read
 }
 
+// It has forgotten no breach, except for an earlier one.
 pub spec fn Sessions.improves_on(self, before: Sessions) -> Bool {
   every guarantee, breach in before.breaches {
     if breach.chain.last() is some(read) { @has_caught(read, guarantee) }
@@ -90,6 +91,7 @@ spec fn is_breach(guarantee: Guarantee, order: Order, miss: Miss) -> Bool {
   }
 }
 
+// If a breach was found, it's a real one, by the miss's read.
 spec fn is_about(breach: Breach?, guarantee: Guarantee, order: Order, miss: Miss) -> Bool {
   if breach is some(found) {
     found.is_of(guarantee, order) and found.read() == miss.read
@@ -262,11 +264,8 @@ fn missed_what_writer_read(order: Order, seen: Seen, miss: Miss) -> Breach? {
     }
   }
 
-  for relay in seen.relays_of(
-    proof_only(order),
-    order.clients[miss.write],
-    order.keys[miss.write],
-  ) {
+  (writer, key) = (order.clients[miss.write], order.keys[miss.write])
+  for relay in seen.relays_of(proof_only(order), writer, key) {
     reply = seen.furthest_before(order, miss.read, relay) else continue
     post = seen.first_reaching(order, relay, miss.write) else continue
     if post.read < reply.write {

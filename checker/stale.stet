@@ -1,7 +1,7 @@
 // Explains a stale read by the shortest chain that shows it.
 
-import ./chains { Chains, Start }
 import ./causes { leads_to }
+import ./chains { Chains, Start }
 import ./definitions { has_no_chain_below, has_no_overwrite_below, is_behind, is_first_to_break }
 import ./finding { Finding }
 import ./order { Order }
@@ -43,6 +43,8 @@ pub fn explain(order: Order, read: Size) -> Finding {
   from_overwrites = Chains.from_any(order, starts)
   to_read = from_overwrites.to(read)
   to_overwrite = from_source.to(to_read[0])
+
+  // Both parts are shortest, so no other overwrite gives a shorter chain.
   spec total = to_overwrite.size + to_read.size - 2
   prove from_overwrites.links_to(read) == total
   prove every start in starts {

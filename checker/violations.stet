@@ -117,6 +117,8 @@ fn find(guarantee: Guarantee, order: Order, sessions: Sessions, first_stale: Siz
   }
 }
 
+// These checks are proved to pass. They stay because they cost little, and because tests and
+// unproved builds then can't make a false accusation either.
 fn checked_witness(
   finding: Finding,
   guarantee: Guarantee,
