@@ -9,7 +9,7 @@
 ## Rules that must always hold
 1. A store that kept its promise is never accused. Two writes with no causal link may be seen in either order.
 2. No violation is missed: an overwritten value, an invented value or a cycle always shows in the verdicts.
-3. Every link in a witness is one client's own order or a read of a write, and the witness shows what it says.
+3. Every link in a witness is one client's own order or a read of a write, and the witness shows that the guarantee it's filed under is broken.
 4. A witness is short: it takes no detours, however long the history is.
 5. A history is refused if it writes a value twice, and for no other reason.
 6. Only each client's own order matters. How the clients are interleaved in the list changes no verdict.
@@ -19,4 +19,3 @@
 - The empty text is a value like any other, and isn't the same as finding nothing.
 - An invented value is neither older nor newer than any other, so its read is never also stale.
 - In a cycle, two clients' writes that lead to each other are neither older nor newer than each other. One client's writes always keep their order.
-- The graph library holds 2^30 links, so `check` may panic on more than about 500 million operations.

@@ -80,23 +80,43 @@ witnesses.
 
 ## Size
 Memory grows with the number of operations, and time with that times the number of clients that
-write. On one core, a million operations by 100 clients take about 2 seconds and 300 MB, and 100,000
+write. On one core, a million operations by 100 clients take about 2 seconds and 330 MB, and 100,000
 by 10,000 clients take about 5 seconds. Stale reads add to that, most of all on a key that many
-clients both read and write.
+clients both read and write. A history can have up to 2^30 operations.
 
 ## How sure it is
-**Proved,** for every call that returns:
-- A history is refused exactly when it writes a value twice.
-- Each read is linked to the write of its key and value, and `:no_invented_values` holds exactly when
-  every value that's read has one.
-- `:causal_consistency` holds exactly when no other guarantee is reported broken.
+**Proved,** for every history of up to 2^30 operations. The claims are on `check` in causal.stet, and
+in proved.stet.
+- `check` ends without a panic, unless memory runs out. It refuses a history exactly when that writes
+  a value twice, and `DuplicateValue` names two different writes of its value.
+- Each of the eight verdicts is right, both when it's "holds" and when it's "violated". So no stale
+  read, cycle or invented value is missed, and the right session guarantees are blamed.
+  `report.verdict` agrees with `report.holds`, and `report.violations` has each broken guarantee
+  once, in the table's order.
+- A store that kept its promise is never accused. And if `:causal_consistency` holds, then a store
+  that kept its promise could have given those answers.
+- A witness's operations are in the history, and each link is one client's own order or a read of a
+  write. The chain shows its anomaly, and has the links of the guarantee that it's filed under.
+- A witness is for the first read that breaks its guarantee. For `:no_stale_reads`, no shorter chain
+  shows that read to be stale. For `:no_cycles`, no shorter cycle takes the link from its write to it.
+  A session guarantee's witness has at most four links from the missed write on. If it begins at an
+  older write, the part up to the missed one is a shortest chain, or has at most two links.
+  `:causal_consistency` gets the shortest of the other witnesses.
+- Mixing the clients' operations in another way changes no verdict. It may change the witnesses.
 
-**Checked on every call,** with a panic if it isn't so: a witness's operations are in the history,
-each link is one client's own order or a read of a write, and the chain shows its anomaly. From that
-check it's proved (in proved.stet) that no violation is ever reported for a history that a causally
-consistent store could have produced.
+**Where the proofs stop.**
+- "Right" means as checker/definitions.stet says, which writes out the table above and the finer
+  points in NOTES.md. A store's promise is stated separately, so that proof also vouches for the
+  definition of `:causal_consistency`. That the session guarantees are defined as a tester would
+  expect is only tested.
+- What a witness has to show is as checker/evidence.stet says, and that's only tested too.
+- They take the word of Stet's standard library and its `graph` package for what those claim.
+- They can't know that a history was recorded truly.
 
-**Only tested:** that no stale read or cycle is missed, which session guarantees a stale read breaks,
-that witnesses are shortest, that interleaving changes no verdict, that `check` doesn't panic, and the
-printed text. The tests compare it with a slow model on generated histories, and run it on simulated
-stores, both sound and faulty, of up to a million operations.
+**Checked on every call** as well, though it's proved to pass: each witness, against the history and
+its guarantee. A longer history than 2^30 operations is a panic.
+
+**Only tested:** the printed text. The tests also compare `check` with a slow model on generated
+histories, hide a lone violation among as many as 5,000 writers or 70,000 readers, and run it on
+simulated stores, both sound and faulty, of up to a million operations. The figures for time and
+memory were measured by hand.
