@@ -1,21 +1,73 @@
 // Follows the README's advice on recording a history. If that advice changes, so must `recorded`.
 
 import causal { Operation, read, write }
+import random
 import ./helpers { broken }
+import ./histories { random_history }
 
-// The store held this value at every key before the test began.
-const starting_value = "0"
+// What the store held at a key before the test began.
+fn starting_value(key: Str) -> Text { "start of {key}" }
 
-// The history for what some clients saw of a store that didn't start out empty.
-fn recorded(observed: [Operation]) -> List<Operation> {
-  [write("setup", "x", starting_value)] + observed
+// The history for what some clients saw of a store that didn't start out empty. The writes at some
+// positions timed out.
+fn recorded(observed: [Operation], timed_out: [Size] = []) -> List<Operation> {
+  keys = Set.of(observed.map(operation => operation.key))
+  var history = keys.map(key => write("setup", key, starting_value(key)))
+  var timeouts = Map<Text, Int>()
+  for at, operation in observed {
+    client = "{operation.client} {timeouts.get(operation.client) else 0}"
+    history.push(Operation { ..operation, client })
+    if timed_out.has(at) { timeouts.increment(operation.client) }
+  }
+
+  history
+}
+
+// What the clients would have seen if the store had started with data.
+fn with_starting_data(history: [Operation]) -> List<Operation> {
+  history.map(operation => match operation.action {
+    :read(none) => read(operation.client, operation.key, starting_value(operation.key))
+    else => operation
+  })
 }
 
 test "a client that gets the starting value back after its own write hasn't read its writes" {
-  history = recorded([write("ann", "x", "1"), read("ann", "x", starting_value)])
+  history = recorded([write("ann", "x", "1"), read("ann", "x", starting_value("x"))])
   expect broken(history) == [:read_your_writes, :no_stale_reads, :causal_consistency]
 }
 
 test "a store that loses its starting data is caught" {
   expect broken(recorded([read("ann", "x", none)])).has(:causal_consistency)
+}
+
+test "a write that timed out doesn't excuse the loss of the one before it" {
+  observed = [write("ann", "x", "1"), write("ann", "y", "2"), read("ann", "x", starting_value("x"))]
+  expect broken(recorded(observed, [1])).has(:read_your_writes)
+}
+
+test "a write that timed out may take effect late" {
+  observed = [write("ann", "x", "1"), read("ann", "x", starting_value("x")), read("ann", "x", "1")]
+  expect broken(recorded(observed, [0])) == []
+}
+
+test "starting data, and a timeout that has no effect, change no verdict" (seed: u64) {
+  var rng = random.new(seed)
+  history = random_history(edit rng)
+  var observed = with_starting_data(history)
+  at = Size(rng.below(observed.size))
+  observed.insert(at, write(observed[at].client, observed[at].key, "lost"))
+  expect broken(recorded(observed, [at])) == broken(history)
+}
+
+test "a client's last write keeps its causes if it times out and takes effect" (seed: u64) {
+  var rng = random.new(seed)
+  history = random_history(edit rng)
+  var timed_out = List<Size>()
+  for at, operation in history {
+    is_last = history[at + 1..].all(later => later.client != operation.client)
+    if is_last and operation.action is :write(_) { timed_out.push(at) }
+  }
+
+  found = broken(recorded(with_starting_data(history), timed_out))
+  expect found.has(:causal_consistency) == broken(history).has(:causal_consistency)
 }
