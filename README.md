@@ -47,11 +47,17 @@ its `operation`, its `position`, and its `link` from the step before, which is `
 ## Recording a history
 - List each client's operations in the order that it made them. Different clients' may be mixed in
   any way, so you can just join their logs.
-- Every key starts out empty. Record any starting data as writes by a client of its own.
+- Every key starts out empty. If your store started with data, record a read of a key's starting
+  value as `none`. If a read finds that such a key has lost its data, record a value that nobody
+  wrote, such as `"gone"`. Don't record that data as writes by a client of its own: nothing would
+  be newer than them, so a store could go back to them and not be caught.
 - Write each value only once, across all keys. Otherwise `check` fails with `DuplicateValue`, which
   names both writes.
-- Leave out a failed read, and a write that surely failed. If a write timed out, it may still take
-  effect, so record it as that client's last operation and go on under a new name.
+- Leave out a failed read, and a write that surely failed.
+- A write that timed out may take effect later, or never. So record it under a new name, which is
+  used for nothing else, and link that to its client through a spare key. The client goes on under
+  its own name. If Ann's write of "2" timed out, record `write("ann", "t1", "t1")`,
+  `read("t1", "t1", "t1")` and `write("t1", "x", "2")`.
 
 ## The guarantees
 One operation *leads to* another if a chain of links joins them, and each link is one client's own

@@ -11,13 +11,20 @@ fn starting_value(key: Str) -> Text { "start of {key}" }
 // The history for what some clients saw of a store that didn't start out empty. The writes at some
 // positions timed out.
 fn recorded(observed: [Operation], timed_out: [Size] = []) -> List<Operation> {
-  keys = Set.of(observed.map(operation => operation.key))
-  var history = keys.map(key => write("setup", key, starting_value(key)))
-  var timeouts = Map<Text, Int>()
+  var history = List<Operation>()
   for at, operation in observed {
-    client = "{operation.client} {timeouts.get(operation.client) else 0}"
-    history.push(Operation { ..operation, client })
-    if timed_out.has(at) { timeouts.increment(operation.client) }
+    (client, key) = (operation.client, operation.key)
+    if timed_out.has(at) {
+      name = "timeout {at}"
+      history.extend([write(client, name, name), read(name, name, name)])
+      history.push(Operation { ..operation, client: name })
+    } else if operation.action == :read(starting_value(key)) {
+      history.push(read(client, key, none))
+    } else if operation.action == :read(none) {
+      history.push(read(client, key, "gone"))
+    } else {
+      history.push(operation)
+    }
   }
 
   history
