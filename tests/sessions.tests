@@ -121,3 +121,14 @@ test "a write needn't follow what its client only read afterward" {
 
   expect broken(history) == []
 }
+
+test "a backward read's witness takes the nearest overwrite, however the logs were joined" {
+  // Each client adds one to a counter. A watcher sees every value, and then the first again.
+  var logs = List.filled_by(1000, n => [read("c{n}", "x", "{n}"), write("c{n}", "x", "{n + 1}")])
+  if each(false, true) { logs.reverse() }
+  var history: List<Operation> = [write("ann", "x", "0")]
+  for log in logs { history.extend(log) }
+  for n in 1..=1000 { history.push(read("watcher", "x", "{n}")) }
+  history.push(read("watcher", "x", "0"))
+  expect chain(history, each(Guarantee.monotonic_reads, :writes_follow_reads)).size == 5
+}
