@@ -147,8 +147,7 @@ pub spec fn is_best_chain(
       and if guarantee is :no_stale_reads {
         has_no_overwrite_below(operations, chain[0], read, chain.size - 1)
       } else {
-        // The rest of the chain has the few links that the guarantee is about.
-        overwrite <= 2 or has_no_chain_below(operations, chain[0], chain[overwrite], overwrite)
+        has_no_breach_below(operations, chain[0], read, guarantee, chain.size - 1)
       }
   }
 }
@@ -173,6 +172,43 @@ pub spec fn has_no_overwrite_below(
         has_no_chain_below(operations, write, read, least - links)
       }
     }
+  }
+}
+
+// No chain from a write to a read of it shows in fewer links than this that the read breaks a
+// session guarantee, whichever newer write it goes by.
+pub spec fn has_no_breach_below(
+  operations: [Operation],
+  source: Int,
+  read: Int,
+  guarantee: Guarantee,
+  least: Int,
+) -> Bool {
+  every write in 0..operations.size {
+    if is_behind(operations, read, write) and is_owed(operations, read, write, guarantee) {
+      if went_back(operations, read, write, guarantee) {
+        least <= links_of(guarantee)
+      } else {
+        has_no_chain_below(operations, source, write, least - links_of(guarantee))
+      }
+    }
+  }
+}
+
+// The links that the guarantee is about begin at the older write, and not at the missed one.
+pub spec fn went_back(operations: [Operation], read: Int, write: Int, guarantee: Guarantee) -> Bool {
+  (guarantee is :monotonic_writes and went_back_in_session(operations, read, write))
+    or (guarantee is :writes_follow_reads and went_back_to_post(operations, read, write))
+}
+
+// How many links a session guarantee is about.
+pub spec fn links_of(guarantee: Guarantee) -> Int {
+  match guarantee {
+    :read_your_writes => 1
+    :monotonic_reads => 2
+    :monotonic_writes => 3
+    :writes_follow_reads => 4
+    :no_invented_values | :no_cycles | :no_stale_reads | :causal_consistency => 0
   }
 }
 

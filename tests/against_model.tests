@@ -26,6 +26,7 @@ fn expect_model_agrees(history: [Operation]) {
 
     if guarantee is :no_cycles { expect links == model.cycle_links(read) }
     if guarantee is :no_stale_reads { expect links == model.stale_links(read) }
+    if Guarantee.all[..4].has(guarantee) { expect links == model.session_links(read, guarantee) }
   }
 }
 

@@ -104,3 +104,36 @@ pub fn Model.stale_links(self, read: Int) -> Int? {
 
   lengths.min()
 }
+
+// The fewest links that show that this read breaks a session guarantee. It tries every way to walk
+// the guarantee's own links to the read.
+pub fn Model.session_links(self, read: Int, guarantee: Guarantee) -> Int? {
+  shape = ["o", "ro", "oro", "roro"][Int(guarantee)]
+  source = @source(read)
+  var lengths = List<Int>()
+  for write in @newer_writes(read) {
+    if @has_walk(write, shape, read) {
+      to_write = if source is some(start) { try @distances[start][write] } else { 0 }
+      lengths.push(to_write + shape.size)
+    }
+
+    // The links may also begin at the value that was read, and pass through the newer write.
+    if source is some(start)
+        and shape.strip_suffix("ro") is some(first_part)
+        and @has_walk(start, first_part, write)
+        and @has_walk(write, "ro", read) {
+      lengths.push(shape.size)
+    }
+  }
+
+  lengths.min()
+}
+
+// In a shape, `o` is a link of client order and `r` is a read of a write.
+fn Model.has_walk(self, from: Int, shape: Str, to: Int) -> Bool {
+  link = shape.get(0) else return from == to
+  @all().any(next => {
+    is_link = if link == 'o' { @in_order(from, next) } else { @is_read_by(from, next) }
+    is_link and @has_walk(next, shape[1..], to)
+  })
+}
