@@ -196,7 +196,12 @@ pub spec fn has_no_breach_below(
 }
 
 // The links that the guarantee is about begin at the older write, and not at the missed one.
-pub spec fn went_back(operations: [Operation], read: Int, write: Int, guarantee: Guarantee) -> Bool {
+pub spec fn went_back(
+  operations: [Operation],
+  read: Int,
+  write: Int,
+  guarantee: Guarantee,
+) -> Bool {
   (guarantee is :monotonic_writes and went_back_in_session(operations, read, write))
     or (guarantee is :writes_follow_reads and went_back_to_post(operations, read, write))
 }

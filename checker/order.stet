@@ -308,6 +308,9 @@ proof fn session_passes_on(
 
 pub fn Order.size(self) -> Size { @origins.size }
 
+// Whether one client made `a`, and later `b`.
+pub fn Order.is_in_order(self, a: Size, b: Size) -> Bool { a < b and @clients[a] == @clients[b] }
+
 pub fn Order.writes_to_key_of(self, read: Size) -> List<Size> {
   proved require read < @size()
 

@@ -138,21 +138,18 @@ pub fn Seen.first_reaching(self, order: Order, reader: Size, write: Size) -> Sig
   @at_key.get((reader, order.clients[write], order.keys[write]))?.first_reaching(write)
 }
 
-// Where a client first read this very write.
-pub fn Seen.first_read(self, order: ProofOnly<Order>, reader: Size, write: Size) -> Size? {
-  proved require @is_for(order)
+// Where the client that made the operation `at` had first read this very write, before then.
+pub fn Seen.read_before(self, order: Order, at: Size, write: Size) -> Size? {
+  proved require @is_for(order) and at < order.size()
 
   claim if result is some(first) {
-    is_source(order.operations, write, first) and order.clients[first] == reader
+    is_source(order.operations, write, first) and in_order(order.operations, first, at)
   }
 
-  claim every read, client in order.clients {
-    if client == reader and is_source(order.operations, write, read) {
-      result is some(first) and first <= read
-    }
-  }
+  claim if had_read(order.operations, at, write) { result is not none }
 
-  @first_reads.get((reader, write))
+  first = try @first_reads.get((order.clients[at], write))
+  if first < at { first } else { none }
 }
 
 // The clients who read one of a writer's writes to a key, and then wrote something.
