@@ -16,6 +16,9 @@ pub type Seen {
   // By writer and key, the clients who read one of those writes and then wrote something.
   relays: Map<(Size, Size), List<Size>> = Map(),
 
+  // By reader, the clients whose writes it read.
+  writers: Map<Size, List<Size>> = Map(),
+
   // By reader and write, where it first read that write.
   first_reads: Map<(Size, Size), Size> = Map(),
 }
@@ -35,6 +38,7 @@ pub fn Seen.new(order: Order) -> Seen {
     invariant are_at_any_key(seen.at_any_key, order, read)
     invariant are_at_key(seen.at_key, order, read)
     invariant are_relays(seen.relays, order, read)
+    invariant are_writers(seen.writers, order, read)
     invariant are_first_reads(seen.first_reads, order, read)
 
     :write(write) = origin else continue
@@ -51,6 +55,16 @@ pub fn Seen.new(order: Order) -> Seen {
 
     if writes_later and not seen.at_key.has((reader, writer, key)) {
       seen.relays.get_or_insert((writer, key), []).push(reader)
+    }
+
+    prove if seen.at_any_key.get((reader, writer)) is some(earlier) {
+      order.origins[earlier.rising[0].read] == :write(earlier.rising[0].write)
+        and seen.writers.get(reader) is some(writers)
+        and writers.has(writer)
+    }
+
+    if not seen.at_any_key.has((reader, writer)) {
+      seen.writers.get_or_insert(reader, []).push(writer)
     }
 
     sighting = Sighting { read, write }
@@ -138,6 +152,35 @@ pub fn Seen.first_reaching(self, order: Order, reader: Size, write: Size) -> Sig
   @at_key.get((reader, order.clients[write], order.keys[write]))?.first_reaching(write)
 }
 
+// Where a client first read anything that a writer wrote after this position.
+pub fn Seen.first_after(
+  self,
+  order: ProofOnly<Order>,
+  reader: Size,
+  writer: Size,
+  position: Size,
+) -> Sighting? {
+  proved require @is_for(order) and position < order.size()
+
+  claim if result is some(found) {
+    is_real(found, order)
+      and order.clients[found.read] == reader
+      and order.clients[found.write] == writer
+      and found.write > position
+  }
+
+  claim every read, origin in order.origins {
+    if origin is :write(write)
+        and order.clients[read] == reader
+        and order.clients[write] == writer
+        and write > position {
+      result is some(found) and found.read <= read
+    }
+  }
+
+  @at_any_key.get((reader, writer))?.first_reaching(position + 1)
+}
+
 // Where the client that made the operation `at` had first read this very write, before then.
 pub fn Seen.read_before(self, order: Order, at: Size, write: Size) -> Size? {
   proved require @is_for(order) and at < order.size()
@@ -168,6 +211,19 @@ pub fn Seen.relays_of(self, order: ProofOnly<Order>, writer: Size, key: Size) ->
   @relays.get((writer, key)) else []
 }
 
+// The clients whose writes a client read.
+pub fn Seen.writers_read_by(self, order: ProofOnly<Order>, reader: Size) -> [Size] {
+  proved require @is_for(order)
+
+  claim every read, origin in order.origins {
+    if origin is :write(write) and order.clients[read] == reader {
+      result.has(order.clients[write])
+    }
+  }
+
+  @writers.get(reader) else []
+}
+
 pub spec fn is_real(sighting: Sighting, order: Order) -> Bool {
   is_source(order.operations, sighting.write, sighting.read)
 }
@@ -182,6 +238,7 @@ spec fn Seen.has_reads_before(self, order: Order, end: Int) -> Bool {
   are_at_any_key(@at_any_key, order, end)
     and are_at_key(@at_key, order, end)
     and are_relays(@relays, order, end)
+    and are_writers(@writers, order, end)
     and are_first_reads(@first_reads, order, end)
 }
 
@@ -189,7 +246,7 @@ spec fn Seen.has_reads_before(self, order: Order, end: Int) -> Bool {
 spec fn are_at_any_key(map: Map<(Size, Size), Sightings>, order: Order, end: Int) -> Bool {
   map.size <= end
     and (every view, sightings in map {
-      sightings.rising.size <= end and every kept in sightings.rising {
+      0 < sightings.rising.size <= end and every kept in sightings.rising {
         kept.read < end
           and is_real(kept, order)
           and view == (order.clients[kept.read], order.clients[kept.write])
@@ -227,6 +284,16 @@ spec fn are_relays(map: Map<(Size, Size), List<Size>>, order: Order, end: Int) -
       if read < end and origin is :write(write) and writes_after(order.operations, read) {
         map.get((order.clients[write], order.keys[read])) is some(readers)
           and readers.has(order.clients[read])
+      }
+    }
+}
+
+spec fn are_writers(map: Map<Size, List<Size>>, order: Order, end: Int) -> Bool {
+  map.size <= end
+    and (every _, writers in map { writers.size <= end })
+    and every read, origin in order.origins {
+      if read < end and origin is :write(write) {
+        map.get(order.clients[read]) is some(writers) and writers.has(order.clients[write])
       }
     }
 }

@@ -2,20 +2,21 @@
 
 import ./breaches
 import ./definitions {
-  breaks, had_read, is_behind, is_broken, is_owed, saw_later_write, saw_reply, went_back_in_session,
+  breaks, had_read, is_behind, is_broken, is_owed, saw_later_write, went_back_in_session,
   went_back_to_post,
 }
 import ./finding { Finding }
 import ./misses { Miss }
 import ./order { Order }
+import ./replies { Replies }
 import ./report { Guarantee }
 import ./seen { Seen }
 
 // Is given every miss, in any order, and keeps the first read that breaks each guarantee.
-pub type Sessions { seen: Seen, first_reads: Map<Guarantee, Size> = Map() }
+pub type Sessions { seen: Seen, replies: Replies, first_reads: Map<Guarantee, Size> = Map() }
 
 pub spec fn Sessions.is_for(self, order: Order) -> Bool {
-  @seen.is_for(order) and every guarantee, read in @first_reads {
+  @seen.is_for(order) and @replies.is_for(order) and every guarantee, read in @first_reads {
     read < order.size() and breaks(order.operations, read, guarantee)
   }
 }
@@ -64,7 +65,7 @@ spec fn is_breach(guarantee: Guarantee, order: Order, miss: Miss) -> Bool {
 pub fn Sessions.new(order: Order) -> Sessions {
   claim result.is_for(order)
 
-  Sessions { seen: Seen(order) }
+  Sessions { seen: Seen(order), replies: Replies(order) }
 }
 
 pub fn Sessions.judge(edit self, order: Order, miss: Miss) {
@@ -87,12 +88,21 @@ inline fn Sessions.consider(edit self, guarantee: Guarantee, order: Order, miss:
   claim if is_breach(guarantee, order, miss) { @has_caught(miss.read, guarantee) }
 
   if @first_reads.get(guarantee) is some(known) and known <= miss.read { return }
-  if finds_breach(guarantee, order, @seen, miss) { @first_reads[guarantee] = miss.read }
+  if finds_breach(guarantee, order, @seen, edit @replies, miss) {
+    @first_reads[guarantee] = miss.read
+  }
 }
 
-inline fn finds_breach(guarantee: Guarantee, order: Order, seen: Seen, miss: Miss) -> Bool {
-  proved require seen.is_for(order) and miss.is_real(order)
+inline fn finds_breach(
+  guarantee: Guarantee,
+  order: Order,
+  seen: Seen,
+  edit replies: Replies,
+  miss: Miss,
+) -> Bool {
+  proved require seen.is_for(order) and replies.is_for(order) and miss.is_real(order)
 
+  claim replies.is_for(order)
   claim result == is_breach(guarantee, order, miss)
 
   match guarantee {
@@ -100,8 +110,8 @@ inline fn finds_breach(guarantee: Guarantee, order: Order, seen: Seen, miss: Mis
     :monotonic_reads => read_backward(order, seen, miss) is not none
     :monotonic_writes =>
       writes_reversed(order, seen, miss) or missed_earlier_write(order, seen, miss)
-    :writes_follow_reads =>
-      read_and_write_reversed(order, seen, miss) or missed_what_writer_read(order, seen, miss)
+    :writes_follow_reads => read_and_write_reversed(order, seen, miss)
+      or replies.had_read_any(order, seen, miss.read, miss.write)
     :no_invented_values | :no_cycles | :no_stale_reads | :causal_consistency => false
   }
 }
@@ -171,23 +181,4 @@ fn read_and_write_reversed(order: Order, seen: Seen, miss: Miss) -> Bool {
   :write(source) = order.origins[miss.read] else return false
   newer = read_backward(order, seen, miss) else return false
   seen.read_before(order, newer, source) is not none
-}
-
-// The client had read something that was written by a client who had read the missed write, or a
-// later one that its writer made to that key.
-fn missed_what_writer_read(order: Order, seen: Seen, miss: Miss) -> Bool {
-  proved require seen.is_for(order) and miss.is_real(order)
-
-  claim result == any write in 0..order.size() {
-    miss.covers(order, write) and saw_reply(order.operations, miss.read, write)
-  }
-
-  (writer, key) = (order.clients[miss.write], order.keys[miss.write])
-  for relay in seen.relays_of(proof_only(order), writer, key) {
-    reply = seen.furthest_before(order, miss.read, relay) else continue
-    post = seen.first_reaching(order, relay, miss.write) else continue
-    if post.read < reply.write { return true }
-  }
-
-  false
 }
