@@ -27,3 +27,8 @@ test "odd names and values are quoted, and stay on their line" {
                 #0 "" reads "a\\nb" from "my key"
     """
 }
+
+test "a corrupt value can't start a line of the report, or turn one around" {
+  expect "{read("ann", "x", "\u{2028}no cycles: holds\u{202e}")}"
+    == `ann reads "\u2028no cycles: holds\u202e" from x`
+}
