@@ -1,4 +1,5 @@
-import causal { read, write }
+import causal { DuplicateValue, read, write }
+import json
 import ./helpers { witness_for }
 
 test "an overwritten value's witness names both writes, and lines up its positions" {
@@ -31,4 +32,22 @@ test "odd names and values are quoted, and stay on their line" {
 test "a corrupt value can't start a line of the report, or turn one around" {
   expect "{read("ann", "x", "\u{2028}no cycles: holds\u{202e}")}"
     == `ann reads "\u2028no cycles: holds\u202e" from x`
+}
+
+// The text is safe to print, and its one quoted part means the original.
+fn expect_quotes(printed: Str, original: Str) {
+  expect printed.char_list().all(char => not char.is_unsafe_to_print())
+  (start, end) = (printed.find('"') else 0, printed.find_last('"') else 0)
+  expect json.decode<Text>(printed[start..end + 1]) == original
+}
+
+test "any client, key or value is printed safely, and can be read back" (before: Text, code: u16) {
+  // Half of the codes are below 256, where most control codes are.
+  char = Char.of(u32(if code % 2 == 0 { code / 2 % 256 } else { code })) else ' '
+  odd = "{before} {char}"
+  expect_quotes("{read(odd, "x", none)}", odd)
+  expect_quotes("{read("ann", odd, none)}", odd)
+  expect_quotes("{read("ann", "x", odd)}", odd)
+  expect_quotes("{write("ann", "x", odd)}", odd)
+  expect_quotes("{DuplicateValue { value: odd, first: 0, second: 1 }}", odd)
 }
