@@ -99,8 +99,8 @@ Operation is Shown {
   fn text(self) -> Text {
     (client, key) = (name_text(@client), name_text(@key))
     match @action {
-      :write(value) => "{client} writes {json.quote(value)} to {key}"
-      :read(some(value)) => "{client} reads {json.quote(value)} from {key}"
+      :write(value) => "{client} writes {quoted(value)} to {key}"
+      :read(some(value)) => "{client} reads {quoted(value)} from {key}"
       :read(none) => "{client} finds nothing at {key}"
     }
   }
@@ -109,11 +109,29 @@ Operation is Shown {
 // Anything but a plain word is quoted, so that a name can't be taken for part of the report.
 fn name_text(name: Str) -> Text {
   is_plain = name.bytes.all(byte => byte.is_letter() or byte.is_digit() or "_-./:".has(byte))
-  if is_plain and not name.is_empty() { name } else { json.quote(name) }
+  if is_plain and not name.is_empty() { name } else { quoted(name) }
+}
+
+// A JSON string. A faulty store may return anything, so this also escapes what JSON would let
+// through to a terminal, such as a line separator.
+fn quoted(text: Str) -> Text {
+  var safe = ""
+  for char in json.quote(text).chars {
+    if char.is_unsafe_to_print() { safe.add(escaped(Int(char))) } else { safe.push_char(char) }
+  }
+
+  safe
+}
+
+// JSON writes a code above 16 bits as a pair of surrogates.
+fn escaped(code: Int) -> Text {
+  if code < 0x10000 { return "\\u{code.hex(4)}" }
+  above = code - 0x10000
+  "\\u{(0xd800 + above / 0x400).hex(4)}\\u{(0xdc00 + above % 0x400).hex(4)}"
 }
 
 DuplicateValue is Shown {
   fn text(self) -> Text {
-    "the history is ambiguous: #{@first} and #{@second} both write {json.quote(@value)}"
+    "the history is ambiguous: #{@first} and #{@second} both write {quoted(@value)}"
   }
 }

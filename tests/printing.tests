@@ -51,3 +51,7 @@ test "any client, key or value is printed safely, and can be read back" (before:
   expect_quotes("{write("ann", "x", odd)}", odd)
   expect_quotes("{DuplicateValue { value: odd, first: 0, second: 1 }}", odd)
 }
+
+test "so is a character that stands for a byte that isn't text" {
+  expect_quotes("{read("ann", "x", "\u{10feff}")}", "\u{10feff}")
+}
