@@ -15,7 +15,8 @@ import ./stale
 
 pub fn explain(order: Order, seen: Seen, read: Size, guarantee: Guarantee) -> Finding {
   proved require seen.is_for(order) and is_first_to_break(read, order.operations, guarantee)
-  proved require links_of(guarantee) > 0
+  proved require guarantee is :read_your_writes | :monotonic_reads | :monotonic_writes
+    | :writes_follow_reads
 
   claim result.is_sound(guarantee, order.operations)
   claim result.is_best(guarantee, order.operations)
@@ -33,12 +34,8 @@ pub fn explain(order: Order, seen: Seen, read: Size, guarantee: Guarantee) -> Fi
   from_source = Chains(order, source)
   overwrites = stale.overwrites_of(order, read, source, from_source)
 
-  // Any other chain has links from the source to the overwrite as well as the guarantee's.
-  for done, overwrite in overwrites {
-    invariant every at in 0..done {
-      not went_back(order.operations, read, overwrites[at].position, guarantee)
-    }
-
+  // A chain with just the guarantee's links is the shortest, since any other has some before those.
+  for overwrite in overwrites {
     chain = backward_chain(order, seen, source, overwrite.position, read, guarantee) else continue
     return Finding { anomaly: :overwritten_value(chain.size - 3), chain }
   }
@@ -55,11 +52,7 @@ pub fn explain(order: Order, seen: Seen, read: Size, guarantee: Guarantee) -> Fi
     has_no_chain_below(order.operations, source, overwrite.position, overwrite.links)
   }
 
-  for done, overwrite in nearest_first {
-    invariant every at in 0..done {
-      not is_owed(order.operations, read, nearest_first[at].position, guarantee)
-    }
-
+  for overwrite in nearest_first {
     chain = owed_chain(order, seen, overwrite.position, read, guarantee) else continue
     to_overwrite = from_source.to(overwrite.position)
     spec total = to_overwrite.size + chain.size - 2

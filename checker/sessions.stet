@@ -77,6 +77,13 @@ pub fn Sessions.judge(edit self, order: Order, miss: Miss) {
   @consider(:monotonic_reads, order, miss)
   @consider(:monotonic_writes, order, miss)
   @consider(:writes_follow_reads, order, miss)
+
+  // The other guarantees owe a read nothing.
+  prove every guarantee: Guarantee {
+    if is_breach(guarantee, order, miss) { @has_caught(miss.read, guarantee) }
+  } by {
+    cases guarantee
+  }
 }
 
 // This and `finds_breach` are inline so that each guarantee gets its own code, since every miss

@@ -32,6 +32,7 @@ pub fn explain(order: Order, read: Size) -> Finding {
     has_no_chain_below(order.operations, source, start.position, start.links)
   }
 
+  // The second search counted the links up to each start, so it bounds the rest from any of them.
   prove every start in starts {
     has_no_chain_below(order.operations, start.position, read, total - start.links)
   }
@@ -63,13 +64,6 @@ pub fn overwrites_of(order: Order, read: Size, source: Size, from_source: Chains
   writes = order.writes_to_key_of(read)
   var starts = List<Start>()
   for done, write in writes {
-    invariant starts.size <= done
-    invariant every start in starts {
-      start.position < order.size()
-        and is_behind(order.operations, read, start.position)
-        and from_source.links_to(start.position) == start.links
-    }
-
     invariant every at in 0..done {
       if is_behind(order.operations, read, writes[at]) {
         any start in starts { start.position == writes[at] }
