@@ -51,6 +51,7 @@ its `operation`, its `position`, and its `link` from the step before, which is `
   value as `none`. If a read finds that such a key has lost its data, record a value that nobody
   wrote, such as `"gone"`. Don't record that data as writes by a client of its own: nothing would
   be newer than them, so a store could go back to them and not be caught.
+- There are no deletes. A read that finds nothing after one would be reported as stale.
 - Write each value only once, across all keys. Otherwise `check` fails with `DuplicateValue`, which
   names both writes.
 - Leave out a failed read, and a write that surely failed.
@@ -77,44 +78,52 @@ Two writes with no chain between them may be seen in either order.
 | `:causal_consistency` | All of the above hold. |
 
 The first four can hold while a read is stale by a longer chain, so ask for `:causal_consistency` if
-that's what your store promises. It doesn't check that replicas converge.
+that's what your store promises. Some verdicts may not be what you'd expect:
+- A client may go back and forth between two unrelated writes, even if one is its own, and break no
+  guarantee. Nothing checks that replicas converge.
+- The session guarantees are judged by what a client saw, and not by what each replica held. So a
+  client that moves to a replica that's behind can break `:monotonic_writes` or
+  `:writes_follow_reads`, though every replica applied the writes in order.
+- Inside a cycle, two clients' writes that lead to each other are neither older nor newer, and nor
+  is an invented value. So while `:no_cycles` or `:no_invented_values` is violated, a "holds" for
+  another guarantee may hide a bad read. Mend those two first.
 
-A witness is for the first read in the list that breaks its guarantee. For `:no_stale_reads` and
-`:no_cycles`, it's a shortest chain for that read. A session guarantee's witness has to take the links
-that the guarantee is about, so it may be longer. `:causal_consistency` gets the shortest of the other
-witnesses.
+A witness is for the first read in the list that breaks its guarantee, and is a shortest chain for
+that read, though a later read may have a shorter one. A session guarantee's witness has to take the
+links that the guarantee is about, so it may be longer than the one for `:no_stale_reads`.
+`:causal_consistency` gets the shortest of the other witnesses.
 
 ## Size
 Memory grows with the number of operations, and time with that times the number of clients that
 write. On one core, a million operations by 100 clients take about 2 seconds and 330 MB, and 100,000
-by 10,000 clients take about 5 seconds. Stale reads add to that, most of all on a key that many
-clients both read and write. A history can have up to 2^30 operations.
+by 10,000 clients take about 5 seconds. So keep sessions long: 100,000 clients that each write once
+take over a minute. Stale reads add to that. A million operations by 300 writers and 300 readers of
+one key take about 10 seconds if a fifth of them are stale reads. The slowest case that's known is
+many clients each reading a busy key steadily backward, which took 30 seconds for a million
+operations by 300 clients. A history can have up to 2^30 operations.
 
 ## How sure it is
 **Proved,** for every history of up to 2^30 operations. The claims are on `check` in causal.stet, and
 in proved.stet.
 - `check` ends without a panic, unless memory runs out. It refuses a history exactly when that writes
   a value twice, and `DuplicateValue` names two different writes of its value.
-- Each of the eight verdicts is right, both when it's "holds" and when it's "violated". So no stale
-  read, cycle or invented value is missed, and the right session guarantees are blamed.
-  `report.verdict` agrees with `report.holds`, and `report.violations` has each broken guarantee
-  once, in the table's order.
-- A store that kept its promise is never accused. And if `:causal_consistency` holds, then a store
-  that kept its promise could have given those answers.
+- Each of the eight verdicts is right by the definitions above, both when it's "holds" and when it's
+  "violated". `report.verdict` agrees with `report.holds`, and `report.violations` has each broken
+  guarantee once, in the table's order.
+- A causal store is never accused. And if `:causal_consistency` holds, then a causal store could have
+  given those answers. That's a store that knows of all that leads to a read, and answers with any
+  value that no write that it knows of has replaced.
 - A witness's operations are in the history, and each link is one client's own order or a read of a
   write. The chain shows its anomaly, and has the links of the guarantee that it's filed under.
-- A witness is for the first read that breaks its guarantee. For `:no_stale_reads`, no shorter chain
-  shows that read to be stale. For `:no_cycles`, no shorter cycle takes the link from its write to it.
-  A session guarantee's witness has at most four links from the missed write on. If it begins at an
-  older write, the part up to the missed one is a shortest chain, or has at most two links.
-  `:causal_consistency` gets the shortest of the other witnesses.
+- A witness is for the first read that breaks its guarantee, and no shorter chain shows that read to
+  break it. The exception is `:causal_consistency`, which gets the shortest of the other witnesses.
 - Mixing the clients' operations in another way changes no verdict. It may change the witnesses.
 
 **Where the proofs stop.**
-- "Right" means as checker/definitions.stet says, which writes out the table above and the finer
-  points in NOTES.md. A store's promise is stated separately, so that proof also vouches for the
-  definition of `:causal_consistency`. That the session guarantees are defined as a tester would
-  expect is only tested.
+- "Right" means as checker/definitions.stet says, which writes out the definitions above. A causal
+  store is described separately, so that proof also vouches for the definition of
+  `:causal_consistency`. That the session guarantees are defined as a tester would expect is only
+  tested.
 - What a witness has to show is as checker/evidence.stet says, and that's only tested too.
 - They take the word of Stet's standard library and its `graph` package for what those claim.
 - They can't know that a history was recorded truly.
@@ -122,7 +131,7 @@ in proved.stet.
 **Checked on every call** as well, though it's proved to pass: each witness, against the history and
 its guarantee. A longer history than 2^30 operations is a panic.
 
-**Only tested:** the printed text. The tests also compare `check` with a slow model on generated
-histories, hide a lone violation among as many as 5,000 writers or 70,000 readers, and run it on
-simulated stores, both sound and faulty, of up to a million operations. The figures for time and
-memory were measured by hand.
+**Only tested:** the printed text, the advice on recording a history, and speed. The tests also
+compare `check` with a slow model on generated histories, hide a lone violation among as many as
+5,000 writers or 70,000 readers, and run it on simulated stores, both sound and faulty, of up to a
+million operations. The figures for time and memory were measured by hand.
