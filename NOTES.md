@@ -7,7 +7,7 @@
 - **May one client go back and forth between two unrelated writes?** Yes: reading 1, 2 and then 1 again breaks nothing. The spec lets them "be seen in either order", and neither is older than the other. But no store that ranks its writes, as by a timestamp, could give those answers without "reading backward". The alternative is a further guarantee that each client, or all of them, keep to one order.
 - **Should a stale read inside a cycle be reported too?** It isn't if the two writes are by different clients and lead to each other, since neither is then the older. So one read from the future can turn "read your writes" from violated to holds, while "no cycles" and causal consistency are violated. The alternative is to count each write as older than the other, which would also blame reads of the newest value.
 - **Should a witness be the shortest in the whole history?** It's the shortest for the first bad read in the list, which can be a thousand steps where a later read has two. The alternative needs a search for each bad read.
-- **Must it be quick with a new client for each request?** The spec gives no sizes. Time grows with operations times writing clients, so 100,000 clients that each write once take over a minute. Doing better needs another algorithm, with new proofs.
+- **Must it be quick with a new client for each request?** The spec gives no sizes. Time grows with operations times writing clients, so 100,000 clients that each write and read once take over a minute. Doing better needs another algorithm, with new proofs.
 
 ## Rules that must always hold
 1. A store that kept its promise is never accused. Two writes with no causal link may be seen in either order.

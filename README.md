@@ -84,9 +84,9 @@ that's what your store promises. Some verdicts may not be what you'd expect:
 - The session guarantees are judged by what a client saw, and not by what each replica held. So a
   client that moves to a replica that's behind can break `:monotonic_writes` or
   `:writes_follow_reads`, though every replica applied the writes in order.
-- Inside a cycle, two clients' writes that lead to each other are neither older nor newer, and nor
-  is an invented value. So while `:no_cycles` or `:no_invented_values` is violated, a "holds" for
-  another guarantee may hide a bad read. Mend those two first.
+- Inside a cycle, two clients' writes that lead to each other are neither older nor newer. An
+  invented value is never older than a write either. So while `:no_cycles` or `:no_invented_values`
+  is violated, a "holds" for another guarantee may hide a bad read. Mend those two first.
 
 A witness is for the first read in the list that breaks its guarantee, and is a shortest chain for
 that read, though a later read may have a shorter one. A session guarantee's witness has to take the
@@ -96,11 +96,12 @@ links that the guarantee is about, so it may be longer than the one for `:no_sta
 ## Size
 Memory grows with the number of operations, and time with that times the number of clients that
 write. On one core, a million operations by 100 clients take about 2 seconds and 330 MB, and 100,000
-by 10,000 clients take about 5 seconds. So keep sessions long: 100,000 clients that each write once
-take over a minute. Stale reads add to that. A million operations by 300 writers and 300 readers of
-one key take about 10 seconds if a fifth of them are stale reads. The slowest case that's known is
-many clients each reading a busy key steadily backward, which took 30 seconds for a million
-operations by 300 clients. A history can have up to 2^30 operations.
+by 10,000 clients take about 5 seconds. So keep sessions long: 100,000 clients that each write and
+read once take over a minute. A history can have up to 2^30 operations.
+
+Stale reads add to the time. A million operations by 300 writers and 300 readers of one key take
+about 10 seconds if a fifth of them are stale reads. It's worse if many clients each read a busy key
+steadily backward: a million such operations by 300 clients took 30 seconds.
 
 ## How sure it is
 **Proved,** for every history of up to 2^30 operations. The claims are on `check` in causal.stet, and
@@ -116,7 +117,8 @@ in proved.stet.
 - A witness's operations are in the history, and each link is one client's own order or a read of a
   write. The chain shows its anomaly, and has the links of the guarantee that it's filed under.
 - A witness is for the first read that breaks its guarantee, and no shorter chain shows that read to
-  break it. The exception is `:causal_consistency`, which gets the shortest of the other witnesses.
+  break it. For `:no_cycles`, that's among the cycles that take the link from its write to it. The
+  exception is `:causal_consistency`, which gets the shortest of the other witnesses.
 - Mixing the clients' operations in another way changes no verdict. It may change the witnesses.
 
 **Where the proofs stop.**
