@@ -35,6 +35,12 @@ pub fn read(client: Str, key: Str, take value: Text?) -> Operation {
   Operation { client, key, action: :read(value) }
 }
 
+// Records a read that was made after all writing had stopped and the replicas had caught up. It can
+// go anywhere in the list, and to `check` it's an ordinary read.
+pub fn final_read(client: Str, key: Str, take value: Text?) -> Operation {
+  Operation { client, key, action: :read(value), is_final: true }
+}
+
 // Judges a history by every guarantee. Each client's operations have to be in the order that it
 // made them, and different clients' may be mixed in any way. Every key starts out empty. It
 // panics on a history of more than 2^30 operations.

@@ -11,7 +11,9 @@ pub const max_operations = 1 << 30
 // A read returns none if it found nothing at its key.
 pub type Action = write(Text) | read(Text?)
 
-pub data Operation { client: Text, key: Text, action: Action }
+// A read is final if it was made after all writing had stopped and the replicas had caught up. The
+// mark means nothing on a write.
+pub data Operation { client: Text, key: Text, action: Action, is_final: Bool = false }
 
 // The writes at these two positions have the same value, so a read of it could come from either.
 pub data DuplicateValue { value: Text, first: Size, second: Size }

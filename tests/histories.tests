@@ -43,6 +43,15 @@ pub fn random_history(edit rng: Rng) -> List<Operation> {
   history
 }
 
+// The same history, with none, a few or many of its reads marked as final.
+pub fn with_final_reads(history: [Operation], edit rng: Rng) -> List<Operation> {
+  share = [0.0, 0.1, 0.4][rng.below(3)]
+  history.map(operation => Operation {
+    ..operation,
+    is_final: operation.action is :read(_) and rng.chance(share),
+  })
+}
+
 // The same sessions, mixed in another way.
 pub fn interleaved(history: [Operation], edit rng: Rng) -> List<Operation> {
   var sessions = history.reversed().group_by(operation => operation.client)
