@@ -10,6 +10,9 @@ import ./checker/order { Order }
 import ./checker/report
 import ./checker/violations
 import ./checker/witness
+import ./convergence/divergence
+import ./convergence/judge
+import ./convergence/verdicts
 
 pub type Action = history.Action
 pub type Operation = history.Operation
@@ -24,6 +27,12 @@ pub type Witness = witness.Witness
 pub type Anomaly = witness.Anomaly
 pub type Step = witness.Step
 pub type Link = witness.Link
+
+pub type ConvergenceGuarantee = verdicts.ConvergenceGuarantee
+pub type ConvergenceReport = verdicts.ConvergenceReport
+pub type ConvergenceVerdict = verdicts.ConvergenceVerdict
+pub type ConvergenceViolation = verdicts.ConvergenceViolation
+pub type Divergence = divergence.Divergence
 
 // Records that a client wrote a value to a key. No other write may have the same value.
 pub fn write(client: Str, key: Str, value: Str) -> Operation {
@@ -92,4 +101,11 @@ pub fn check(operations: [Operation]) -> Report fails DuplicateValue {
   order = Order(operations, history.link_reads(operations))
   proof definitions.overall_verdict_follows(operations)
   report.with_overall_verdict(violations.find_violations(operations, order))
+}
+
+// Judges a history as `check` does, and also by whether the store's replicas converge.
+pub fn check_convergence(operations: [Operation]) -> ConvergenceReport fails DuplicateValue {
+  require operations.size <= history.max_operations
+
+  judge.judge_convergence(operations, check(operations))
 }

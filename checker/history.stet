@@ -15,6 +15,8 @@ pub type Action = write(Text) | read(Text?)
 // mark means nothing on a write.
 pub data Operation { client: Text, key: Text, action: Action, is_final: Bool = false }
 
+pub fn Operation.is_final_read(self) -> Bool { @is_final and @action is :read(_) }
+
 // The writes at these two positions have the same value, so a read of it could come from either.
 pub data DuplicateValue { value: Text, first: Size, second: Size }
 

@@ -8,6 +8,11 @@ pub type Link = client_order | read_of_write
 // An operation and its position in the history. The first step of a chain has no link.
 pub data Step { link: Link?, position: Size, operation: Operation }
 
+// A step that no link leads to.
+pub fn lone_step(position: Size, operations: [Operation]) -> Step {
+  Step { link: none, position, operation: operations[position] }
+}
+
 // What a chain shows.
 // - invented_value: its one step reads a value that nobody wrote to that key.
 // - cycle: it ends at the write that it starts with.
@@ -29,21 +34,24 @@ internal fn Witness.missed_step(self) -> Size? {
 
 // Prints as a sentence, and then a line for each step.
 Witness is Shown {
-  fn text(self) -> Text {
-    width = @steps.map(step => "#{step.position}".size).max() else 0
-    var lines: List<Text> = [@summary()]
-    for step in @steps {
-      link = match step.link {
-        none => ""
-        some(:client_order) => "and later"
-        some(:read_of_write) => "seen when"
-      }
+  fn text(self) -> Text { "{@summary()}\n{steps_text(@steps)}" }
+}
 
-      lines.push("  {link.pad_start(9)} {"#{step.position}".pad_end(width)} {step.operation}")
+// A line for each step, with its link from the one before.
+pub fn steps_text(steps: [Step]) -> Text {
+  width = steps.map(step => "#{step.position}".size).max() else 0
+  var lines = List<Text>()
+  for step in steps {
+    link = match step.link {
+      none => ""
+      some(:client_order) => "and later"
+      some(:read_of_write) => "seen when"
     }
 
-    lines.join("\n")
+    lines.push("  {link.pad_start(9)} {"#{step.position}".pad_end(width)} {step.operation}")
   }
+
+  lines.join("\n")
 }
 
 fn Witness.summary(self) -> Text {

@@ -1,0 +1,49 @@
+// The guarantees of a store whose replicas converge, and a verdict on each.
+
+import /checker/report { Report }
+import ./divergence { Divergence }
+
+pub table ConvergenceGuarantee | title: Str {
+  // All final reads of a key return the same.
+  final_reads_agree            | "final reads agree"
+}
+
+pub type ConvergenceVerdict = holds | violated(Divergence)
+
+pub data ConvergenceViolation { guarantee: ConvergenceGuarantee, witness: Divergence }
+
+pub data ConvergenceReport {
+  // The eight verdicts that `check` gives.
+  causal: Report,
+
+  // One for each guarantee that was broken, in the order of ConvergenceGuarantee.all.
+  violations: List<ConvergenceViolation>,
+
+  // Without any, the guarantees on final reads hold because there's nothing to judge.
+  has_final_reads: Bool,
+}
+
+pub fn ConvergenceReport.verdict(self, guarantee: ConvergenceGuarantee) -> ConvergenceVerdict {
+  found = @violations.first_where(violation => violation.guarantee == guarantee) else return :holds
+  :violated(found.witness)
+}
+
+pub fn ConvergenceReport.holds(self, guarantee: ConvergenceGuarantee) -> Bool {
+  not @violations.any(violation => violation.guarantee == guarantee)
+}
+
+// Prints the eight verdicts, and then those on convergence.
+ConvergenceReport is Shown {
+  fn text(self) -> Text {
+    lines = ConvergenceGuarantee.all.map(each => "{each.title}: {@verdict_text(each)}")
+    "{@causal}\n{lines.join("\n")}"
+  }
+}
+
+fn ConvergenceReport.verdict_text(self, guarantee: ConvergenceGuarantee) -> Text {
+  :violated(witness) = @verdict(guarantee) else {
+    return if @has_final_reads { "holds" } else { "holds, as there were no final reads to judge" }
+  }
+
+  "VIOLATED, since {witness}"
+}

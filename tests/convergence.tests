@@ -1,0 +1,82 @@
+import causal {
+  ConvergenceGuarantee, Divergence, DuplicateValue, Operation, final_read, read, write,
+}
+
+// The positions in each of a witness's chains, after a word for what it is.
+fn outline(witness: Divergence) -> Text {
+  match witness {
+    :disagreement(first, other) => "{first.position} differs from {other.position}"
+  }
+}
+
+// The outline of a guarantee's witness, if it has one.
+fn verdict(history: [Operation], guarantee: ConvergenceGuarantee) -> Text {
+  match causal.check_convergence(history).verdict(guarantee) {
+    :holds => "holds"
+    :violated(witness) => outline(witness)
+  }
+}
+
+// The verdicts on convergence, for a history that breaks none of the eight.
+fn verdicts(history: [Operation]) -> List<Text> {
+  expect causal.check_convergence(history).causal.violations.is_empty()
+  ConvergenceGuarantee.all.map(guarantee => verdict(history, guarantee))
+}
+
+fn all_hold(history: [Operation]) -> Bool { verdicts(history).all(text => text == "holds") }
+
+// What's printed after the eight verdicts.
+fn printed(history: [Operation]) -> Text {
+  "{causal.check_convergence(history)}".strip_prefix("{causal.check(history)}\n")
+    else panic("the eight verdicts come first")
+}
+
+fn two_writes() -> List<Operation> { [write("ann", "x", "1"), write("bo", "x", "2")] }
+
+test "final reads have to agree, on either of two unrelated writes" {
+  history = two_writes() + [final_read("r1", "x", "1"), final_read("r2", "x", "2")]
+  expect verdicts(history) == ["2 differs from 3"]
+  expect printed(history) == """
+    final reads agree: VIOLATED, since the final reads #2 and #3 of one key differ
+                #2 r1 reads "1" from x
+                #3 r2 reads "2" from x
+    """
+
+  winner = each("1", "2")
+  expect all_hold(two_writes() + [final_read("r1", "x", winner), final_read("r2", "x", winner)])
+}
+
+test "the first final read that differs is shown with its key's first" {
+  history = two_writes() + [
+    write("ann", "y", "3"),
+    final_read("r1", "y", "3"),
+    read("r2", "x", "2"),
+    final_read("r1", "x", "1"),
+    final_read("r3", "x", "1"),
+    final_read("r4", "x", "2"),
+    final_read("r4", "y", none),
+  ]
+
+  expect verdict(history, :final_reads_agree) == "5 differs from 7"
+}
+
+test "finding nothing differs from any value, and invented values are compared too" {
+  answers: List<Text?> = [none, "", "a"]
+  (first, other) = (answers[each(0..3)], answers[each(0..3)])
+  history = [final_read("r1", "x", first), final_read("r2", "x", other)]
+  expect (verdict(history, :final_reads_agree) == "holds") == (first == other)
+}
+
+test "the report says if there were no final reads, and a marked write isn't one" {
+  history = two_writes().map(operation => Operation { ..operation, is_final: true })
+  expect printed(history) == "final reads agree: holds, as there were no final reads to judge"
+  expect printed(history + [final_read("r1", "x", "1")]) == "final reads agree: holds"
+}
+
+test "a value that's written twice is refused when convergence is asked for too" {
+  expect causal.check_convergence(two_writes() + [write("cy", "y", "1")]) fails DuplicateValue {
+    value: "1",
+    first: 0,
+    second: 2,
+  }
+}
