@@ -107,5 +107,6 @@ pub fn check(operations: [Operation]) -> Report fails DuplicateValue {
 pub fn check_convergence(operations: [Operation]) -> ConvergenceReport fails DuplicateValue {
   require operations.size <= history.max_operations
 
-  judge.judge_convergence(operations, check(operations))
+  causal = check(operations)
+  judge.judge_convergence(operations, Order(operations, history.link_reads(operations)), causal)
 }

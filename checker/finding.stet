@@ -20,16 +20,23 @@ pub fn Finding.witness(self, operations: [Operation], origins: [Origin]) -> Witn
     if @is_against(guarantee, operations) { is_against(result, guarantee) }
   }
 
+  Witness { anomaly: @anomaly, steps: steps_of(@chain, operations, origins) }
+}
+
+pub fn steps_of(chain: [Size], operations: [Operation], origins: [Origin]) -> List<Step> {
+  proved require are_origins(origins, operations) and are_all_sources(origins, operations)
+  proved require is_path(operations, chain)
+
   var steps = List<Step>()
-  for done, position in @chain {
+  for done, position in chain {
     invariant steps.size == done
     invariant every at, step in steps {
-      step.position == @chain[at]
+      step.position == chain[at]
         and step.operation == operations[step.position]
         and match step.link {
           none => at == 0
           some(link) =>
-            at > 0 and (link is :read_of_write) == is_read_link(operations, @chain, at - 1)
+            at > 0 and (link is :read_of_write) == is_read_link(operations, chain, at - 1)
         }
     }
 
@@ -37,7 +44,7 @@ pub fn Finding.witness(self, operations: [Operation], origins: [Origin]) -> Witn
     steps.push(Step { link, position, operation: operations[position] })
   }
 
-  Witness { anomaly: @anomaly, steps }
+  steps
 }
 
 fn link_from(previous: Size, origin: Origin) -> Link {

@@ -23,7 +23,17 @@ pub spec fn Miss.covers(self, order: Order, write: Int) -> Bool {
 
 // What the search needs of a read, kept together so that it doesn't jump about in memory.
 data Read { position: u32, component: u32, source: Source? }
-data Source { position: u32, component: u32, client: u32 }
+pub data Source { position: u32, component: u32, client: u32 }
+
+pub fn Source.new(order: Order, write: Size) -> Source {
+  proved require write < order.size()
+
+  Source {
+    position: u32(write),
+    component: order.components[write],
+    client: u32(order.clients[write]),
+  }
+}
 
 // What the searches for all the writers share. Each search overwrites the horizons.
 pub type MissFinder { edges: List<Edge>, reads: Map<Size, List<Read>>, horizons: List<Horizon> }
@@ -168,7 +178,7 @@ fn first_missed(
 
 // The writer's writes from this position on are newer than the source. A cycle makes another
 // client's write both a cause and an effect of the source, and then neither counts as newer.
-fn newer_writes_start(source: Source, writer: Size, horizons: [Horizon]) -> u32 {
+pub fn newer_writes_start(source: Source, writer: Size, horizons: [Horizon]) -> u32 {
   if source.client == writer { return source.position + 1 }
   horizon = horizons[source.component]
   max(horizon.future_start, horizon.past_end)
@@ -185,11 +195,7 @@ fn reads_by_key(order: Order) -> Map<Size, List<Read>> {
     source: Source? = match origin {
       :own | :invented => continue
       :nothing => none
-      :write(write) => Source {
-        position: u32(write),
-        component: order.components[write],
-        client: u32(order.clients[write]),
-      }
+      :write(write) => Source(order, write)
     }
 
     read = Read { position: u32(position), component: order.components[position], source }

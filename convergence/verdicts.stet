@@ -6,6 +6,9 @@ import ./divergence { Divergence }
 pub table ConvergenceGuarantee | title: Str {
   // All final reads of a key return the same.
   final_reads_agree            | "final reads agree"
+
+  // No final read finds nothing at a key that was written, or returns an overwritten value.
+  no_lost_writes               | "no lost writes"
 }
 
 pub type ConvergenceVerdict = holds | violated(Divergence)

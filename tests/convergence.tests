@@ -1,11 +1,14 @@
 import causal {
-  ConvergenceGuarantee, Divergence, DuplicateValue, Operation, final_read, read, write,
+  ConvergenceGuarantee, Divergence, DuplicateValue, Operation, Step, final_read, read, write,
 }
+
+fn positions(steps: [Step]) -> Text { steps.map(step => "{step.position}").join(" ") }
 
 // The positions in each of a witness's chains, after a word for what it is.
 fn outline(witness: Divergence) -> Text {
   match witness {
     :disagreement(first, other) => "{first.position} differs from {other.position}"
+    :lost_write(read, chain) => "{read.position} loses {positions(chain)}"
   }
 }
 
@@ -35,11 +38,12 @@ fn two_writes() -> List<Operation> { [write("ann", "x", "1"), write("bo", "x", "
 
 test "final reads have to agree, on either of two unrelated writes" {
   history = two_writes() + [final_read("r1", "x", "1"), final_read("r2", "x", "2")]
-  expect verdicts(history) == ["2 differs from 3"]
+  expect verdicts(history) == ["2 differs from 3", "holds"]
   expect printed(history) == """
     final reads agree: VIOLATED, since the final reads #2 and #3 of one key differ
                 #2 r1 reads "1" from x
                 #3 r2 reads "2" from x
+    no lost writes: holds
     """
 
   winner = each("1", "2")
@@ -67,10 +71,70 @@ test "finding nothing differs from any value, and invented values are compared t
   expect (verdict(history, :final_reads_agree) == "holds") == (first == other)
 }
 
+test "a final read mustn't return an overwritten value, though an ordinary one may" {
+  writes: List<Operation> = [write("ann", "x", "1"), read("bo", "x", "1"), write("bo", "x", "2")]
+  history = writes + [final_read("r1", "x", "1")]
+  expect verdicts(history) == ["holds", "3 loses 0 1 2"]
+  expect printed(history) == """
+    final reads agree: holds
+    no lost writes: VIOLATED, since the final read #3 returns the value of #0, which #2 overwrote
+                #0 ann writes "1" to x
+      seen when #1 bo reads "1" from x
+      and later #2 bo writes "2" to x
+                #3 r1 reads "1" from x
+    """
+
+  expect all_hold(writes + [read("r1", "x", "1")])
+}
+
+test "a final read mustn't find nothing at a key that's written, even later in the list" {
+  history = [final_read("r1", "y", none), final_read("r1", "x", none), write("ann", "x", "1")]
+  expect verdicts(history) == ["holds", "1 loses 2"]
+  expect verdicts(history + [write("bo", "x", "2")]) == ["holds", "1 loses 2"]
+  expect printed(history) == """
+    final reads agree: holds
+    no lost writes: VIOLATED, since the final read #1 finds nothing, though #2 wrote to that key
+                #2 ann writes "1" to x
+                #1 r1 finds nothing at x
+    """
+}
+
+test "a lost write's chain goes to the nearest one" {
+  history = [
+    write("ann", "x", "1"),
+    read("bo", "x", "1"),
+    write("bo", "x", "2"),
+    write("ann", "x", "3"),
+    final_read("r1", "x", "1"),
+  ]
+
+  expect verdict(history, :no_lost_writes) == "4 loses 0 3"
+}
+
+test "in a cycle, only a client's own later write can be lost" {
+  history = [
+    read("ann", "x", "2"),
+    write("ann", "x", "1"),
+    read("bo", "x", "1"),
+    write("bo", "x", "2"),
+    final_read("r1", "x", "1"),
+  ]
+
+  expect verdict(history, :no_lost_writes) == "holds"
+  expect verdict(history + [write("ann", "x", "3")], :no_lost_writes) == "4 loses 1 5"
+}
+
 test "the report says if there were no final reads, and a marked write isn't one" {
   history = two_writes().map(operation => Operation { ..operation, is_final: true })
-  expect printed(history) == "final reads agree: holds, as there were no final reads to judge"
-  expect printed(history + [final_read("r1", "x", "1")]) == "final reads agree: holds"
+  expect printed(history) == """
+    final reads agree: holds, as there were no final reads to judge
+    no lost writes: holds, as there were no final reads to judge
+    """
+
+  expect printed(history + [final_read("r1", "x", "1")]) == """
+    final reads agree: holds
+    no lost writes: holds
+    """
 }
 
 test "a value that's written twice is refused when convergence is asked for too" {
