@@ -33,6 +33,7 @@ pub type ConvergenceReport = verdicts.ConvergenceReport
 pub type ConvergenceVerdict = verdicts.ConvergenceVerdict
 pub type ConvergenceViolation = verdicts.ConvergenceViolation
 pub type Divergence = divergence.Divergence
+pub type Reason = divergence.Reason
 
 // Records that a client wrote a value to a key. No other write may have the same value.
 pub fn write(client: Str, key: Str, value: Str) -> Operation {

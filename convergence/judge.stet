@@ -3,22 +3,33 @@
 import /checker/history { Operation }
 import /checker/order { Order }
 import /checker/report { Report }
-import ./agreement
-import ./losses
-import ./verdicts { ConvergenceReport, ConvergenceViolation }
+import ./agreement { find_disagreement }
+import ./divergence { Divergence }
+import ./losses { find_lost_write }
+import ./reasons { find_ranking_loop }
+import ./verdicts { ConvergenceGuarantee, ConvergenceReport, ConvergenceViolation }
 
 pub fn judge_convergence(
   operations: [Operation],
   order: Order,
   take causal: Report,
 ) -> ConvergenceReport {
-  var violations = List<ConvergenceViolation>()
-  if agreement.find_disagreement(operations) is some(witness) {
-    violations.push(ConvergenceViolation { guarantee: :final_reads_agree, witness })
+  disagreement = find_disagreement(operations)
+  lost_write = find_lost_write(operations, order)
+  disorder: Divergence? = match causal.verdict(:causal_consistency) {
+    :violated(witness) => :causal(witness)
+    :holds => lost_write else disagreement else find_ranking_loop(operations, order)
   }
 
-  if losses.find_lost_write(operations, order) is some(witness) {
-    violations.push(ConvergenceViolation { guarantee: :no_lost_writes, witness })
+  var violations = List<ConvergenceViolation>()
+  for guarantee in ConvergenceGuarantee.all {
+    found = match guarantee {
+      :final_reads_agree => disagreement
+      :no_lost_writes => lost_write
+      :one_order_of_writes => disorder
+    }
+
+    if found is some(witness) { violations.push(ConvergenceViolation { guarantee, witness }) }
   }
 
   has_final_reads = operations.any(operation => operation.is_final_read())

@@ -9,6 +9,9 @@ pub table ConvergenceGuarantee | title: Str {
 
   // No final read finds nothing at a key that was written, or returns an overwritten value.
   no_lost_writes               | "no lost writes"
+
+  // One ranking of all the writes explains every read.
+  one_order_of_writes          | "one order of writes"
 }
 
 pub type ConvergenceVerdict = holds | violated(Divergence)
@@ -35,7 +38,8 @@ pub fn ConvergenceReport.holds(self, guarantee: ConvergenceGuarantee) -> Bool {
   not @violations.any(violation => violation.guarantee == guarantee)
 }
 
-// Prints the eight verdicts, and then those on convergence.
+// Prints the eight verdicts, and then those on convergence. A witness that several guarantees share
+// is only written out once.
 ConvergenceReport is Shown {
   fn text(self) -> Text {
     lines = ConvergenceGuarantee.all.map(each => "{each.title}: {@verdict_text(each)}")
@@ -45,8 +49,22 @@ ConvergenceReport is Shown {
 
 fn ConvergenceReport.verdict_text(self, guarantee: ConvergenceGuarantee) -> Text {
   :violated(witness) = @verdict(guarantee) else {
-    return if @has_final_reads { "holds" } else { "holds, as there were no final reads to judge" }
+    is_unjudged = not @has_final_reads and guarantee is :final_reads_agree | :no_lost_writes
+    return if is_unjudged { "holds, as there were no final reads to judge" } else { "holds" }
+  }
+
+  if @first_title_for(witness) is some(title) and title != guarantee.title {
+    return "VIOLATED, as shown for {title}"
   }
 
   "VIOLATED, since {witness}"
+}
+
+// The first of the eleven guarantees that has this witness.
+fn ConvergenceReport.first_title_for(self, witness: Divergence) -> Str? {
+  if witness is :causal(chain) {
+    return @causal.violations.first_where(violation => violation.witness == chain)?.guarantee.title
+  }
+
+  @violations.first_where(violation => violation.witness == witness)?.guarantee.title
 }

@@ -1,5 +1,6 @@
 import causal {
-  ConvergenceGuarantee, Divergence, DuplicateValue, Operation, Step, final_read, read, write,
+  ConvergenceGuarantee, Divergence, DuplicateValue, Guarantee, Operation, Step, final_read, read,
+  write,
 }
 
 fn positions(steps: [Step]) -> Text { steps.map(step => "{step.position}").join(" ") }
@@ -9,6 +10,14 @@ fn outline(witness: Divergence) -> Text {
   match witness {
     :disagreement(first, other) => "{first.position} differs from {other.position}"
     :lost_write(read, chain) => "{read.position} loses {positions(chain)}"
+    :causal(chain) => "causal {positions(chain.steps)}"
+    :ranking_loop(reasons) => reasons
+      .map(reason => match reason {
+        :leads_to(chain) => "leads {positions(chain)}"
+        :seen_by_read(chain) => "seen {positions(chain)}"
+        :final_read(write, read) => "final {positions([write, read])}"
+      })
+      .join(", ")
   }
 }
 
@@ -38,12 +47,13 @@ fn two_writes() -> List<Operation> { [write("ann", "x", "1"), write("bo", "x", "
 
 test "final reads have to agree, on either of two unrelated writes" {
   history = two_writes() + [final_read("r1", "x", "1"), final_read("r2", "x", "2")]
-  expect verdicts(history) == ["2 differs from 3", "holds"]
+  expect verdicts(history) == ["2 differs from 3", "holds", "2 differs from 3"]
   expect printed(history) == """
     final reads agree: VIOLATED, since the final reads #2 and #3 of one key differ
                 #2 r1 reads "1" from x
                 #3 r2 reads "2" from x
     no lost writes: holds
+    one order of writes: VIOLATED, as shown for final reads agree
     """
 
   winner = each("1", "2")
@@ -74,7 +84,7 @@ test "finding nothing differs from any value, and invented values are compared t
 test "a final read mustn't return an overwritten value, though an ordinary one may" {
   writes: List<Operation> = [write("ann", "x", "1"), read("bo", "x", "1"), write("bo", "x", "2")]
   history = writes + [final_read("r1", "x", "1")]
-  expect verdicts(history) == ["holds", "3 loses 0 1 2"]
+  expect verdicts(history) == ["holds", "3 loses 0 1 2", "3 loses 0 1 2"]
   expect printed(history) == """
     final reads agree: holds
     no lost writes: VIOLATED, since the final read #3 returns the value of #0, which #2 overwrote
@@ -82,6 +92,7 @@ test "a final read mustn't return an overwritten value, though an ordinary one m
       seen when #1 bo reads "1" from x
       and later #2 bo writes "2" to x
                 #3 r1 reads "1" from x
+    one order of writes: VIOLATED, as shown for no lost writes
     """
 
   expect all_hold(writes + [read("r1", "x", "1")])
@@ -89,13 +100,14 @@ test "a final read mustn't return an overwritten value, though an ordinary one m
 
 test "a final read mustn't find nothing at a key that's written, even later in the list" {
   history = [final_read("r1", "y", none), final_read("r1", "x", none), write("ann", "x", "1")]
-  expect verdicts(history) == ["holds", "1 loses 2"]
-  expect verdicts(history + [write("bo", "x", "2")]) == ["holds", "1 loses 2"]
+  expect verdicts(history) == ["holds", "1 loses 2", "1 loses 2"]
+  expect verdicts(history + [write("bo", "x", "2")]) == ["holds", "1 loses 2", "1 loses 2"]
   expect printed(history) == """
     final reads agree: holds
     no lost writes: VIOLATED, since the final read #1 finds nothing, though #2 wrote to that key
                 #2 ann writes "1" to x
                 #1 r1 finds nothing at x
+    one order of writes: VIOLATED, as shown for no lost writes
     """
 }
 
@@ -124,16 +136,104 @@ test "in a cycle, only a client's own later write can be lost" {
   expect verdict(history + [write("ann", "x", "3")], :no_lost_writes) == "4 loses 1 5"
 }
 
+test "reading 1, 2, 1 breaks one order of writes, and nothing else" {
+  history = two_writes() + [read("cy", "x", "1"), read("cy", "x", "2"), read("cy", "x", "1")]
+  expect verdicts(history) == ["holds", "holds", "seen 0 2 3, seen 1 3 4"]
+  expect printed(history) == """
+    final reads agree: holds, as there were no final reads to judge
+    no lost writes: holds, as there were no final reads to judge
+    one order of writes: VIOLATED, since no ranking of the writes lets each read return the highest that it saw
+      #0 must rank below #1, since #3 had seen it, and returned the value of #1
+                #0 ann writes "1" to x
+      seen when #2 cy reads "1" from x
+      and later #3 cy reads "2" from x
+      #1 must rank below #0, since #4 had seen it, and returned the value of #0
+                #1 bo writes "2" to x
+      seen when #3 cy reads "2" from x
+      and later #4 cy reads "1" from x
+      so #0 would have to rank below itself
+    """
+
+  expect all_hold(history[..4])
+  expect "{causal.check(history)}" == Guarantee.all.map(each => "{each.title}: holds").join("\n")
+}
+
+test "two writers can't each see the other's write win" {
+  history = two_writes() + [read("ann", "x", "2"), read("bo", "x", "1")]
+  expect verdicts(history) == ["holds", "holds", "seen 0 2, seen 1 3"]
+}
+
+test "one ranking has to serve all the keys" {
+  history: List<Operation> = [
+    write("ann", "x", "1"),
+    write("ann", "y", "2"),
+    write("bo", "y", "3"),
+    write("bo", "x", "4"),
+    final_read("r1", "x", "1"),
+  ]
+
+  crossed = history + [final_read("r1", "y", "3")]
+  expect verdicts(crossed) == ["holds", "holds", "leads 0 1, final 1 5, leads 2 3, final 3 4"]
+  expect printed(crossed) == """
+    final reads agree: holds
+    no lost writes: holds
+    one order of writes: VIOLATED, since no ranking of the writes lets each read return the highest that it saw
+      #0 must rank below #1, since it leads to that write
+                #0 ann writes "1" to x
+      and later #1 ann writes "2" to y
+      #1 must rank below #2, since the final read #5 had seen every write, and returned the value of #2
+                #1 ann writes "2" to y
+                #5 r1 reads "3" from y
+      #2 must rank below #3, since it leads to that write
+                #2 bo writes "3" to y
+      and later #3 bo writes "4" to x
+      #3 must rank below #0, since the final read #4 had seen every write, and returned the value of #0
+                #3 bo writes "4" to x
+                #4 r1 reads "1" from x
+      so #0 would have to rank below itself
+    """
+
+  expect all_hold(history + [final_read("r1", "y", "2")])
+}
+
+test "a stale read breaks one order of writes, while the final reads are right" {
+  history = [
+    write("ann", "x", "1"),
+    read("ann", "x", none),
+    final_read("r1", "x", "1"),
+    final_read("r2", "x", "1"),
+  ]
+
+  violations = causal.check_convergence(history).causal.violations
+  expect violations.map(violation => violation.guarantee)
+    == [:read_your_writes, :no_stale_reads, :causal_consistency]
+  expect violations.all(violation => positions(violation.witness.steps) == "0 1")
+  expect verdict(history, :one_order_of_writes) == "causal 0 1"
+  expect printed(history) == """
+    final reads agree: holds
+    no lost writes: holds
+    one order of writes: VIOLATED, as shown for read your writes
+    """
+}
+
+test "one order of writes takes a causal witness first, and then a lost write" {
+  history = two_writes() + [final_read("r1", "x", "1"), final_read("r2", "x", none)]
+  expect verdicts(history) == ["2 differs from 3", "3 loses 0", "3 loses 0"]
+  expect verdict(history + [read("bo", "x", none)], :one_order_of_writes) == "causal 1 4"
+}
+
 test "the report says if there were no final reads, and a marked write isn't one" {
   history = two_writes().map(operation => Operation { ..operation, is_final: true })
   expect printed(history) == """
     final reads agree: holds, as there were no final reads to judge
     no lost writes: holds, as there were no final reads to judge
+    one order of writes: holds
     """
 
   expect printed(history + [final_read("r1", "x", "1")]) == """
     final reads agree: holds
     no lost writes: holds
+    one order of writes: holds
     """
 }
 
