@@ -1,6 +1,6 @@
 // Makes histories for the tests.
 
-import causal { Operation, read, write }
+import causal { Operation, final_read, read, write }
 import random { Rng }
 
 // An operation whose value is still to be filled in. A read's number picks what it returns.
@@ -41,6 +41,45 @@ pub fn random_history(edit rng: Rng) -> List<Operation> {
   }
 
   history
+}
+
+// A causally consistent history whose final reads agree and lose nothing, so that only a loop of
+// writes can be wrong with it. Where there's a choice of unrelated writes, it's made at random.
+pub fn causal_history(size: Size, edit rng: Rng) -> List<Operation> {
+  (clients, keys) = (rng.between(2, 6), rng.between(1, 5))
+  var history = List<Operation>(), known = List.filled(clients, Set<Int>())
+  var pasts = Map<Int, Set<Int>>()
+  for position in 0..size {
+    (client, key) = (rng.below(clients), "k{rng.below(keys)}")
+    if rng.chance(0.55) {
+      pasts[position] = known[client]
+      _ = known[client].add(position)
+      history.push(write("c{client}", key, "{position}"))
+    } else {
+      writes = pasts.keys().filter(at => history[at].key == key)
+      source = unreplaced(writes, writes.filter(at => known[client].has(at)), pasts, edit rng)
+      if source is some(at) {
+        known[client].add_all(pasts[at])
+        _ = known[client].add(at)
+      }
+
+      history.push(read("c{client}", key, source.map(at => "{at}")))
+    }
+  }
+
+  for key in 0..keys {
+    if rng.chance(0.3) { continue }
+    writes = pasts.keys().filter(at => history[at].key == "k{key}")
+    source = unreplaced(writes, writes, pasts, edit rng)
+    history.push(final_read("r{key}", "k{key}", source.map(at => "{at}")))
+  }
+
+  history
+}
+
+// Picks one of a key's writes that isn't in the past of any that were seen.
+fn unreplaced(writes: [Int], seen: [Int], pasts: Map<Int, Set<Int>>, edit rng: Rng) -> Int? {
+  rng.choice(writes.filter(write => not seen.any(later => pasts[later].has(write))))
 }
 
 // The same history, with none, a few or many of its reads marked as final.

@@ -41,7 +41,9 @@ pub fn Model.is_read_by(self, write: Int, read: Int) -> Bool {
     and @same_key(write, read)
 }
 
-fn Model.source(self, read: Int) -> Int? { @all().find_where(write => @is_read_by(write, read)) }
+pub fn Model.source(self, read: Int) -> Int? {
+  @all().find_where(write => @is_read_by(write, read))
+}
 
 fn Model.is_older(self, a: Int, b: Int) -> Bool {
   if @operations[a].client == @operations[b].client { return a < b }
@@ -49,7 +51,7 @@ fn Model.is_older(self, a: Int, b: Int) -> Bool {
 }
 
 // The writes to a read's key that are newer than what it returned.
-fn Model.newer_writes(self, read: Int) -> List<Int> {
+pub fn Model.newer_writes(self, read: Int) -> List<Int> {
   writes = @all().filter(write => @is_write(write) and @same_key(write, read))
   if @operations[read].action == :read(none) { return writes }
   source = @source(read) else return []
@@ -136,4 +138,60 @@ fn Model.has_walk(self, from: Int, shape: Str, to: Int) -> Bool {
     is_link = if link == 'o' { @in_order(from, next) } else { @is_read_by(from, next) }
     is_link and @has_walk(next, shape[1..], to)
   })
+}
+
+// The fewest links in a chain from a to b.
+pub fn Model.distance(self, a: Int, b: Int) -> Int? { @distances[a][b] }
+
+pub fn Model.writes(self) -> List<Int> { @all().filter(write => @is_write(write)) }
+fn Model.reads(self) -> List<Int> { @all().filter(read => not @is_write(read)) }
+pub fn Model.final_reads(self) -> List<Int> { @reads().filter(read => @operations[read].is_final) }
+
+// The first final read that differs from its key's first, after that one.
+pub fn Model.disagreement(self) -> (Int, Int)? {
+  for read in @final_reads() {
+    first = try @final_reads().first_where(other => @same_key(other, read))
+    if @operations[first].action != @operations[read].action { return (first, read) }
+  }
+
+  none
+}
+
+pub fn Model.first_to_lose(self) -> Int? {
+  @final_reads().first_where(read => not @newer_writes(read).is_empty())
+}
+
+fn Model.has_seen(self, read: Int, write: Int) -> Bool {
+  @same_key(write, read) and (@operations[read].is_final or @leads_to(write, read))
+}
+
+// Tries every way to rank the other writes above these, which are listed from the lowest up.
+pub fn Model.has_ranking(self, lowest: [Int] = []) -> Bool {
+  if lowest.size == @writes().size { return @explains_reads(lowest) }
+  rest = @writes().filter(write => not lowest.has(write))
+  rest.any(next => not rest.any(write => @leads_to(write, next)) and @has_ranking(lowest + [next]))
+}
+
+fn Model.explains_reads(self, ranking: [Int]) -> Bool {
+  @reads().all(read => match ranking.last_where(write => @has_seen(read, write)) {
+    none => @operations[read].action is :read(none)
+    some(highest) => @is_read_by(highest, read)
+  })
+}
+
+// Of all the loops through this write, the fewest reasons that rest on what a read returned.
+pub fn Model.fewest_reasons(self, start: Int) -> Int? {
+  (writes, reads) = (@writes(), @reads())
+  var reached: List<Int> = [start]
+  for count in 1..=writes.size {
+    losers = writes.filter(write => reached.any(at => at == write or @leads_to(at, write)))
+    reached = reads.filter_map(read => {
+      winner = try @source(read)
+      if losers.any(loser => loser != winner and @has_seen(read, loser)) { winner } else { none }
+    })
+
+    if reached.any(winner => winner == start or @leads_to(winner, start)) { return count }
+  }
+
+  none
 }
