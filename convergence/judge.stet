@@ -18,7 +18,7 @@ pub fn judge_convergence(
   lost_write = find_lost_write(operations, order)
   disorder: Divergence? = match causal.verdict(:causal_consistency) {
     :violated(witness) => :causal(witness)
-    :holds => lost_write else disagreement else find_ranking_loop(operations, order)
+    :holds => (copy lost_write) else (copy disagreement) else find_ranking_loop(operations, order)
   }
 
   var violations = List<ConvergenceViolation>()

@@ -1,6 +1,6 @@
 // Follows the README's advice on recording a history. If that advice changes, so must `recorded`.
 
-import causal { Operation, read, write }
+import causal { Operation, final_read, read, write }
 import random
 import ./helpers { broken }
 import ./histories { random_history }
@@ -77,4 +77,10 @@ test "a client's last write keeps its causes if it times out and takes effect" (
 
   found = broken(recorded(with_starting_data(history), timed_out))
   expect found.has(:causal_consistency) == broken(history).has(:causal_consistency)
+}
+
+test "a write that timed out and that nobody read is reported as lost, unless it's left out" {
+  observed = [write("ann", "x", "1"), write("ann", "x", "2"), final_read("r1", "x", "1")]
+  expect not causal.check_convergence(recorded(observed, [1])).holds(:no_lost_writes)
+  expect causal.check_convergence(recorded([observed[0], observed[2]])).violations.is_empty()
 }

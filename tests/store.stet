@@ -1,6 +1,6 @@
 // A replicated store whose guarantees can be turned off, to record histories from.
 
-import causal { Operation, read, write }
+import causal { Operation, final_read, read, write }
 import random { Rng }
 
 pub data Setup {
@@ -20,6 +20,9 @@ pub data Setup {
   // A replica keeps the write that arrived last, and not the one that was made last. Replicas then
   // disagree about the order of unrelated writes.
   last_arrival_wins: Bool = false,
+
+  // Once the replicas have caught up, this many clients read every key, each at the next replica.
+  final_readers: Size = 0,
 }
 
 // A write is known by its position in the history, which is its value too.
@@ -61,12 +64,22 @@ pub fn record(setup: Setup, size: Size, edit rng: Rng) -> List<Operation> {
     }
   }
 
+  for reader in 0..setup.final_readers {
+    edit replica = replicas[reader % setup.replicas]
+    while not replica.inbox.is_empty() { replica.catch_up(setup, size + longest_delay) }
+    for key, found in replica.values {
+      history.push(final_read("r{reader}", "k{key}", found.map(source => "{source}")))
+    }
+  }
+
   history
 }
 
+const longest_delay = 60
+
 // Most messages are quick, and a few are slow enough for their replies to overtake them.
 fn delay(edit rng: Rng) -> Size {
-  rng.below(if rng.chance(0.3) { 60 } else { 3 })
+  rng.below(if rng.chance(0.3) { longest_delay } else { 3 })
 }
 
 fn Replica.catch_up(edit self, setup: Setup, now: Size) {

@@ -1,6 +1,6 @@
 // These ask what a tester would, and don't rely on the checker's definitions or on the model.
 
-import causal { Guarantee }
+import causal { ConvergenceReport, Guarantee }
 import random
 import ./helpers { broken }
 import ./store { Setup }
@@ -32,4 +32,32 @@ test "each faulty store is caught" {
   expect broken_by(Setup { keeps_write_order: false }, size, seed) == [:monotonic_writes] + overall
   expect broken_by(Setup { follows_reads: false }, size, seed) == [:writes_follow_reads] + overall
   expect broken_by(Setup { is_sticky: false }, size, seed) == Guarantee.all[..4] + overall
+}
+
+fn converging(setup: Setup, seed: u64) -> ConvergenceReport {
+  var rng = random.new(seed)
+  causal.check_convergence(store.record(Setup { ..setup, final_readers: 3 }, 300, edit rng))
+}
+
+test "a causal store that ranks its writes by their time is never accused" (seed: u64) {
+  report = converging(Setup { replicas: each(1, 3) }, seed)
+  expect report.has_final_reads and report.violations.is_empty()
+}
+
+test "a store that keeps whichever write arrives last is caught, though it's causal" {
+  set_time_limit(120s)
+
+  reports = List.filled_by(200, seed => converging(Setup { last_arrival_wins: true }, u64(seed)))
+  expect reports.all(report => report.causal.violations.is_empty())
+  expect reports.all(report => report.holds(:no_lost_writes))
+  expect reports.count(report => not report.holds(:final_reads_agree)) >= 150
+  expect reports.all(report => not report.holds(:one_order_of_writes))
+}
+
+test "replicas end up alike if they keep the latest write, even if they aren't causal" (seed: u64) {
+  report = converging(Setup { keeps_write_order: false, is_sticky: false }, seed)
+  expect report.holds(:final_reads_agree) and report.holds(:no_lost_writes)
+
+  // A client that roams can also see two unrelated writes in the wrong order, which is causal.
+  if not report.causal.holds(:causal_consistency) { expect not report.holds(:one_order_of_writes) }
 }
