@@ -1,6 +1,5 @@
 // Explains why no ranking of the writes will do, by a reason for each write in a loop.
 
-import /checker/chains { Chains }
 import /checker/finding { steps_of }
 import /checker/history { Operation }
 import /checker/order { Order }
@@ -9,19 +8,21 @@ import ./demands { Demands }
 import ./divergence { Divergence, Reason }
 import ./loops { Overruling, shortest_loop }
 import ./ranking { find_loop_start }
+import ./routes { Routes }
 
 // The history has to be causally consistent, and to have lost no writes.
 pub fn find_ranking_loop(operations: [Operation], order: Order) -> Divergence? {
   demands = Demands(operations, order)
   start = try find_loop_start(order, demands)
+  routes = Routes(order)
   var reasons = List<Reason>(), write = start
   for overruling in shortest_loop(demands, start) {
     if write != overruling.loser {
-      chain = Chains(order, write).to(overruling.loser)
+      chain = routes.chain(order, write, [u32(overruling.loser)])
       reasons.push(:leads_to(steps_of(chain, operations, order.origins)))
     }
 
-    reasons.push(reason_for(overruling, operations, order))
+    reasons.push(reason_for(overruling, operations, order, routes))
     write = overruling.winner
   }
 
@@ -30,16 +31,17 @@ pub fn find_ranking_loop(operations: [Operation], order: Order) -> Divergence? {
 
 // A final read of the winner if there's one, and otherwise the nearest read that had seen the
 // loser.
-fn reason_for(overruling: Overruling, operations: [Operation], order: Order) -> Reason {
+fn reason_for(
+  overruling: Overruling,
+  operations: [Operation],
+  order: Order,
+  routes: Routes,
+) -> Reason {
   reads = order.readers.successors(overruling.winner)
   if reads.first_where(read => operations[read].is_final_read()) is some(read) {
     return :final_read(lone_step(overruling.loser, operations), lone_step(read, operations))
   }
 
-  from_loser = Chains(order, overruling.loser)
-  nearest = reads
-      .filter(read => from_loser.links_to(read) is not none)
-      .min_by(read => from_loser.links_to(read) else 0)
-    else panic("a read of the winner had seen the loser")
-  :seen_by_read(steps_of(from_loser.to(nearest), operations, order.origins))
+  chain = routes.chain(order, overruling.loser, reads)
+  :seen_by_read(steps_of(chain, operations, order.origins))
 }
