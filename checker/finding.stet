@@ -2,7 +2,7 @@
 
 import ./causes { finds_nothing, is_path, is_source, is_write, same_key }
 import ./definitions { is_best_chain, reads_invention }
-import ./evidence { is_against, is_evidence }
+import ./evidence { is_against, is_chain, is_evidence }
 import ./history { Operation, Origin, are_origins }
 import ./order { are_all_sources }
 import ./report { Guarantee }
@@ -26,6 +26,11 @@ pub fn Finding.witness(self, operations: [Operation], origins: [Origin]) -> Witn
 pub fn steps_of(chain: [Size], operations: [Operation], origins: [Origin]) -> List<Step> {
   proved require are_origins(origins, operations) and are_all_sources(origins, operations)
   proved require is_path(operations, chain)
+
+  claim result.map(step => step.position) == chain and is_chain(result, operations)
+  claim every at in 1..result.size {
+    (result[at].link == :read_of_write) == is_read_link(operations, chain, at - 1)
+  }
 
   var steps = List<Step>()
   for done, position in chain {

@@ -89,7 +89,7 @@ pub fn MissFinder.find(edit self, order: Order, writer: Size, writes: [Size]) ->
   found
 }
 
-spec fn are_writes_by(writes: [Size], writer: Int, order: Order) -> Bool {
+pub spec fn are_writes_by(writes: [Size], writer: Int, order: Order) -> Bool {
   is_session(writes, order) and every write in writes {
     is_write(order.operations, write) and order.clients[write] == writer
   }

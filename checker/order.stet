@@ -322,6 +322,10 @@ pub fn Order.writes_to_key_of(self, read: Size) -> List<Size> {
     if is_write(@operations, write) and same_key(@operations, read, write) { result.has(write) }
   }
 
+  claim if result.first() is some(first) {
+    every write in result { first <= write }
+  }
+
   var writes = List<Size>()
   for position, origin in @origins {
     if origin is :own and @keys[position] == @keys[read] { writes.push(position) }

@@ -14,6 +14,8 @@ pub fn judge_convergence(
   order: Order,
   take causal: Report,
 ) -> ConvergenceReport {
+  proved require order.operations == operations
+
   disagreement = find_disagreement(operations)
   lost_write = find_lost_write(operations, order)
   disorder: Divergence? = match causal.verdict(:causal_consistency) {

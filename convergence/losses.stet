@@ -1,57 +1,146 @@
 // Finds the writes that a store lost. A final read *loses* a write to its key if it returns nothing
 // or an older value, whether or not that write leads to it.
 
+import /checker/causes { is_path, is_write, same_key }
+import /checker/definitions { has_no_chain_below, is_behind }
 import /checker/chains { Chains }
 import /checker/finding { steps_of }
 import /checker/history { Operation }
-import /checker/horizons { Horizon, edges_by_effect, find_horizons }
-import /checker/misses { Source, newer_writes_start, writes_by_client }
+import /checker/horizons { Horizon, are_horizons, edges_by_effect, find_horizons }
+import /checker/misses { Source, are_writes_by, newer_writes_start, writes_by_client }
 import /checker/order { Order }
 import /checker/stale { overwrites_of }
 import /checker/witness { lone_step }
 import ./divergence { Divergence }
+import ./promises { has_lost_write, is_final, loses, loses_any }
+import ./showing { is_chain_for_loss, shows_lost_write }
 
 // Explains the first final read that loses a write.
 pub fn find_lost_write(operations: [Operation], order: Order) -> Divergence? {
+  proved require order.operations == operations
+
+  claim (result is not none) == has_lost_write(operations)
+  claim if result is some(witness) { shows_lost_write(witness, operations) }
+  claim never panics
+
   read = try first_to_lose(operations, order)
   chain = chain_to_lost_write(order, read)
   :lost_write(lone_step(read, operations), steps_of(chain, operations, order.origins))
 }
 
 fn first_to_lose(operations: [Operation], order: Order) -> Size? {
-  by_key = final_reads(operations).group_by(read => order.keys[read])
+  proved require order.operations == operations
+
+  claim if result is some(first) { loses_any(operations, first) }
+  claim every write in 0..order.size() { has_caught(result, order, write) }
+  claim never panics
+
+  by_key = final_reads_by_key(operations, order)
   if by_key.is_empty() { return none }
 
   edges = edges_by_effect(order)
   var horizons = List.filled(order.size(), Horizon { past_end: 0, future_start: 0 })
   var first: Size? = none
-  for _, writes in writes_by_client(order) {
-    find_horizons(order, edges, writes, edit horizons)
-
-    // A read that loses any of a client's writes loses its last one to that key.
-    for key, last in last_by_key(order, writes) {
-      reads = by_key.get(key) else continue
-      read = reads.first_where(read => returns_older(order, read, last, horizons)) else continue
-      first = min(first else read, read)
+  by_client = writes_by_client(order)
+  for writer, writes in by_client {
+    invariant horizons.size == order.size()
+    invariant if first is some(read) { loses_any(operations, read) }
+    invariant every write, client in order.clients {
+      _rest.has(client) or has_caught(first, order, write)
     }
+
+    find_horizons(order, edges, writes, edit horizons)
+    read = first_to_lose_any(order, by_key, writer, writes, horizons) else continue
+    first = min(first else read, read)
   }
 
   first
 }
 
-fn final_reads(operations: [Operation]) -> List<Size> {
-  var reads = List<Size>()
+// No read before this one loses the write.
+spec fn has_caught(found: Size?, order: Order, write: Int) -> Bool {
+  every read in 0..order.size() {
+    if loses(order.operations, read, write) { found is some(first) and first <= read }
+  }
+}
+
+// The first final read that loses any of these writes, which `writer` made.
+fn first_to_lose_any(
+  order: Order,
+  by_key: Map<Size, List<Size>>,
+  writer: Size,
+  writes: [Size],
+  horizons: [Horizon],
+) -> Size? {
+  proved require are_writes_by(writes, writer, order) and are_horizons(horizons, order, writes)
+  proved require are_final_reads(by_key, order, order.size())
+
+  claim if result is some(first) { loses_any(order.operations, first) }
+  claim every write in writes { has_caught(result, order, write) }
+  claim never panics
+
+  var first: Size? = none
+  writes_by_key = writes.group_by(write => order.keys[write])
+  for key, writes_to_key in writes_by_key {
+    invariant if first is some(read) { loses_any(order.operations, read) }
+    invariant every write in writes {
+      _rest.has(order.keys[write]) or has_caught(first, order, write)
+    }
+
+    // A read that loses any of a client's writes loses its last one to that key.
+    last = writes_to_key[writes_to_key.size - 1]
+    prove writes.has(last) and order.keys[last] == key
+    prove every write in writes {
+      if order.keys[write] == key { writes_to_key.has(write) and write <= last }
+    }
+
+    reads = by_key.get(key) else continue
+    prove every read in reads {
+      every write in writes {
+        if order.keys[write] == key {
+          loses(order.operations, read, write) == returns_older(order, read, write, horizons)
+        }
+      }
+    }
+
+    read = reads.first_where(read => returns_older(order, read, last, horizons)) else continue
+    first = min(first else read, read)
+  }
+
+  first
+}
+
+fn final_reads_by_key(operations: [Operation], order: Order) -> Map<Size, List<Size>> {
+  proved require order.operations == operations
+
+  claim are_final_reads(result, order, order.size())
+
+  var reads = Map<Size, List<Size>>()
   for position, operation in operations {
-    if operation.is_final_read() { reads.push(position) }
+    invariant are_final_reads(reads, order, position)
+
+    if operation.is_final_read() { reads.get_or_insert(order.keys[position], []).push(position) }
   }
 
   reads
 }
 
-fn last_by_key(order: Order, writes: [Size]) -> Map<Size, Size> {
-  var last = Map<Size, Size>()
-  for write in writes { last[order.keys[write]] = write }
-  last
+// These are the final reads before `end`, by key and in order.
+spec fn are_final_reads(reads: Map<Size, List<Size>>, order: Order, end: Int) -> Bool {
+  reads.size <= end
+    and (every key, of_key in reads {
+      of_key.size <= end and every b, read in of_key {
+        read < end
+          and is_final(order.operations, read)
+          and order.keys[read] == key
+          and every a in 0..b { of_key[a] < read }
+      }
+    })
+    and every at, key in order.keys {
+      if at < end and is_final(order.operations, at) {
+        reads.get(key) is some(of_key) and of_key.has(at)
+      }
+    }
 }
 
 // Whether a read returned nothing, or a value that's older than this write to its key. `horizons`
@@ -68,6 +157,11 @@ fn returns_older(order: Order, read: Size, write: Size, horizons: [Horizon]) -> 
 // A shortest chain from the write that a read returned to a newer one, or if it found nothing, just
 // its key's first write.
 fn chain_to_lost_write(order: Order, read: Size) -> List<Size> {
+  proved require loses_any(order.operations, read)
+
+  claim is_path(order.operations, result) and is_chain_for_loss(order.operations, read, result)
+  claim never panics
+
   :write(source) = order.origins[read] else return [order.writes_to_key_of(read)[0]]
   from_source = Chains(order, source)
   nearest = overwrites_of(order, read, source, from_source).min_by(overwrite => overwrite.links)
