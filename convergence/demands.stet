@@ -2,10 +2,13 @@
 // write ranks above those that it *overrules*: the other writes to its key that a read of it had
 // seen. Reads are ranked too, which changes nothing and saves listing all that a write leads to.
 
+import /checker/causes { is_link, is_or_leads_to, is_source, is_write, leads_to }
 import /checker/history { Operation }
-import /checker/horizons { Horizon, edges_by_effect, find_horizons }
-import /checker/misses { writes_by_client }
+import /checker/horizons { Horizon, are_horizons, edges_by_effect, find_horizons, is_session }
+import /checker/misses { are_writes_by, writes_by_client }
 import /checker/order { Order }
+import ./overruling { overrules }
+import ./promises { has_seen, is_final }
 
 // Each list has an item for each operation.
 pub type Demands {
@@ -15,21 +18,95 @@ pub type Demands {
   // Each client's last write that it overrules, unless that one leads to it. All the others follow
   // from these and the causes.
   pub readonly overruled: List<List<u32>>,
+
+  pub readonly order: ProofOnly<Order>,
+}
+  claim are_causes(@causes, @order, @order.size())
+  claim are_overruled(@overruled, @order)
+  claim every loser in 0..@order.size() { is_accounted_for(@overruled, @order, loser) }
+
+// These are the links from the operations before `end`, and from the writes that those read.
+spec fn are_causes(causes: [List<u32>], order: Order, end: Int) -> Bool {
+  causes.size == order.size()
+    and (every at, direct in causes {
+      direct.size <= 2 * end and every cause in direct { is_link(order.operations, cause, at) }
+    })
+    and (every at, next in order.next_of_client {
+      if at < end and next is some(later) { lists(causes, later, at) }
+    })
+    and every at, origin in order.origins {
+      if at < end and origin is :write(write) { lists(causes, at, write) }
+    }
+}
+
+spec fn lists(all: [List<u32>], at: Int, item: Int) -> Bool {
+  0 <= at < all.size and any listed in all[at] { listed == item }
+}
+
+spec fn are_overruled(overruled: [List<u32>], order: Order) -> Bool {
+  overruled.size == order.size() and every winner, losers in overruled {
+    every loser in losers { only_overrules(order.operations, winner, loser) }
+  }
+}
+
+pub spec fn only_overrules(operations: [Operation], winner: Int, loser: Int) -> Bool {
+  overrules(operations, winner, loser) and not leads_to(operations, loser, winner)
+}
+
+spec fn is_accounted_for(overruled: [List<u32>], order: Order, loser: Int) -> Bool {
+  every winner, losers in overruled { covers(losers, order, winner, loser) }
+}
+
+pub spec fn covers(losers: [u32], order: Order, winner: Int, loser: Int) -> Bool {
+  if only_overrules(order.operations, winner, loser) {
+    any listed in losers { is_or_leads_to(order.operations, loser, listed) }
+  }
+}
+
+// Induction over chains, backward: what's true of `b`, and is passed down to each direct cause, is
+// true of all that leads to `b`.
+pub proof fn Demands.passes_down(self, a: Int, b: Int, holds: fn(Int) -> Bool) {
+  require holds(b)
+  require every at, direct in @causes {
+    every cause in direct {
+      if holds(at) { holds(cause) }
+    }
+  }
+
+  claim if leads_to(@order.operations, a, b) { holds(a) }
+
+  if not holds(a) { @order.passes_on(a, b, at => not holds(at)) }
 }
 
 pub fn Demands.new(operations: [Operation], order: Order) -> Demands {
-  Demands { causes: direct_causes(order), overruled: find_overruled(operations, order) }
+  proved require order.operations == operations
+
+  claim identical(result.order, order)
+  claim never panics
+
+  Demands {
+    causes: direct_causes(order),
+    overruled: find_overruled(operations, order),
+    order: proof_only(order),
+  }
 }
 
 // Counts through what's directly below an operation, with its causes first.
 pub fn Demands.below(self, position: Size, index: Size) -> u32? {
+  proved require position < @causes.size
+
   causes = @causes[position]
   if index < causes.size { causes[index] } else { @overruled[position].get(index - causes.size) }
 }
 
 fn direct_causes(order: Order) -> List<List<u32>> {
+  claim are_causes(result, order, order.size())
+  claim never panics
+
   var causes = List.filled(order.size(), List<u32>())
   for position, origin in order.origins {
+    invariant are_causes(causes, order, position)
+
     if order.next_of_client[position] is some(next) { causes[next].push(u32(position)) }
     if origin is :write(write) { causes[position].push(u32(write)) }
   }
@@ -38,44 +115,160 @@ fn direct_causes(order: Order) -> List<List<u32>> {
 }
 
 fn find_overruled(operations: [Operation], order: Order) -> List<List<u32>> {
+  proved require order.operations == operations
+
+  claim are_overruled(result, order)
+  claim every loser in 0..order.size() { is_accounted_for(result, order, loser) }
+  claim never panics
+
   edges = edges_by_effect(order)
-  is_final = operations.map(operation => operation.is_final_read())
+  finals = operations.map(operation => operation.is_final_read())
   var horizons = List.filled(order.size(), Horizon { past_end: 0, future_start: 0 })
   var overruled = List.filled(order.size(), List<u32>())
-  for _, writes in writes_by_client(order) {
-    find_horizons(order, edges, writes, edit horizons)
-    by_key = writes.group_by(write => order.keys[write])
-    for winner in 0..order.size() {
-      loser = last_overruled(order, winner, by_key, horizons, is_final) else continue
-      overruled[winner].push(u32(loser))
+  by_client = writes_by_client(order)
+  spec var done = 0
+  for writer, writes in by_client {
+    invariant horizons.size == order.size() and are_overruled(overruled, order)
+    invariant done + _rest.size() == by_client.size
+      and every losers in overruled { losers.size <= done }
+    invariant every loser, client in order.clients {
+      _rest.has(client) or is_accounted_for(overruled, order, loser)
     }
+
+    find_horizons(order, edges, writes, edit horizons)
+    add_overruled(order, finals, writer, writes, horizons, edit overruled)
+    spec done += 1
   }
 
   overruled
+}
+
+spec fn are_finals(finals: [Bool], order: Order) -> Bool {
+  finals.size == order.size()
+    and every at, flag in finals { flag == is_final(order.operations, at) }
+}
+
+// Adds to each write's list the last that it overrules of these writes, which `writer` made.
+fn add_overruled(
+  order: Order,
+  finals: [Bool],
+  writer: Size,
+  writes: [Size],
+  horizons: [Horizon],
+  edit overruled: [List<u32>],
+) {
+  proved require are_writes_by(writes, writer, order) and are_horizons(horizons, order, writes)
+  proved require are_finals(finals, order) and are_overruled(overruled, order)
+  proved require every losers in overruled { losers.size <= order.size() }
+
+  claim are_overruled(overruled, order)
+  claim every at, was in old overruled {
+    was.is_prefix_of(overruled[at]) and overruled[at].size <= was.size + 1
+  }
+
+  claim every loser in writes { is_accounted_for(overruled, order, loser) }
+  claim never panics
+
+  by_key = writes.group_by(write => order.keys[write])
+  prove are_by_key(by_key, writes, order)
+  for winner in 0..order.size() {
+    invariant are_overruled(overruled, order)
+    invariant every at, was in old overruled {
+      was.is_prefix_of(overruled[at]) and overruled[at].size <= was.size + Int(at < winner)
+    }
+
+    invariant every at in 0..winner {
+      every loser in writes { covers(overruled[at], order, at, loser) }
+    }
+
+    loser =
+      last_overruled(order, finals, winner, by_key, horizons, proof_only(writes)) else continue
+    overruled[winner].push(u32(loser))
+  }
 }
 
 // The last of one client's writes that `winner` overrules, unless that one leads to it. `by_key`
 // has that client's writes, and `horizons` are that client's.
 fn last_overruled(
   order: Order,
+  finals: [Bool],
   winner: Size,
   by_key: Map<Size, List<Size>>,
   horizons: [Horizon],
-  is_final: [Bool],
+  writes: ProofOnly<List<Size>>,
 ) -> Size? {
+  proved require winner < order.size() and are_finals(finals, order)
+  proved require is_session(writes, order) and are_horizons(horizons, order, writes)
+  proved require every write in writes { is_write(order.operations, write) }
+  proved require are_by_key(by_key, writes, order)
+
+  claim if result is some(last) { only_overrules(order.operations, winner, last) }
+  claim every loser in writes {
+    if only_overrules(order.operations, winner, loser) {
+      result is some(last) and is_or_leads_to(order.operations, loser, last)
+    }
+  }
+
+  claim never panics
+
   past_end = horizons[order.components[winner]].past_end
-  seen_end = seen_by_readers(order, winner, horizons, is_final)
+  seen_end = seen_by_readers(order, finals, winner, horizons, writes)
+  prove every loser in writes {
+    only_overrules(order.operations, winner, loser)
+      == (order.keys[loser] == order.keys[winner] and past_end <= loser < seen_end)
+  }
+
   if seen_end <= past_end { return none }
-  writes = try by_key.get(order.keys[winner])
-  last = try writes.get(writes.partition_point(write => write < seen_end) - 1)
+  rivals = try by_key.get(order.keys[winner])
+  last = try rivals.get(rivals.partition_point(write => write < seen_end) - 1)
+  prove every loser in rivals {
+    if loser < seen_end { loser == last or is_link(order.operations, loser, last) }
+  }
+
   if last >= past_end { last } else { none }
 }
 
-// Some read of `winner` had seen each of the client's writes before this position.
-fn seen_by_readers(order: Order, winner: Size, horizons: [Horizon], is_final: [Bool]) -> Size {
+spec fn are_by_key(by_key: Map<Size, List<Size>>, writes: [Size], order: Order) -> Bool {
+  (every key, of_key in by_key {
+    is_session(of_key, order)
+      and every write in of_key { writes.has(write) and order.keys[write] == key }
+  })
+    and every write in writes {
+      write < order.size() and by_key.get(order.keys[write]) is some(of_key) and of_key.has(write)
+    }
+}
+
+// Of one client's writes, those before this position lead to a read of `winner`, or else all do if
+// it has a final read. `horizons` are that client's.
+fn seen_by_readers(
+  order: Order,
+  finals: [Bool],
+  winner: Size,
+  horizons: [Horizon],
+  writes: ProofOnly<List<Size>>,
+) -> Size {
+  proved require winner < order.size() and are_finals(finals, order)
+  proved require are_horizons(horizons, order, writes)
+  proved require every write in writes { is_write(order.operations, write) }
+
+  claim every write in writes {
+    (write < result) == any read in 0..order.size() {
+      is_source(order.operations, winner, read)
+        and (is_final(order.operations, read) or leads_to(order.operations, write, read))
+    }
+  }
+
+  claim never panics
+
   var end: Size = 0
-  for read in order.readers.successors(winner) {
-    if is_final[read] { return order.size() }
+  reads = order.readers.successors(winner)
+  for done, read in reads {
+    invariant every at in 0..done { not finals[reads[at]] }
+    invariant every write in writes {
+      (write < end) == any at in 0..done { leads_to(order.operations, write, reads[at]) }
+    }
+
+    if finals[read] { return order.size() }
     end = max(end, horizons[order.components[read]].past_end)
   }
 

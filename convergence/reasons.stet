@@ -7,11 +7,14 @@ import /checker/witness { lone_step }
 import ./demands { Demands }
 import ./divergence { Divergence, Reason }
 import ./loops { Overruling, shortest_loop }
+import ./overruling { has_no_cycles }
 import ./ranking { find_loop_start }
 import ./routes { Routes }
 
 // The history has to be causally consistent, and to have lost no writes.
 pub fn find_ranking_loop(operations: [Operation], order: Order) -> Divergence? {
+  proved require order.operations == operations and has_no_cycles(operations)
+
   demands = Demands(operations, order)
   start = try find_loop_start(order, demands)
   routes = Routes(order)
