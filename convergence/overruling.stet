@@ -36,6 +36,11 @@ pub spec fn climbs(operations: [Operation], a: Int, b: Int, count: Int) -> Bool 
   }
 }
 
+// No loop through this write has fewer overrulings.
+pub spec fn has_no_loop_below(operations: [Operation], write: Int, least: Int) -> Bool {
+  every count in 1..least { not climbs(operations, write, write, count) }
+}
+
 pub spec fn is_at_or_below(operations: [Operation], a: Int, b: Int) -> Bool {
   opaque
   any length: Length { climbs(operations, a, b, length.links) }
