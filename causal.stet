@@ -12,6 +12,8 @@ import ./checker/violations
 import ./checker/witness
 import ./convergence/divergence
 import ./convergence/judge
+import ./convergence/promises { is_final, is_kept }
+import ./convergence/showing { is_well_shown }
 import ./convergence/verdicts
 
 pub type Action = history.Action
@@ -107,6 +109,31 @@ pub fn check(operations: [Operation]) -> Report fails DuplicateValue {
 // Judges a history as `check` does, and also by whether the store's replicas converge.
 pub fn check_convergence(operations: [Operation]) -> ConvergenceReport fails DuplicateValue {
   require operations.size <= history.max_operations
+
+  claim never panics
+  claim terminates
+
+  // It refuses the same histories as `check`, and gives the same eight verdicts and witnesses.
+  claim fails == history.has_duplicates(operations)
+  claim if fails duplicate { history.names_two_writes(duplicate, operations) }
+  claim if succeeds { result.causal == check(operations) }
+
+  // Each of the other verdicts is the one that convergence/promises.stet gives.
+  claim if succeeds {
+    every guarantee: ConvergenceGuarantee {
+      result.holds(guarantee) == is_kept(operations, guarantee)
+    }
+  }
+
+  claim if succeeds { result.is_in_order() }
+  claim if succeeds {
+    result.has_final_reads == any at in 0..operations.size { is_final(operations, at) }
+  }
+
+  // Each witness is as convergence/showing.stet says.
+  claim if succeeds {
+    every violation in result.violations { is_well_shown(violation, result, operations) }
+  }
 
   causal = check(operations)
   judge.judge_convergence(operations, Order(operations, history.link_reads(operations)), causal)

@@ -3,8 +3,8 @@
 // rest on checker/definitions.stet. Users of the package can't import this file.
 
 import ./causal { Guarantee, Operation, Step, Witness }
-import ./checker/causes { is_link, is_passed_on, leads_to }
-import ./checker/definitions { is_broken, reads_own_effect }
+import ./checker/causes { is_link, leads_to }
+import ./checker/definitions { cycle_has_a_read, is_broken }
 import ./checker/evidence { is_chain, is_evidence }
 import ./checker/history { has_duplicates, is_read_by, max_operations }
 import ./checker/interleaving { Mixing }
@@ -77,22 +77,6 @@ pub proof fn every_cycle_is_found(operations: [Operation]) {
       }
     }
   }
-}
-
-// A client's own order only goes forward in the list, so a chain that comes back has to read a
-// write.
-proof fn cycle_has_a_read(operations: [Operation], at: Int) {
-  claim if leads_to(operations, at, at) {
-    any read in 0..operations.size { reads_own_effect(operations, read) }
-  }
-
-  if every read in 0..operations.size { not reads_own_effect(operations, read) } {
-    is_passed_on(operations, at, at, later => is_ahead(operations, at, later))
-  }
-}
-
-spec fn is_ahead(operations: [Operation], start: Int, at: Int) -> Bool {
-  leads_to(operations, start, at) and (at > start or not leads_to(operations, at, start))
 }
 
 // How the clients are interleaved in the list changes no verdict, and no refusal.

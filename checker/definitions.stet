@@ -262,3 +262,19 @@ pub proof fn overall_verdict_follows(operations: [Operation]) {
       or is_broken(operations, :no_stale_reads)
   }
 }
+
+// A client's own order only goes forward in the list, so a chain that comes back has to read a
+// write.
+pub proof fn cycle_has_a_read(operations: [Operation], at: Int) {
+  claim if leads_to(operations, at, at) {
+    any read in 0..operations.size { reads_own_effect(operations, read) }
+  }
+
+  if every read in 0..operations.size { not reads_own_effect(operations, read) } {
+    causes.is_passed_on(operations, at, at, later => is_ahead(operations, at, later))
+  }
+}
+
+spec fn is_ahead(operations: [Operation], start: Int, at: Int) -> Bool {
+  leads_to(operations, start, at) and (at > start or not leads_to(operations, at, start))
+}

@@ -70,7 +70,7 @@ spec fn are_readers(readers: Graph, origins: [Origin]) -> Bool {
       }
     })
     and every write in 0..origins.size {
-      every read in readers.successors(write) {
+      readers.successors(write).size <= origins.size and every read in readers.successors(write) {
         read < origins.size and origins[read] == :write(write)
       }
     }

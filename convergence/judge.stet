@@ -1,12 +1,16 @@
 // Runs the searches for each guarantee of convergence.
 
-import /checker/history { Operation }
+import /checker/definitions { is_broken }
+import /checker/history { Operation, has_duplicates }
 import /checker/order { Order }
 import /checker/report { Report }
 import ./agreement { find_disagreement }
 import ./divergence { Divergence }
 import ./losses { find_lost_write }
+import ./overruling
+import ./promises { is_kept }
 import ./reasons { find_ranking_loop }
+import ./showing { is_well_shown }
 import ./verdicts { ConvergenceGuarantee, ConvergenceReport, ConvergenceViolation }
 
 pub fn judge_convergence(
@@ -14,8 +18,19 @@ pub fn judge_convergence(
   order: Order,
   take causal: Report,
 ) -> ConvergenceReport {
-  proved require order.operations == operations
+  proved require order.operations == operations and not has_duplicates(operations)
+  proved require causal.holds(:causal_consistency) == not is_broken(operations, :causal_consistency)
 
+  claim result.causal == old causal and result.is_in_order()
+  claim every guarantee: ConvergenceGuarantee {
+    result.holds(guarantee) == is_kept(operations, guarantee)
+  }
+
+  claim every violation in result.violations { is_well_shown(violation, result, operations) }
+  claim result.has_final_reads == any at in 0..operations.size { promises.is_final(operations, at) }
+  claim never panics
+
+  proof overruling.faults_rule_out_a_ranking(operations)
   disagreement = find_disagreement(operations)
   lost_write = find_lost_write(operations, order)
   disorder: Divergence? = match causal.verdict(:causal_consistency) {
@@ -24,16 +39,17 @@ pub fn judge_convergence(
   }
 
   var violations = List<ConvergenceViolation>()
-  for guarantee in ConvergenceGuarantee.all {
-    found = match guarantee {
-      :final_reads_agree => disagreement
-      :no_lost_writes => lost_write
-      :one_order_of_writes => disorder
-    }
-
-    if found is some(witness) { violations.push(ConvergenceViolation { guarantee, witness }) }
-  }
-
+  add_violation(edit violations, :final_reads_agree, disagreement)
+  add_violation(edit violations, :no_lost_writes, lost_write)
+  add_violation(edit violations, :one_order_of_writes, disorder)
   has_final_reads = operations.any(operation => operation.is_final_read())
   ConvergenceReport { causal, violations, has_final_reads }
+}
+
+fn add_violation(
+  edit violations: List<ConvergenceViolation>,
+  guarantee: ConvergenceGuarantee,
+  take found: Divergence?,
+) {
+  if take found is some(witness) { violations.push(ConvergenceViolation { guarantee, witness }) }
 }

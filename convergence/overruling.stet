@@ -60,6 +60,17 @@ pub spec fn has_no_cycles(operations: [Operation]) -> Bool {
   every at in 0..operations.size { not leads_to(operations, at, at) }
 }
 
+pub proof fn causal_history_has_no_cycles(operations: [Operation]) {
+  require not is_broken(operations, :causal_consistency)
+
+  claim has_no_cycles(operations)
+
+  unfold is_broken(operations, :causal_consistency)
+  prove every at in 0..operations.size { not leads_to(operations, at, at) } by {
+    definitions.cycle_has_a_read(operations, at)
+  }
+}
+
 pub proof fn climb_is_below(operations: [Operation], a: Int, b: Int, length: Length) {
   require climbs(operations, a, b, length.links)
   claim is_at_or_below(operations, a, b)

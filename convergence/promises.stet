@@ -4,6 +4,15 @@
 import /checker/causes { finds_nothing, is_source, is_write, leads_to, same_key }
 import /checker/definitions { is_behind }
 import /checker/history { Operation }
+import ./verdicts { ConvergenceGuarantee }
+
+pub spec fn is_kept(operations: [Operation], guarantee: ConvergenceGuarantee) -> Bool {
+  match guarantee {
+    :final_reads_agree => not has_disagreement(operations)
+    :no_lost_writes => not has_lost_write(operations)
+    :one_order_of_writes => has_ranking(operations)
+  }
+}
 
 pub spec fn is_final(operations: [Operation], at: Int) -> Bool {
   0 <= at < operations.size and operations[at].is_final and operations[at].action is :read(_)

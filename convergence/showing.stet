@@ -1,12 +1,36 @@
 // What a witness against convergence has to show, in terms of the history alone.
 
-import /checker/causes { finds_nothing, is_source, same_key }
+import /checker/causes { finds_nothing, is_source, is_write, same_key }
 import /checker/definitions { has_no_chain_below }
 import /checker/evidence { is_chain }
 import /checker/history { Operation }
 import /checker/witness { Step }
-import ./divergence { Divergence }
+import ./divergence { Divergence, Reason }
+import ./overruling { has_no_loop_below }
 import ./promises { disagree, is_final, loses, loses_any }
+import ./verdicts { ConvergenceReport, ConvergenceViolation }
+
+// The violation, which is in this report, has the witness that its guarantee should have.
+pub spec fn is_well_shown(
+  violation: ConvergenceViolation,
+  report: ConvergenceReport,
+  operations: [Operation],
+) -> Bool {
+  witness = violation.witness
+  match violation.guarantee {
+    :final_reads_agree => shows_disagreement(witness, operations)
+    :no_lost_writes => shows_lost_write(witness, operations)
+    :one_order_of_writes => if report.causal.verdict(:causal_consistency) is :violated(chain) {
+      witness is :causal(same) and same == chain
+    } else if not report.holds(:no_lost_writes) {
+      report.has_witness(:no_lost_writes, witness)
+    } else if not report.holds(:final_reads_agree) {
+      report.has_witness(:final_reads_agree, witness)
+    } else {
+      shows_loop(witness, operations)
+    }
+  }
+}
 
 // It has a key's first final read, and the first final read of all that differs from an earlier
 // one.
@@ -45,6 +69,77 @@ pub spec fn is_chain_for_loss(operations: [Operation], read: Int, chain: [Size])
         }
       }
     }
+}
+
+// Each write has to rank below the next, and the last below the first. Two chains from write to
+// write never come in a row, and no loop through the first write has fewer of the other reasons.
+pub spec fn shows_loop(witness: Divergence, operations: [Operation]) -> Bool {
+  :ranking_loop(reasons) = witness else return false
+  first = reasons.first() else return false
+  start = write_of(first)
+  lead_up_to(reasons, start, operations)
+    and alternate(reasons)
+    and has_no_loop_below(operations, start, overruling_count(reasons))
+}
+
+// Each reason ranks its write below the next one's, and the last ranks its write below `end`.
+pub spec fn lead_up_to(reasons: [Reason], end: Int, operations: [Operation]) -> Bool {
+  every at, reason in reasons {
+    ranks_below(
+      reason,
+      if at + 1 < reasons.size { write_of(reasons[at + 1]) } else { end },
+      operations,
+    )
+  }
+}
+
+// After a chain from write to write comes a reason of another kind.
+pub spec fn alternate(reasons: [Reason]) -> Bool {
+  every at, reason in reasons {
+    if reason is :leads_to(_) {
+      at + 1 < reasons.size and reasons[at + 1] is not :leads_to(_)
+    }
+  }
+}
+
+pub spec fn overruling_count(reasons: [Reason]) -> Int {
+  reasons.count(reason => reason is not :leads_to(_))
+}
+
+pub spec fn ranks_below(reason: Reason, next: Int, operations: [Operation]) -> Bool {
+  opaque
+  write = write_of(reason)
+  is_write(operations, write) and is_write(operations, next) and write != next and match reason {
+    :leads_to(chain) =>
+      is_shortest_chain(chain, operations) and chain[chain.size - 1].position == next
+    :seen_by_read(chain) => is_shortest_chain(chain, operations)
+      and is_source(operations, next, chain[chain.size - 1].position)
+      and same_key(operations, write, next)
+    :final_read(step, read) => is_lone_step(step, operations)
+      and is_lone_step(read, operations)
+      and is_final(operations, read.position)
+      and is_source(operations, next, read.position)
+      and same_key(operations, write, next)
+  }
+}
+
+// The position of a reason's write.
+pub spec fn write_of(reason: Reason) -> Int {
+  match reason {
+    :leads_to(chain) | :seen_by_read(chain) => chain.first()?.position else -1
+    :final_read(write, _) => write.position
+  }
+}
+
+spec fn is_shortest_chain(chain: [Step], operations: [Operation]) -> Bool {
+  chain.size > 1
+    and is_chain(chain, operations)
+    and has_no_chain_below(
+      operations,
+      chain[0].position,
+      chain[chain.size - 1].position,
+      chain.size - 1,
+    )
 }
 
 spec fn is_lone_step(step: Step, operations: [Operation]) -> Bool {

@@ -29,7 +29,26 @@ pub data ConvergenceReport {
   has_final_reads: Bool,
 }
 
+pub spec fn ConvergenceReport.is_in_order(self) -> Bool {
+  every b, later in @violations {
+    every a in 0..b { Int(@violations[a].guarantee) < Int(later.guarantee) }
+  }
+}
+
+pub spec fn ConvergenceReport.has_witness(
+  self,
+  guarantee: ConvergenceGuarantee,
+  witness: Divergence,
+) -> Bool {
+  any violation in @violations {
+    violation.guarantee == guarantee and violation.witness == witness
+  }
+}
+
 pub fn ConvergenceReport.verdict(self, guarantee: ConvergenceGuarantee) -> ConvergenceVerdict {
+  claim (result is :holds) == @holds(guarantee)
+  claim if result is :violated(witness) { @has_witness(guarantee, witness) }
+
   found = @violations.first_where(violation => violation.guarantee == guarantee) else return :holds
   :violated(found.witness)
 }
