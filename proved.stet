@@ -2,12 +2,14 @@
 // caught. The promise is stated from the store's side, without chains or witnesses, so these don't
 // rest on checker/definitions.stet. Users of the package can't import this file.
 
-import ./causal { Guarantee, Operation, Step, Witness }
+import ./causal { ConvergenceGuarantee, Guarantee, Operation, Step, Witness }
 import ./checker/causes { is_link, leads_to }
 import ./checker/definitions { cycle_has_a_read, is_broken }
 import ./checker/evidence { is_chain, is_evidence }
 import ./checker/history { has_duplicates, is_read_by, max_operations }
 import ./checker/interleaving { Mixing }
+import ./checker/marks { differ_only_in_marks }
+import ./convergence/mixings
 
 // Holds (a, b) if the store knew of the operation at position a when it served the one at b.
 pub type Knowledge = SpecSet<(Int, Int)>
@@ -94,6 +96,39 @@ pub proof fn interleaving_changes_no_verdict(mixing: Mixing, guarantee: Guarante
   interleaving.duplicates_stay(mixing.undone())
   interleaving.broken_stays_broken(mixing, guarantee)
   interleaving.broken_stays_broken(mixing.undone(), guarantee)
+}
+
+// Nor does it change a verdict on convergence.
+pub proof fn interleaving_changes_no_convergence(mixing: Mixing, guarantee: ConvergenceGuarantee) {
+  require mixing.is_fair(), mixing.first.size <= max_operations
+
+  claim if causal.check_convergence(mixing.first) returns first
+      and causal.check_convergence(mixing.second) returns second {
+    first.holds(guarantee) == second.holds(guarantee)
+  }
+
+  interleaving.undoing_is_fair(mixing)
+  mixings.bad_final_reads_stay(mixing)
+  mixings.bad_final_reads_stay(mixing.undone())
+  mixings.ranking_stays(mixing)
+  mixings.ranking_stays(mixing.undone())
+}
+
+// Marking reads as final changes none of the eight verdicts, and no refusal.
+pub proof fn marks_change_no_verdict(
+  first: [Operation],
+  second: [Operation],
+  guarantee: Guarantee,
+) {
+  require differ_only_in_marks(first, second), first.size <= max_operations
+
+  claim has_duplicates(first) == has_duplicates(second)
+  claim if causal.check(first) returns before and causal.check(second) returns after {
+    before.holds(guarantee) == after.holds(guarantee)
+  }
+
+  marks.broken_stays_broken(first, second, guarantee)
+  marks.broken_stays_broken(second, first, guarantee)
 }
 
 // The store knew of the client's earlier operations, of the write that it returned, and of all that

@@ -77,7 +77,7 @@ proof fn breach_stays(mixing: Mixing, read: Int, guarantee: Guarantee) {
   }
 }
 
-proof fn relations_stay(mixing: Mixing) {
+pub proof fn relations_stay(mixing: Mixing) {
   require mixing.is_fair()
 
   claim every a, moved_a in mixing.moved {

@@ -1,0 +1,44 @@
+// Proves that the eight definitions don't depend on which reads are marked as final.
+
+import ./causes { is_link, is_passed_on, is_source, leads_to }
+import ./definitions { breaks, had_read, is_behind, is_broken, is_owed }
+import ./history { Operation, has_duplicates }
+import ./report { Guarantee }
+
+pub spec fn differ_only_in_marks(first: [Operation], second: [Operation]) -> Bool {
+  first.size == second.size and every at, operation in first {
+    operation.client == second[at].client
+      and operation.key == second[at].key
+      and operation.action == second[at].action
+  }
+}
+
+pub proof fn broken_stays_broken(first: [Operation], second: [Operation], guarantee: Guarantee) {
+  require differ_only_in_marks(first, second)
+
+  claim if is_broken(first, guarantee) { is_broken(second, guarantee) }
+
+  prove every a in 0..first.size {
+    every b in 0..first.size { leads_to(first, a, b) == leads_to(second, a, b) }
+  } by {
+    is_passed_on(first, a, b, at => leads_to(second, a, at))
+    is_passed_on(second, a, b, at => leads_to(first, a, at))
+  }
+
+  prove every a in 0..first.size {
+    every b in 0..first.size {
+      had_read(first, a, b) == had_read(second, a, b)
+        and is_behind(first, a, b) == is_behind(second, a, b)
+    }
+  }
+
+  prove every read in 0..first.size {
+    every write in 0..first.size {
+      if is_owed(first, read, write, guarantee) { is_owed(second, read, write, guarantee) }
+    }
+  }
+
+  prove every read in 0..first.size {
+    if breaks(first, read, guarantee) { breaks(second, read, guarantee) }
+  }
+}
