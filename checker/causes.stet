@@ -83,7 +83,7 @@ pub proof fn link_leads(operations: [Operation], a: Int, b: Int) {
   }
 }
 
-pub proof fn length_leads(operations: [Operation], a: Int, b: Int, length: Length) {
+proof fn length_leads(operations: [Operation], a: Int, b: Int, length: Length) {
   require leads_within(operations, a, b, length.links)
   claim leads_to(operations, a, b)
 }

@@ -1,8 +1,8 @@
 // Proves that the eight definitions don't depend on which reads are marked as final.
 
-import ./causes { is_link, is_passed_on, is_source, leads_to }
-import ./definitions { breaks, had_read, is_behind, is_broken, is_owed }
-import ./history { Operation, has_duplicates }
+import ./causes { is_passed_on, leads_to }
+import ./definitions { breaks, is_broken, is_owed }
+import ./history { Operation }
 import ./report { Guarantee }
 
 pub spec fn differ_only_in_marks(first: [Operation], second: [Operation]) -> Bool {
@@ -23,13 +23,6 @@ pub proof fn broken_stays_broken(first: [Operation], second: [Operation], guaran
   } by {
     is_passed_on(first, a, b, at => leads_to(second, a, at))
     is_passed_on(second, a, b, at => leads_to(first, a, at))
-  }
-
-  prove every a in 0..first.size {
-    every b in 0..first.size {
-      had_read(first, a, b) == had_read(second, a, b)
-        and is_behind(first, a, b) == is_behind(second, a, b)
-    }
   }
 
   prove every read in 0..first.size {

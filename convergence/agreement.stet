@@ -1,10 +1,9 @@
 // Compares the final reads of each key.
 
-import /checker/causes { same_key }
 import /checker/history { Operation }
 import /checker/witness { lone_step }
 import ./divergence { Divergence }
-import ./promises { disagree, has_disagreement, is_final }
+import ./promises { has_disagreement, is_final }
 import ./showing { shows_disagreement }
 
 // Finds the first final read that differs from its key's first.
@@ -15,7 +14,6 @@ pub fn find_disagreement(operations: [Operation]) -> Divergence? {
 
   var first_reads = Map<Str, Size>()
   for position, operation in operations {
-    invariant first_reads.size <= position
     invariant every key, first in first_reads {
       first < position and is_final(operations, first) and operations[first].key == key
     }

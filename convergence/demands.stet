@@ -8,7 +8,7 @@ import /checker/horizons { Horizon, are_horizons, edges_by_effect, find_horizons
 import /checker/misses { are_writes_by, writes_by_client }
 import /checker/order { Order }
 import ./overruling { overrules }
-import ./promises { has_seen, is_final }
+import ./promises { is_final }
 
 // Each list has an item for each operation.
 pub type Demands {

@@ -72,6 +72,9 @@ fn reason_text(reason: Reason, next: Size) -> Text {
     :leads_to(chain) => "it leads to that write\n{steps_text(chain)}"
     :seen_by_read(chain) =>
       "#{chain[chain.size - 1].position} had seen it, {returned}\n{steps_text(chain)}"
-    :final_read(write, read) => "the final read #{read.position} had seen every write, {returned}\n{steps_text([write, read])}"
+    :final_read(write, read) => {
+      summary = "the final read #{read.position} had seen every write, {returned}"
+      "{summary}\n{steps_text([write, read])}"
+    }
   }
 }

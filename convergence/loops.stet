@@ -2,7 +2,7 @@
 
 import /checker/causes { Length, is_or_leads_to, leads_to }
 import /checker/history { Operation }
-import ./demands { Demands, covers, only_overrules }
+import ./demands { Demands, only_overrules }
 import ./overruling { climbs, has_no_loop_below, is_at_or_below, is_loop_start, overrules }
 
 pub data Overruling { loser: Size, winner: Size }
@@ -246,7 +246,6 @@ proof fn Search.reaches_loser(self, limit: Int, winner: Int, loser: Int, count: 
 
   claim @is_within(loser, count)
 
-  prove covers(@demands.overruled[winner], @demands.order, winner, loser)
   prove every listed in @demands.overruled[winner] {
     if is_or_leads_to(@demands.order.operations, loser, listed) { @is_within(loser, count) }
   } by {
@@ -293,7 +292,6 @@ proof fn Search.climb_is_found(self, limit: Int, b: Int, taken: Int, more: Int) 
   claim if climbs(@demands.order.operations, @start, b, more) { @is_within(@start, taken + more) }
 
   operations = @demands.order.operations
-  unfold climbs(operations, @start, b, more)
   if taken > 0 { @reaches_causes(limit, b, taken) }
   if more > 0 {
     prove every winner in 0..operations.size {

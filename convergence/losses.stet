@@ -1,8 +1,7 @@
 // Finds the writes that a store lost. A final read *loses* a write to its key if it returns nothing
 // or an older value, whether or not that write leads to it.
 
-import /checker/causes { is_path, is_write, same_key }
-import /checker/definitions { has_no_chain_below, is_behind }
+import /checker/causes { is_path }
 import /checker/chains { Chains }
 import /checker/finding { steps_of }
 import /checker/history { Operation }
@@ -43,8 +42,6 @@ fn first_to_lose(operations: [Operation], order: Order) -> Size? {
   var first: Size? = none
   by_client = writes_by_client(order)
   for writer, writes in by_client {
-    invariant horizons.size == order.size()
-    invariant if first is some(read) { loses_any(operations, read) }
     invariant every write, client in order.clients {
       _rest.has(client) or has_caught(first, order, write)
     }
@@ -82,7 +79,6 @@ fn first_to_lose_any(
   var first: Size? = none
   writes_by_key = writes.group_by(write => order.keys[write])
   for key, writes_to_key in writes_by_key {
-    invariant if first is some(read) { loses_any(order.operations, read) }
     invariant every write in writes {
       _rest.has(order.keys[write]) or has_caught(first, order, write)
     }

@@ -1,7 +1,6 @@
 // Proves that the guarantees of convergence don't depend on how the clients are interleaved.
 
-import /checker/causes { is_source, is_write }
-import /checker/definitions { is_behind }
+import /checker/causes { is_source }
 import /checker/history { max_operations }
 import /checker/interleaving { Mixing, relations_stay }
 import ./promises {
@@ -29,7 +28,6 @@ pub proof fn ranking_stays(mixing: Mixing) {
 
   claim if has_ranking(mixing.first) { has_ranking(mixing.second) }
 
-  unfold has_ranking(mixing.first)
   prove every ranks: List<Size> {
     if explains(ranks, mixing.first) { has_ranking(mixing.second) }
   } by {

@@ -1,17 +1,10 @@
 // What forces one write to rank below another, and the proofs that a ranking exists just if nothing
 // is forced below itself.
 
-import /checker/causes {
-  Length, finds_nothing, is_or_leads_to, is_source, is_write, leads_to, same_key,
-}
-import /checker/definitions {
-  breaks, is_behind, is_broken, misses, reads_invention, reads_own_effect,
-}
+import /checker/causes { Length, is_or_leads_to, is_source, is_write, leads_to }
+import /checker/definitions { is_broken }
 import /checker/history { Operation, has_duplicates }
-import ./promises {
-  disagree, explains, has_disagreement, has_lost_write, has_ranking, has_seen, loses, loses_any,
-  returns_highest,
-}
+import ./promises { explains, has_disagreement, has_lost_write, has_ranking, has_seen }
 
 // A read returned the winner, and had seen the loser, which is another write to its key.
 pub spec fn overrules(operations: [Operation], winner: Int, loser: Int) -> Bool {
@@ -65,7 +58,6 @@ pub proof fn causal_history_has_no_cycles(operations: [Operation]) {
 
   claim has_no_cycles(operations)
 
-  unfold is_broken(operations, :causal_consistency)
   prove every at in 0..operations.size { not leads_to(operations, at, at) } by {
     definitions.cycle_has_a_read(operations, at)
   }
@@ -74,14 +66,6 @@ pub proof fn causal_history_has_no_cycles(operations: [Operation]) {
 pub proof fn climb_is_below(operations: [Operation], a: Int, b: Int, length: Length) {
   require climbs(operations, a, b, length.links)
   claim is_at_or_below(operations, a, b)
-}
-
-pub proof fn chain_is_below(operations: [Operation], a: Int, b: Int) {
-  require is_or_leads_to(operations, a, b)
-  claim is_at_or_below(operations, a, b)
-
-  unfold climbs(operations, a, b, 0)
-  climb_is_below(operations, a, b, Length { links: 0 })
 }
 
 pub proof fn loser_is_below(operations: [Operation], winner: Int, loser: Int) {
@@ -136,7 +120,6 @@ proof fn is_passed_up_by(
 
   claim if climbs(operations, a, b, count) { holds(b) }
 
-  unfold climbs(operations, a, b, count)
   if count > 0 {
     prove every loser in 0..operations.size {
       if climbs(operations, a, loser, count - 1) { holds(loser) }
@@ -176,7 +159,6 @@ pub proof fn climbs_join(operations: [Operation], a: Int, b: Int, c: Int) {
       }
     }
   } by {
-    unfold is_at_or_below(operations, a, from)
     prove every length: Length {
       if climbs(operations, a, from, length.links) { is_at_or_below(operations, a, to) }
     } by {
@@ -202,18 +184,6 @@ pub proof fn demands_are_enough(ranks: List<Size>, operations: [Operation]) {
   require not is_broken(operations, :causal_consistency), not has_lost_write(operations)
 
   claim has_ranking(operations)
-
-  unfold is_broken(operations, :causal_consistency)
-  prove every read in 0..operations.size {
-    if not is_write(operations, read) { returns_highest(ranks, operations, read) }
-  } by {
-    prove not breaks(operations, read, :causal_consistency) and not loses_any(operations, read)
-    prove every write in 0..operations.size {
-      not misses(operations, read, write) and not loses(operations, read, write)
-    }
-  }
-
-  prove explains(ranks, operations)
 }
 
 pub proof fn faults_rule_out_a_ranking(operations: [Operation]) {
@@ -226,7 +196,6 @@ pub proof fn faults_rule_out_a_ranking(operations: [Operation]) {
       and every at in 0..operations.size { not is_loop_start(operations, at) }
   }
 
-  unfold has_ranking(operations)
   prove every ranks: List<Size> {
     if explains(ranks, operations) {
       not is_broken(operations, :causal_consistency)
@@ -247,20 +216,6 @@ proof fn ranking_has_no_bad_read(ranks: [Size], operations: [Operation]) {
 
   claim not is_broken(operations, :causal_consistency)
   claim not has_lost_write(operations) and not has_disagreement(operations)
-
-  prove every read in 0..operations.size {
-    every write in 0..operations.size {
-      if has_seen(operations, read, write) { not is_behind(operations, read, write) }
-    }
-  }
-
-  prove every read in 0..operations.size {
-    not reads_invention(operations, read) and not reads_own_effect(operations, read)
-  }
-
-  prove every a in 0..operations.size {
-    every b in 0..operations.size { not disagree(operations, a, b) }
-  }
 }
 
 proof fn ranking_has_no_loop(ranks: [Size], operations: [Operation], start: Int) {
@@ -268,17 +223,10 @@ proof fn ranking_has_no_loop(ranks: [Size], operations: [Operation], start: Int)
 
   claim not is_loop_start(operations, start)
 
-  prove every winner, rank in ranks {
-    every loser, other in ranks {
-      if overrules(operations, winner, loser) { other < rank }
-    }
-  }
-
   if is_write(operations, start) {
     prove every loser in 0..operations.size {
       if is_at_or_below(operations, start, loser) { follows_rank(ranks, operations, start, loser) }
     } by {
-      prove follows_rank(ranks, operations, start, start)
       is_passed_up(operations, start, loser, at => follows_rank(ranks, operations, start, at))
     }
   }

@@ -1,9 +1,9 @@
 // Tries to rank a history's operations from the bottom up, by a depth-first search. It only gets
 // stuck if the demands go around in a loop.
 
-import /checker/causes { is_link, is_or_leads_to, leads_to }
+import /checker/causes { leads_to }
 import /checker/order { Order }
-import ./demands { Demands, covers }
+import ./demands { Demands }
 import ./overruling { has_no_cycles, is_at_or_below, is_loop_start, meets_demands, overrules }
 
 // Returns none if a ranking meets all the demands. Otherwise returns a write that has to rank below
@@ -28,9 +28,6 @@ pub fn find_loop_start(order: Order, demands: Demands) -> Size? {
 
   var search = Search { marks: List.filled(order.size(), :unvisited) }
   for position in 0..order.size() {
-    invariant search.is_for(demands) and search.path.is_empty()
-    invariant every at in 0..position { search.marks[at] is :ranked(_) }
-
     if search.marks[position] is not :unvisited { continue }
     depth = search.explore(demands, position) else continue
     start = depth
@@ -213,10 +210,6 @@ proof fn ranks_rise(marks: [Mark], demands: Demands, count: Int) {
   } by {
     demands.passes_down(a, b, at => ranks_below(marks, at, rank_of(mark) + 1))
   }
-
-  prove every b, losers in demands.overruled {
-    every a in 0..marks.size { covers(losers, demands.order, b, a) }
-  }
 }
 
 spec fn rank_of(mark: Mark) -> Size {
@@ -238,9 +231,7 @@ proof fn next_is_below(frame: Frame, demands: Demands, next: Int) {
 
   claim is_at_or_below(demands.order.operations, next, frame.position)
 
-  if frame.done < demands.causes[frame.position].size {
-    overruling.chain_is_below(demands.order.operations, next, frame.position)
-  } else {
+  if frame.done >= demands.causes[frame.position].size {
     overruling.loser_is_below(demands.order.operations, frame.position, next)
   }
 }
@@ -256,9 +247,7 @@ proof fn path_goes_down(search: Search, demands: Demands, from: Int, to: Int) {
   )
 
   (operations, low) = (demands.order.operations, search.path[to].position)
-  if from == to {
-    overruling.chain_is_below(operations, low, low)
-  } else {
+  if from < to {
     path_goes_down(search, demands, from, to - 1)
     next_is_below(search.path[to - 1], demands, low)
     overruling.climbs_join(
@@ -297,7 +286,6 @@ proof fn earliest_starts_a_loop(search: Search, demands: Demands, depth: Int, st
     next_is_below(path[last], demands, path[depth].position)
     path_goes_down(search, demands, next, last)
     overruling.climbs_join(operations, write, path[depth].position, path[last].position)
-    overruling.climbs_join(operations, write, path[last].position, loser)
   }
 
   // Nothing that's above the write can have been ranked, since the write hasn't.

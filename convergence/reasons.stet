@@ -1,6 +1,6 @@
 // Explains why no ranking of the writes will do, by a reason for each write in a loop.
 
-import /checker/causes { is_source, is_write, leads_to }
+import /checker/causes { is_write, leads_to }
 import /checker/definitions { is_broken }
 import /checker/finding { steps_of }
 import /checker/history { Operation, has_duplicates }
@@ -9,7 +9,7 @@ import /checker/witness { lone_step }
 import ./demands { Demands, only_overrules }
 import ./divergence { Divergence, Reason }
 import ./loops { Overruling, go_up_from, shortest_loop }
-import ./overruling { has_no_cycles, meets_demands }
+import ./overruling { meets_demands }
 import ./promises { has_lost_write, has_ranking }
 import ./ranking { find_loop_start }
 import ./routes { Routes }
@@ -56,8 +56,6 @@ fn reasons_for(
   var reasons = List<Reason>(), write = start
   for done, found in overrulings {
     invariant write == if done == 0 { start } else { overrulings[done - 1].winner }
-    invariant done <= reasons.size <= 2 * done and is_write(operations, write)
-    invariant if done > 0 { write_of(reasons[0]) == start }
     invariant lead_up_to(reasons, write, operations)
     invariant alternate(reasons) and overruling_count(reasons) == done
 
@@ -65,7 +63,6 @@ fn reasons_for(
       reasons.push(chain_between(write, found.loser, operations, order, routes))
     }
 
-    prove lead_up_to(reasons, found.loser, operations)
     reasons.push(reason_for(found, operations, order, routes))
     write = found.winner
   }

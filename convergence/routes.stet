@@ -3,7 +3,7 @@
 // only scans each client's reads, in order, and never visits what a link of client order skips.
 
 import /checker/causes {
-  in_order, is_link, is_or_leads_to, is_path, is_source, leads_to, leads_within, Length,
+  Length, in_order, is_link, is_or_leads_to, is_path, is_source, leads_to, leads_within,
 }
 import /checker/definitions { has_no_chain_below }
 import /checker/order { Order }
@@ -123,11 +123,10 @@ fn Routes.stops_before(self, order: Order, goals: [u32]) -> List<Stop> {
 
   var waiting = copy @reads, done: Size = 0
   while done < stops.size {
-    invariant are_stops(stops, goals, order) and has_goals(stops, goals)
-    invariant are_waiting(waiting, stops, order) and done <= stops.size
-    invariant stops.size + total_of(waiting) <= goals.size + order.size()
-    invariant if done < stops.size { stops[stops.size - 1].links <= stops[done].links + 2 }
+    // The stops are a queue, and those before `done` have been followed.
+    invariant are_stops(stops, goals, order) and are_waiting(waiting, stops, order)
     invariant every at in 0..done { is_followed(stops, order, stops[at]) }
+    invariant if done < stops.size { stops[stops.size - 1].links <= stops[done].links + 2 }
     decreases goals.size + order.size() - done
 
     add_stops(edit stops, edit waiting, done, proof_only(goals), proof_only(order))
@@ -159,9 +158,7 @@ fn add_stops(
 
   stop = stops[index]
   while waiting[stop.client].last() is some(read) and read.position < stop.position {
-    invariant (old stops).is_prefix_of(stops)
     invariant are_stops(stops, goals, order) and are_waiting(waiting, stops, order)
-    invariant stops.size + total_of(waiting) == old stops.size + total_of(old waiting)
     invariant stops[stops.size - 1].links <= stop.links + 2
     decreases total_of(waiting)
 
@@ -282,7 +279,6 @@ proof fn no_chain_is_shorter(
     is_within(stops, order, start, rest + links)
   }
 
-  unfold leads_within(order.operations, start, end, links)
   prove every via in 0..order.size() {
     if is_or_leads_to(order.operations, start, via) and is_link(order.operations, via, end) {
       is_within(stops, order, via, rest + 1)
@@ -296,7 +292,6 @@ proof fn no_chain_is_shorter(
         is_within(stops, order, start, rest + links)
       }
     } by {
-      causes.length_leads(order.operations, start, via, Length { links: links - 1 })
       no_chain_is_shorter(stops, goals, order, start, via, rest + 1, links - 1)
     }
   }
