@@ -1,7 +1,7 @@
 // Compares the final reads of each key.
 
-import /checker/history { Operation }
-import /checker/witness { lone_step }
+import ../checker/history { Operation }
+import ../checker/witness { lone_step }
 import ./divergence { Divergence }
 import ./promises { has_disagreement, is_final }
 import ./showing { shows_disagreement }

@@ -2,11 +2,11 @@
 // write ranks above those that it *overrules*: the other writes to its key that a read of it had
 // seen. Reads are ranked too, which changes nothing and saves listing all that a write leads to.
 
-import /checker/causes { is_link, is_or_leads_to, is_source, is_write, leads_to }
-import /checker/history { Operation }
-import /checker/horizons { Horizon, are_horizons, edges_by_effect, find_horizons, is_session }
-import /checker/misses { are_writes_by, writes_by_client }
-import /checker/order { Order }
+import ../checker/causes { is_link, is_or_leads_to, is_source, is_write, leads_to }
+import ../checker/history { Operation }
+import ../checker/horizons { Horizon, are_horizons, edges_by_effect, find_horizons, is_session }
+import ../checker/misses { are_writes_by, writes_by_client }
+import ../checker/order { Order }
 import ./overruling { overrules }
 import ./promises { is_final }
 

@@ -1,6 +1,6 @@
 // What shows that a store's replicas don't converge.
 
-import /checker/witness { Step, Witness, steps_text }
+import ../checker/witness { Step, Witness, steps_text }
 
 // - disagreement: two final reads of a key returned different things. `first` is that key's first.
 // - lost_write: a final read returned the value of the chain's first write, though that leads to

@@ -1,9 +1,9 @@
 // Runs the searches for each guarantee of convergence.
 
-import /checker/definitions { is_broken }
-import /checker/history { Operation, has_duplicates }
-import /checker/order { Order }
-import /checker/report { Report }
+import ../checker/definitions { is_broken }
+import ../checker/history { Operation, has_duplicates }
+import ../checker/order { Order }
+import ../checker/report { Report }
 import ./agreement { find_disagreement }
 import ./divergence { Divergence }
 import ./losses { find_lost_write }

@@ -1,7 +1,7 @@
 // Searches backward from a write for the loop with the fewest overrulings. A chain costs nothing.
 
-import /checker/causes { Length, is_or_leads_to, leads_to }
-import /checker/history { Operation }
+import ../checker/causes { Length, is_or_leads_to, leads_to }
+import ../checker/history { Operation }
 import ./demands { Demands, only_overrules }
 import ./overruling { climbs, has_no_loop_below, is_at_or_below, is_loop_start, overrules }
 

@@ -1,15 +1,15 @@
 // Finds the writes that a store lost. A final read *loses* a write to its key if it returns nothing
 // or an older value, whether or not that write leads to it.
 
-import /checker/causes { is_path }
-import /checker/chains { Chains }
-import /checker/finding { steps_of }
-import /checker/history { Operation }
-import /checker/horizons { Horizon, are_horizons, edges_by_effect, find_horizons }
-import /checker/misses { Source, are_writes_by, newer_writes_start, writes_by_client }
-import /checker/order { Order }
-import /checker/stale { overwrites_of }
-import /checker/witness { lone_step }
+import ../checker/causes { is_path }
+import ../checker/chains { Chains }
+import ../checker/finding { steps_of }
+import ../checker/history { Operation }
+import ../checker/horizons { Horizon, are_horizons, edges_by_effect, find_horizons }
+import ../checker/misses { Source, are_writes_by, newer_writes_start, writes_by_client }
+import ../checker/order { Order }
+import ../checker/stale { overwrites_of }
+import ../checker/witness { lone_step }
 import ./divergence { Divergence }
 import ./promises { has_lost_write, is_final, loses, loses_any }
 import ./showing { is_chain_for_loss, shows_lost_write }

@@ -1,8 +1,8 @@
 // Proves that the guarantees of convergence don't depend on how the clients are interleaved.
 
-import /checker/causes { is_source }
-import /checker/history { max_operations }
-import /checker/interleaving { Mixing, relations_stay }
+import ../checker/causes { is_source }
+import ../checker/history { max_operations }
+import ../checker/interleaving { Mixing, relations_stay }
 import ./promises {
   disagree, explains, has_disagreement, has_lost_write, has_ranking, has_seen, loses,
   returns_highest,

@@ -1,9 +1,9 @@
 // What forces one write to rank below another, and the proofs that a ranking exists just if nothing
 // is forced below itself.
 
-import /checker/causes { Length, is_or_leads_to, is_source, is_write, leads_to }
-import /checker/definitions { is_broken }
-import /checker/history { Operation, has_duplicates }
+import ../checker/causes { Length, is_or_leads_to, is_source, is_write, leads_to }
+import ../checker/definitions { is_broken }
+import ../checker/history { Operation, has_duplicates }
 import ./promises { explains, has_disagreement, has_lost_write, has_ranking, has_seen }
 
 // A read returned the winner, and had seen the loser, which is another write to its key.

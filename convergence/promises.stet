@@ -1,9 +1,9 @@
 // What each guarantee of convergence means, in terms of the history alone. The claims compare
 // `check_convergence` with these.
 
-import /checker/causes { finds_nothing, is_source, is_write, leads_to, same_key }
-import /checker/definitions { is_behind }
-import /checker/history { Operation }
+import ../checker/causes { finds_nothing, is_source, is_write, leads_to, same_key }
+import ../checker/definitions { is_behind }
+import ../checker/history { Operation }
 import ./verdicts { ConvergenceGuarantee }
 
 pub spec fn is_kept(operations: [Operation], guarantee: ConvergenceGuarantee) -> Bool {

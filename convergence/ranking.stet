@@ -1,8 +1,8 @@
 // Tries to rank a history's operations from the bottom up, by a depth-first search. It only gets
 // stuck if the demands go around in a loop.
 
-import /checker/causes { leads_to }
-import /checker/order { Order }
+import ../checker/causes { leads_to }
+import ../checker/order { Order }
 import ./demands { Demands }
 import ./overruling { has_no_cycles, is_at_or_below, is_loop_start, meets_demands, overrules }
 

@@ -1,5 +1,5 @@
-import /causal { Operation, final_read, read, write }
-import /checker/history { link_reads }
+import ../causal { Operation, final_read, read, write }
+import ../checker/history { link_reads }
 
 fn loop_start(history: [Operation]) -> Size? {
   order = Order(history, link_reads(history))

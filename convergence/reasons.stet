@@ -1,11 +1,11 @@
 // Explains why no ranking of the writes will do, by a reason for each write in a loop.
 
-import /checker/causes { is_write, leads_to }
-import /checker/definitions { is_broken }
-import /checker/finding { steps_of }
-import /checker/history { Operation, has_duplicates }
-import /checker/order { Order }
-import /checker/witness { lone_step }
+import ../checker/causes { is_write, leads_to }
+import ../checker/definitions { is_broken }
+import ../checker/finding { steps_of }
+import ../checker/history { Operation, has_duplicates }
+import ../checker/order { Order }
+import ../checker/witness { lone_step }
 import ./demands { Demands, only_overrules }
 import ./divergence { Divergence, Reason }
 import ./loops { Overruling, go_up_from, shortest_loop }

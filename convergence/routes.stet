@@ -2,11 +2,11 @@
 // for each client, and checker/chains.stet jumps about in memory too much for that. This search
 // only scans each client's reads, in order, and never visits what a link of client order skips.
 
-import /checker/causes {
+import ../checker/causes {
   Length, in_order, is_link, is_or_leads_to, is_path, is_source, leads_to, leads_within,
 }
-import /checker/definitions { has_no_chain_below }
-import /checker/order { Order }
+import ../checker/definitions { has_no_chain_below }
+import ../checker/order { Order }
 
 // A read, the write that it returned, and that write's client.
 data Read { position: u32, source: u32, writer: u32 }

@@ -1,10 +1,10 @@
 // What a witness against convergence has to show, in terms of the history alone.
 
-import /checker/causes { finds_nothing, is_source, is_write, same_key }
-import /checker/definitions { has_no_chain_below }
-import /checker/evidence { is_chain }
-import /checker/history { Operation }
-import /checker/witness { Step }
+import ../checker/causes { finds_nothing, is_source, is_write, same_key }
+import ../checker/definitions { has_no_chain_below }
+import ../checker/evidence { is_chain }
+import ../checker/history { Operation }
+import ../checker/witness { Step }
 import ./divergence { Divergence, Reason }
 import ./overruling { has_no_loop_below }
 import ./promises { disagree, is_final, loses, loses_any }

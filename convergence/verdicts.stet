@@ -1,6 +1,6 @@
 // The guarantees of a store whose replicas converge, and a verdict on each.
 
-import /checker/report { Report }
+import ../checker/report { Report }
 import ./divergence { Divergence }
 
 pub table ConvergenceGuarantee | title: Str {
