@@ -2,7 +2,8 @@
 
 A replicated store promises that nobody sees a reply before the post that it answers. This package
 checks that promise from the reads and writes that its clients recorded, without clocks. It gives a
-verdict on each guarantee, and shows each violation as a short chain of operations.
+verdict on each guarantee, and shows each violation as a short chain of operations. If you ask, it
+also checks that the store's replicas converge.
 
 ## Using it
 Add it to your project with `stet add PATH/TO/THIS/FOLDER testing/causal`, and then:
@@ -58,7 +59,8 @@ its `operation`, its `position`, and its `link` from the step before, which is `
 - A write that timed out may take effect later, or never. So record it under a new name, which is
   used for nothing else, and link that to its client through a spare key. The client goes on under
   its own name. If Ann's write of "2" timed out, record `write("ann", "t1", "t1")`,
-  `read("t1", "t1", "t1")` and `write("t1", "x", "2")`.
+  `read("t1", "t1", "t1")` and `write("t1", "x", "2")`. If you ask for convergence, see its limits
+  below.
 
 ## The guarantees
 One operation *leads to* another if a chain of links joins them, and each link is one client's own
@@ -80,7 +82,7 @@ Two writes with no chain between them may be seen in either order.
 The first four can hold while a read is stale by a longer chain, so ask for `:causal_consistency` if
 that's what your store promises. Some verdicts may not be what you'd expect:
 - A client may go back and forth between two unrelated writes, even if one is its own, and break no
-  guarantee. Nothing checks that replicas converge.
+  guarantee of these eight. To catch that, ask for convergence.
 - The session guarantees are judged by what a client saw, and not by what each replica held. So a
   client that moves to a replica that's behind can break `:monotonic_writes` or
   `:writes_follow_reads`, though every replica applied the writes in order.
@@ -93,6 +95,97 @@ that read, though a later read may have a shorter one. A session guarantee's wit
 links that the guarantee is about, so it may be longer than the one for `:no_stale_reads`.
 `:causal_consistency` gets the shortest of the other witnesses.
 
+## Convergence
+Most stores also promise to pick one winner among unrelated writes, so that their replicas end up
+alike. To check that, call `check_convergence` in place of `check`. End the run with *final reads*:
+stop all writing, let the replicas catch up, and read each key at each replica.
+
+```stet
+import testing/causal { final_read, read, write }
+
+fn main() -> u8 {
+  report = causal.check_convergence([
+    write("ann", "title", "Lost ring"),
+    write("bo", "title", "Found ring"),
+    read("ann", "title", "Found ring"),
+
+    // Each replica kept the write that reached it last.
+    final_read("replica1", "title", "Found ring"),
+    final_read("replica2", "title", "Lost ring"),
+  ])
+
+  Console.print("{report}")
+  if report.holds(:one_order_of_writes) { 0 } else { 1 }
+}
+```
+```text
+read your writes: holds
+monotonic reads: holds
+monotonic writes: holds
+writes follow reads: holds
+no invented values: holds
+no cycles: holds
+no stale reads: holds
+causal consistency: holds
+final reads agree: VIOLATED, since the final reads #3 and #4 of one key differ
+            #3 replica1 reads "Found ring" from title
+            #4 replica2 reads "Lost ring" from title
+no lost writes: holds
+one order of writes: VIOLATED, as shown for final reads agree
+```
+
+`report.causal` is the report that `check` gives, for which a final read is an ordinary one.
+`report.holds`, `report.verdict` and `report.violations` are for these three:
+
+| Guarantee | It holds if |
+|-|-|
+| `:final_reads_agree` | All final reads of a key return the same. Finding nothing differs from any value. |
+| `:no_lost_writes` | No final read finds nothing at a key that was written, or returns a value that's older than some write to its key. |
+| `:one_order_of_writes` | One ranking of all writes, across all keys, explains every read. A write ranks below each write that it leads to, and a read returns the highest-ranked write to its key that it has seen. An ordinary read has seen the writes that lead to it, and a final read has seen them all. |
+
+Your word is taken that a read is final, wherever it is in the list. With no final reads the first
+two hold, `report.has_final_reads` is false, and the printed report says so. They can also hold while
+causal consistency is violated. The third only holds if all the other ten do.
+
+There are two limits:
+- **A store that ranks each key's writes by itself doesn't promise `:one_order_of_writes`.** If Ann
+  writes x and then y, and Bo writes y and then x, it may keep Ann's x and Bo's y, which no one
+  ranking explains. For such a store, go by the first two and `:causal_consistency`.
+- **Leave out a write that timed out and that nobody read.** It may never have taken effect, so it
+  could be reported as lost.
+
+A witness is a `Divergence`, which is one of these:
+
+| Witness | It has |
+|-|-|
+| `:disagreement(first, other)` | The first final read in the list that differs from its key's first, after that one. |
+| `:lost_write(read, chain)` | The first final read in the list that loses a write, and a shortest chain from its value's write to a lost one. If it found nothing, the chain is just the key's first write in the list. |
+| `:causal(witness)` | The witness against causal consistency. |
+| `:ranking_loop(reasons)` | A loop of writes that must each rank below the next, with a reason for each. |
+
+`:one_order_of_writes` takes the witness of causal consistency, `:no_lost_writes` or
+`:final_reads_agree`, whichever is the first of those to be violated. Otherwise it gets a loop.
+`reason.write()` is a reason's own write, and the reason is one of these:
+- `:leads_to(chain)`: a chain from it to the next write. Two of these never come in a row.
+- `:seen_by_read(chain)`: a chain from it to a read of its key that returned the next write.
+- `:final_read(write, read)`: a final read of its key that returned the next write.
+
+Each chain is a shortest one between its ends, and no loop through the first write has fewer reasons
+of the last two kinds. If Cy reads 1, 2 and then 1 again, of two unrelated writes, the report ends:
+
+```
+one order of writes: VIOLATED, since no ranking of the writes lets each read return the highest that it saw
+  #0 must rank below #1, since #3 had seen it, and returned the value of #1
+            #0 ann writes "1" to x
+  seen when #2 cy reads "1" from x
+  and later #3 cy reads "2" from x
+  #1 must rank below #0, since #4 had seen it, and returned the value of #0
+            #1 bo writes "2" to x
+  seen when #3 cy reads "2" from x
+  and later #4 cy reads "1" from x
+  so #0 would have to rank below itself
+```
+
 ## Size
 Memory grows with the number of operations, and time with that times the number of clients that
 write. On one core, a million operations by 100 clients take about 2 seconds and 330 MB, and 100,000
@@ -103,9 +196,14 @@ Stale reads add to the time. A million operations by 300 writers and 300 readers
 about 10 seconds if a fifth of them are stale reads. It's worse if many clients each read a busy key
 steadily backward: a million such operations by 300 clients took 30 seconds.
 
+With convergence asked for, a million operations by 100 clients take about 5 seconds and up to 550 MB,
+whether it holds or not, and 100,000 by 10,000 clients take about 20 seconds. Memory can then grow
+with the operations times the clients that write, if a key has many unrelated writes that are all
+read. One client that read each of 50,000 writes to one key by 10,000 others took 3 GB.
+
 ## How sure it is
-**Proved,** for every history of up to 2^30 operations. The claims are on `check` in causal.stet, and
-in proved.stet.
+**Proved,** for every history of up to 2^30 operations. The claims are on `check` and
+`check_convergence` in causal.stet, and in proved.stet. Of `check`:
 - `check` ends without a panic, unless memory runs out. It refuses a history exactly when that writes
   a value twice, and `DuplicateValue` names two different writes of its value.
 - Each of the eight verdicts is right by the definitions above, both when it's "holds" and when it's
@@ -120,6 +218,18 @@ in proved.stet.
   break it. For `:no_cycles`, that's among the cycles that take the link from its write to it. The
   exception is `:causal_consistency`, which gets the shortest of the other witnesses.
 - Mixing the clients' operations in another way changes no verdict. It may change the witnesses.
+- Marking reads as final changes no verdict.
+
+Of `check_convergence`:
+- It ends without a panic, unless memory runs out. It refuses the same histories as `check`, and
+  `report.causal` is just what `check` returns.
+- Each of the three verdicts is right by the definitions above, both ways. So `:one_order_of_writes`
+  holds exactly when some ranking explains every read. `report.verdict`, `report.holds` and
+  `report.violations` agree, and `report.has_final_reads` is right.
+- Each witness is the one that's described above. Its operations are in the history, each link is one
+  client's own order or a read of a write, each chain is a shortest one, and no loop through a loop's
+  first write has fewer reasons of the last two kinds.
+- Mixing the clients' operations in another way changes none of the three verdicts.
 
 **Where the proofs stop.**
 - "Right" means as checker/definitions.stet says, which writes out the definitions above. A causal
@@ -127,13 +237,17 @@ in proved.stet.
   `:causal_consistency`. That the session guarantees are defined as a tester would expect is only
   tested.
 - What a witness has to show is as checker/evidence.stet says, and that's only tested too.
+- For convergence, the definitions are in convergence/promises.stet, and what a witness has to show
+  is in convergence/showing.stet. That those say what this page does is only tested.
 - They take the word of Stet's standard library and its `graph` package for what those claim.
 - They can't know that a history was recorded truly.
 
-**Checked on every call** as well, though it's proved to pass: each witness, against the history and
-its guarantee. A longer history than 2^30 operations is a panic.
+**Checked on every call** as well, though it's proved to pass: each witness of the eight, against
+the history and its guarantee. A longer history than 2^30 operations is a panic.
 
-**Only tested:** the printed text, the advice on recording a history, and speed. The tests also
-compare `check` with a slow model on generated histories, hide a lone violation among as many as
-5,000 writers or 70,000 readers, and run it on simulated stores, both sound and faulty, of up to a
-million operations. The figures for time and memory were measured by hand.
+**Only tested:** the printed text, the advice on recording a history, speed, and that marking reads
+as final changes no witness of the eight, apart from the mark on an operation that it quotes. The
+tests also compare `check` and `check_convergence` with a slow model on generated histories, hide a
+lone violation among as many as 5,000 writers or 70,000 readers, and run them on simulated stores,
+both sound and faulty, of up to a million operations. The model tries every ranking of up to six
+writes. The figures for time and memory were measured by hand.

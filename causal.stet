@@ -1,5 +1,6 @@
 // Checks clients' recorded reads and writes for session guarantees and causal consistency, without
-// using clocks, and explains each violation as a chain of operations.
+// using clocks, and explains each violation as a chain of operations. If asked, it also checks
+// that the store's replicas converge.
 
 pub module
 
