@@ -43,6 +43,12 @@ pub fn write(client: Str, key: Str, value: Str) -> Operation {
   Operation { client, key, action: :write(value) }
 }
 
+// Records a write that the store never answered, and that may take effect later or never. It goes
+// where its client made it. No other write may have the same value, not even a retry.
+pub fn timed_out_write(client: Str, key: Str, value: Str) -> Operation {
+  Operation { client, key, action: :write(value), is_timed_out: true }
+}
+
 // Records that a client read a value from a key, or with none, that it found nothing there.
 pub fn read(client: Str, key: Str, take value: Text?) -> Operation {
   Operation { client, key, action: :read(value) }

@@ -11,11 +11,21 @@ pub const max_operations = 1 << 30
 // A read returns none if it found nothing at its key.
 pub type Action = write(Text) | read(Text?)
 
-// A read is final if it was made after all writing had stopped and the replicas had caught up. The
-// mark means nothing on a write.
-pub data Operation { client: Text, key: Text, action: Action, is_final: Bool = false }
+pub data Operation {
+  client: Text,
+  key: Text,
+  action: Action,
+
+  // The read was made after all writing had stopped and the replicas had caught up. This means
+  // nothing on a write.
+  is_final: Bool = false,
+
+  // The write's client gave up waiting for an answer. This means nothing on a read.
+  is_timed_out: Bool = false,
+}
 
 pub fn Operation.is_final_read(self) -> Bool { @is_final and @action is :read(_) }
+pub fn Operation.is_timed_out_write(self) -> Bool { @is_timed_out and @action is :write(_) }
 
 // The writes at these two positions have the same value, so a read of it could come from either.
 pub data DuplicateValue { value: Text, first: Size, second: Size }
@@ -103,6 +113,7 @@ Operation is Shown {
   fn text(self) -> Text {
     (client, key) = (name_text(@client), name_text(@key))
     match @action {
+      :write(value) if @is_timed_out => "{client} writes {quoted(value)} to {key} (timed out)"
       :write(value) => "{client} writes {quoted(value)} to {key}"
       :read(some(value)) => "{client} reads {quoted(value)} from {key}"
       :read(none) => "{client} finds nothing at {key}"

@@ -1,25 +1,7 @@
 import causal {
-  ConvergenceGuarantee, Divergence, DuplicateValue, Guarantee, Operation, Step, final_read, read,
-  write,
+  ConvergenceGuarantee, DuplicateValue, Guarantee, Operation, final_read, read, write,
 }
-
-fn positions(steps: [Step]) -> Text { steps.map(step => "{step.position}").join(" ") }
-
-// The positions in each of a witness's chains, after a word for what it is.
-fn outline(witness: Divergence) -> Text {
-  match witness {
-    :disagreement(first, other) => "{first.position} differs from {other.position}"
-    :lost_write(read, chain) => "{read.position} loses {positions(chain)}"
-    :causal(chain) => "causal {positions(chain.steps)}"
-    :ranking_loop(reasons) => reasons
-      .map(reason => match reason {
-        :leads_to(chain) => "leads {positions(chain)}"
-        :seen_by_read(chain) => "seen {positions(chain)}"
-        :final_read(write, read) => "final {positions([write, read])}"
-      })
-      .join(", ")
-  }
-}
+import ./helpers { outline, positions }
 
 // The outline of a guarantee's witness, if it has one.
 fn verdict(history: [Operation], guarantee: ConvergenceGuarantee) -> Text {

@@ -1,4 +1,4 @@
-import causal { Guarantee, Operation, Witness }
+import causal { Divergence, Guarantee, Operation, Step, Witness }
 
 // The guarantees that a history breaks.
 pub fn broken(operations: [Operation]) -> List<Guarantee> {
@@ -13,4 +13,22 @@ pub fn witness_for(operations: [Operation], guarantee: Guarantee) -> Witness {
 // The positions of a witness's operations.
 pub fn chain(operations: [Operation], guarantee: Guarantee) -> List<Size> {
   witness_for(operations, guarantee).steps.map(step => step.position)
+}
+
+pub fn positions(steps: [Step]) -> Text { steps.map(step => "{step.position}").join(" ") }
+
+// The positions in each of a witness's chains, after a word for what it is.
+pub fn outline(witness: Divergence) -> Text {
+  match witness {
+    :disagreement(first, other) => "{first.position} differs from {other.position}"
+    :lost_write(read, chain) => "{read.position} loses {positions(chain)}"
+    :causal(chain) => "causal {positions(chain.steps)}"
+    :ranking_loop(reasons) => reasons
+      .map(reason => match reason {
+        :leads_to(chain) => "leads {positions(chain)}"
+        :seen_by_read(chain) => "seen {positions(chain)}"
+        :final_read(write, read) => "final {positions([write, read])}"
+      })
+      .join(", ")
+  }
 }
