@@ -7,6 +7,17 @@ pub spec fn is_write(operations: [Operation], at: Int) -> Bool {
   0 <= at < operations.size and operations[at].action is :write(_)
 }
 
+pub spec fn is_timed_out(operations: [Operation], at: Int) -> Bool {
+  is_write(operations, at) and operations[at].is_timed_out
+}
+
+// A write that timed out may never have happened, unless some read returned its value.
+pub spec fn took_effect(operations: [Operation], write: Int) -> Bool {
+  is_write(operations, write)
+    and (not is_timed_out(operations, write)
+      or any read in 0..operations.size { is_source(operations, write, read) })
+}
+
 pub spec fn finds_nothing(operations: [Operation], at: Int) -> Bool {
   0 <= at < operations.size and operations[at].action is :read(none)
 }

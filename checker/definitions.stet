@@ -1,7 +1,7 @@
 // What each guarantee means, in terms of the history alone. The claims compare `check` with these.
 
 import ./causes {
-  finds_nothing, in_order, is_source, is_write, leads_to, leads_within, same_client, same_key,
+  finds_nothing, in_order, is_source, leads_to, leads_within, same_client, same_key, took_effect,
 }
 import ./history { Operation, is_invented }
 import ./report { Guarantee, Violation }
@@ -104,9 +104,9 @@ pub spec fn misses(operations: [Operation], read: Int, write: Int) -> Bool {
   leads_to(operations, write, read) and is_behind(operations, read, write)
 }
 
-// The write is to the read's key, and the read returned nothing or an older value.
+// The write took effect at the read's key, and the read returned nothing or an older value.
 pub spec fn is_behind(operations: [Operation], read: Int, write: Int) -> Bool {
-  is_write(operations, write)
+  took_effect(operations, write)
     and same_key(operations, read, write)
     and (finds_nothing(operations, read) or any source in 0..operations.size {
       is_source(operations, source, read) and is_older(operations, source, write)

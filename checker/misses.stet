@@ -4,7 +4,7 @@
 // Vector clocks would need a number for each client at each operation. This takes one writer at a
 // time instead, so it does the same work in memory that doesn't grow with the number of clients.
 
-import ./causes { is_or_replaces, is_write }
+import ./causes { is_or_replaces, took_effect }
 import ./definitions { misses }
 import ./horizons {
   Edge, Horizon, are_edges, are_horizons, edges_by_effect, find_horizons, is_session,
@@ -18,7 +18,7 @@ pub spec fn Miss.is_real(self, order: Order) -> Bool { misses(order.operations, 
 
 // A Miss stands for its client's later writes to that key too.
 pub spec fn Miss.covers(self, order: Order, write: Int) -> Bool {
-  is_write(order.operations, write) and is_or_replaces(order.operations, write, @write)
+  took_effect(order.operations, write) and is_or_replaces(order.operations, write, @write)
 }
 
 // What the search needs of a read, kept together so that it doesn't jump about in memory.
@@ -91,7 +91,7 @@ pub fn MissFinder.find(edit self, order: Order, writer: Size, writes: [Size]) ->
 
 pub spec fn are_writes_by(writes: [Size], writer: Int, order: Order) -> Bool {
   is_session(writes, order) and every write in writes {
-    is_write(order.operations, write) and order.clients[write] == writer
+    took_effect(order.operations, write) and order.clients[write] == writer
   }
 }
 
@@ -235,25 +235,23 @@ pub fn writes_by_client(order: Order) -> Map<Size, List<Size>> {
   claim never panics
 
   var writes = Map<Size, List<Size>>()
-  for position, origin in order.origins {
+  for position, client in order.clients {
     invariant are_writes(writes, order, position)
 
-    if origin is :own {
-      writes.get_or_insert(order.clients[position], []).push(position)
-    }
+    if order.took_effect(position) { writes.get_or_insert(client, []).push(position) }
   }
 
   writes
 }
 
-// These are the writes before `end`, by client.
+// These are the writes before `end` that took effect, by client.
 pub spec fn are_writes(writes: Map<Size, List<Size>>, order: Order, end: Int) -> Bool {
   writes.size <= end
     and (every writer, own in writes {
       own.size <= end and are_writes_by(own, writer, order) and every write in own { write < end }
     })
     and every at, client in order.clients {
-      if at < end and is_write(order.operations, at) {
+      if at < end and took_effect(order.operations, at) {
         writes.get(client) is some(own) and own.has(at)
       }
     }

@@ -3,7 +3,8 @@
 
 import graph { Graph }
 import ./causes {
-  in_order, is_link, is_or_leads_to, is_source, is_write, leads_to, same_client, same_key,
+  in_order, is_link, is_or_leads_to, is_source, is_timed_out, leads_to, same_client, same_key,
+  took_effect,
 }
 import ./chains { Chains }
 import ./components { Causes, components_of }
@@ -19,6 +20,7 @@ pub type Order {
   pub readonly origins: List<Origin>,
   pub readonly clients: List<Size>,
   pub readonly keys: List<Size>,
+  pub readonly timed_out: List<Bool>,
   pub readonly next_of_client: List<Size?>,
 
   // An edge from each write to each read of it.
@@ -38,6 +40,8 @@ pub type Order {
     every b, other in @keys { (key == other) == same_key(@operations, a, b) }
   }
   claim every client in @clients { client < @clients.size }
+  claim @timed_out.size == @operations.size
+  claim every at, flag in @timed_out { flag == is_timed_out(@operations, at) }
   claim are_next_of_client(@next_of_client, @operations)
   claim are_readers(@readers, @origins)
   claim are_components(@components, @operations)
@@ -96,6 +100,7 @@ pub fn Order.new(operations: [Operation], take origins: List<Origin>) -> Order {
 
   clients = numbered(operations.map(operation => operation.client[..]))
   keys = numbered(operations.map(operation => operation.key[..]))
+  timed_out = operations.map(operation => operation.is_timed_out_write())
   next_of_client = next_occurrences(clients)
   readers = readers_of(origins)
   components = find_components(origins, next_of_client, proof_only(operations))
@@ -104,6 +109,7 @@ pub fn Order.new(operations: [Operation], take origins: List<Origin>) -> Order {
     origins,
     clients,
     keys,
+    timed_out,
     next_of_client,
     readers,
     components,
@@ -311,15 +317,26 @@ pub fn Order.size(self) -> Size { @origins.size }
 // Whether one client made `a`, and later `b`.
 pub fn Order.is_in_order(self, a: Size, b: Size) -> Bool { a < b and @clients[a] == @clients[b] }
 
+// Whether this is a write, and not one that timed out and that nobody read.
+pub fn Order.took_effect(self, position: Size) -> Bool {
+  proved require position < @size()
+
+  claim result == took_effect(@operations, position)
+
+  @origins[position] is :own
+    and not (@timed_out[position] and @readers.successors(position).is_empty())
+}
+
+// The writes that took effect at a read's key.
 pub fn Order.writes_to_key_of(self, read: Size) -> List<Size> {
   proved require read < @size()
 
   claim every write in result {
-    is_write(@operations, write) and same_key(@operations, read, write)
+    took_effect(@operations, write) and same_key(@operations, read, write)
   }
 
   claim every write in 0..@size() {
-    if is_write(@operations, write) and same_key(@operations, read, write) { result.has(write) }
+    if took_effect(@operations, write) and same_key(@operations, read, write) { result.has(write) }
   }
 
   claim if result.first() is some(first) {
@@ -327,8 +344,8 @@ pub fn Order.writes_to_key_of(self, read: Size) -> List<Size> {
   }
 
   var writes = List<Size>()
-  for position, origin in @origins {
-    if origin is :own and @keys[position] == @keys[read] { writes.push(position) }
+  for position, key in @keys {
+    if key == @keys[read] and @took_effect(position) { writes.push(position) }
   }
 
   writes

@@ -85,7 +85,7 @@ fn judge_misses(order: Order) -> (Sessions, Size?) {
     }
 
     prove every write, client in order.clients {
-      if client == writer and causes.is_write(order.operations, write) {
+      if client == writer and causes.took_effect(order.operations, write) {
         writes.has(write) and misses.has_misses_of(found, order, write)
       }
     }

@@ -2,7 +2,7 @@
 // write ranks above those that it *overrules*: the other writes to its key that a read of it had
 // seen. Reads are ranked too, which changes nothing and saves listing all that a write leads to.
 
-import ../checker/causes { is_link, is_or_leads_to, is_source, is_write, leads_to }
+import ../checker/causes { is_link, is_or_leads_to, is_source, leads_to, took_effect }
 import ../checker/history { Operation }
 import ../checker/horizons { Horizon, are_horizons, edges_by_effect, find_horizons, is_session }
 import ../checker/misses { are_writes_by, writes_by_client }
@@ -199,7 +199,7 @@ fn last_overruled(
 ) -> Size? {
   proved require winner < order.size() and are_finals(finals, order)
   proved require is_session(writes, order) and are_horizons(horizons, order, writes)
-  proved require every write in writes { is_write(order.operations, write) }
+  proved require every write in writes { took_effect(order.operations, write) }
   proved require are_by_key(by_key, writes, order)
 
   claim if result is some(last) { only_overrules(order.operations, winner, last) }
@@ -249,7 +249,7 @@ fn seen_by_readers(
 ) -> Size {
   proved require winner < order.size() and are_finals(finals, order)
   proved require are_horizons(horizons, order, writes)
-  proved require every write in writes { is_write(order.operations, write) }
+  proved require every write in writes { took_effect(order.operations, write) }
 
   claim every write in writes {
     (write < result) == any read in 0..order.size() {

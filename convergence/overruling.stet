@@ -1,7 +1,7 @@
 // What forces one write to rank below another, and the proofs that a ranking exists just if nothing
 // is forced below itself.
 
-import ../checker/causes { Length, is_or_leads_to, is_source, is_write, leads_to }
+import ../checker/causes { Length, is_or_leads_to, is_source, leads_to, took_effect }
 import ../checker/definitions { is_broken }
 import ../checker/history { Operation, has_duplicates }
 import ./promises { explains, has_disagreement, has_lost_write, has_ranking, has_seen }
@@ -223,7 +223,7 @@ proof fn ranking_has_no_loop(ranks: [Size], operations: [Operation], start: Int)
 
   claim not is_loop_start(operations, start)
 
-  if is_write(operations, start) {
+  if took_effect(operations, start) {
     prove every loser in 0..operations.size {
       if is_at_or_below(operations, start, loser) { follows_rank(ranks, operations, start, loser) }
     } by {
@@ -235,6 +235,8 @@ proof fn ranking_has_no_loop(ranks: [Size], operations: [Operation], start: Int)
 // This is a write that ranks no lower than `start`, or one leads to it.
 spec fn follows_rank(ranks: [Size], operations: [Operation], start: Int, at: Int) -> Bool {
   0 <= start < ranks.size and any write, rank in ranks {
-    is_write(operations, write) and rank >= ranks[start] and is_or_leads_to(operations, write, at)
+    took_effect(operations, write)
+      and rank >= ranks[start]
+      and is_or_leads_to(operations, write, at)
   }
 }

@@ -1,7 +1,7 @@
 // What each guarantee of convergence means, in terms of the history alone. The claims compare
 // `check_convergence` with these.
 
-import ../checker/causes { finds_nothing, is_source, is_write, leads_to, same_key }
+import ../checker/causes { finds_nothing, is_source, is_write, leads_to, same_key, took_effect }
 import ../checker/definitions { is_behind }
 import ../checker/history { Operation }
 import ./verdicts { ConvergenceGuarantee }
@@ -45,9 +45,9 @@ pub spec fn has_lost_write(operations: [Operation]) -> Bool {
   any read in 0..operations.size { loses_any(operations, read) }
 }
 
-// The write is to the read's key, and it leads to the read, or else the read is final.
+// The write took effect at the read's key, and it leads to the read, or else the read is final.
 pub spec fn has_seen(operations: [Operation], read: Int, write: Int) -> Bool {
-  is_write(operations, write)
+  took_effect(operations, write)
     and same_key(operations, read, write)
     and (is_final(operations, read) or leads_to(operations, write, read))
 }
@@ -57,13 +57,14 @@ pub spec fn has_ranking(operations: [Operation]) -> Bool {
   any ranks: List<Size> { explains(ranks, operations) }
 }
 
-// There's a rank for each position, and only those of the writes matter. No two writes tie, a write
-// ranks below each write that it leads to, and each read returns the highest that it has seen.
+// There's a rank for each position, and only those of the writes that took effect matter. No two of
+// them tie, each ranks below those that it leads to, and each read returns the highest that it has
+// seen.
 pub spec fn explains(ranks: [Size], operations: [Operation]) -> Bool {
   ranks.size == operations.size
     and (every a, rank in ranks {
       every b, other in ranks {
-        if is_write(operations, a) and is_write(operations, b) {
+        if took_effect(operations, a) and took_effect(operations, b) {
           (a == b or rank != other) and if leads_to(operations, a, b) { rank < other }
         }
       }

@@ -1,6 +1,6 @@
 // Explains why no ranking of the writes will do, by a reason for each write in a loop.
 
-import ../checker/causes { is_write, leads_to }
+import ../checker/causes { leads_to, took_effect }
 import ../checker/definitions { is_broken }
 import ../checker/finding { steps_of }
 import ../checker/history { Operation, has_duplicates }
@@ -42,7 +42,7 @@ fn reasons_for(
   operations: [Operation],
   order: Order,
 ) -> List<Reason> {
-  proved require order.operations == operations and is_write(operations, start)
+  proved require order.operations == operations and took_effect(operations, start)
   proved require go_up_from(overrulings, start, operations) and overrulings.size <= order.size() + 1
 
   claim if overrulings.last() is some(last) {
@@ -78,7 +78,7 @@ fn chain_between(
   routes: Routes,
 ) -> Reason {
   proved require order.operations == operations and identical(routes.order, order)
-  proved require is_write(operations, write) and is_write(operations, next)
+  proved require took_effect(operations, write) and took_effect(operations, next)
   proved require write != next and leads_to(operations, write, next)
 
   claim result is :leads_to(_)

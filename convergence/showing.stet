@@ -1,6 +1,6 @@
 // What a witness against convergence has to show, in terms of the history alone.
 
-import ../checker/causes { finds_nothing, is_source, is_write, same_key }
+import ../checker/causes { finds_nothing, is_source, same_key, took_effect }
 import ../checker/definitions { has_no_chain_below }
 import ../checker/evidence { is_chain }
 import ../checker/history { Operation }
@@ -109,18 +109,21 @@ pub spec fn overruling_count(reasons: [Reason]) -> Int {
 pub spec fn ranks_below(reason: Reason, next: Int, operations: [Operation]) -> Bool {
   opaque
   write = write_of(reason)
-  is_write(operations, write) and is_write(operations, next) and write != next and match reason {
-    :leads_to(chain) =>
-      is_shortest_chain(chain, operations) and chain[chain.size - 1].position == next
-    :seen_by_read(chain) => is_shortest_chain(chain, operations)
-      and is_source(operations, next, chain[chain.size - 1].position)
-      and same_key(operations, write, next)
-    :final_read(step, read) => is_lone_step(step, operations)
-      and is_lone_step(read, operations)
-      and is_final(operations, read.position)
-      and is_source(operations, next, read.position)
-      and same_key(operations, write, next)
-  }
+  took_effect(operations, write)
+    and took_effect(operations, next)
+    and write != next
+    and match reason {
+      :leads_to(chain) =>
+        is_shortest_chain(chain, operations) and chain[chain.size - 1].position == next
+      :seen_by_read(chain) => is_shortest_chain(chain, operations)
+        and is_source(operations, next, chain[chain.size - 1].position)
+        and same_key(operations, write, next)
+      :final_read(step, read) => is_lone_step(step, operations)
+        and is_lone_step(read, operations)
+        and is_final(operations, read.position)
+        and is_source(operations, next, read.position)
+        and same_key(operations, write, next)
+    }
 }
 
 // The position of a reason's write.

@@ -1,7 +1,7 @@
 import causal { Guarantee, Operation, Witness }
 import random
 import ./helpers { broken }
-import ./histories { Draft, history_of, interleaved, random_history }
+import ./histories { Draft, history_of, interleaved, random_history, with_timeouts }
 import ./model { Model }
 
 fn expect_model_agrees(history: [Operation]) {
@@ -76,6 +76,17 @@ test "the model agrees on histories that are nearly right, in any interleaving" 
   var rng = random.new(seed)
   for _ in 0..10 {
     history = random_history(edit rng)
+    mixed = interleaved(history, edit rng)
+    expect_model_agrees(history)
+    expect_model_agrees(mixed)
+    expect broken(mixed) == broken(history)
+  }
+}
+
+test "the model agrees when writes time out, in any interleaving" (seed: u64) {
+  var rng = random.new(seed)
+  for _ in 0..10 {
+    history = with_timeouts(random_history(edit rng), edit rng)
     mixed = interleaved(history, edit rng)
     expect_model_agrees(history)
     expect_model_agrees(mixed)

@@ -3,7 +3,7 @@
 import causal { ConvergenceGuarantee, ConvergenceReport, Divergence, Operation, Reason, Step }
 import random
 import ./histories {
-  Draft, causal_history, history_of, interleaved, random_history, with_final_reads,
+  Draft, causal_history, history_of, interleaved, random_history, with_final_reads, with_timeouts,
 }
 import ./model { Model }
 
@@ -127,6 +127,18 @@ test "the model agrees on causal histories, in any interleaving" (seed: u64) {
     expect_model_agrees(history)
     expect_model_agrees(mixed)
     expect broken(mixed) == broken(history)
+  }
+}
+
+test "the model agrees on both kinds when writes time out" (seed: u64) {
+  var rng = random.new(seed)
+  for size in [9, 20, 35] {
+    faulty = with_final_reads(random_history(edit rng), edit rng)
+    for unmarked in [faulty, causal_history(size, edit rng)] {
+      history = with_timeouts(unmarked, edit rng)
+      expect_model_agrees(history)
+      expect broken(interleaved(history, edit rng)) == broken(history)
+    }
   }
 }
 

@@ -91,6 +91,15 @@ pub fn with_final_reads(history: [Operation], edit rng: Rng) -> List<Operation> 
   })
 }
 
+// The same history, with a few, many or all of its writes marked as timed out.
+pub fn with_timeouts(history: [Operation], edit rng: Rng) -> List<Operation> {
+  share = [0.1, 0.3, 0.6, 1.0][rng.below(4)]
+  history.map(operation => Operation {
+    ..operation,
+    is_timed_out: operation.action is :write(_) and rng.chance(share),
+  })
+}
+
 // The same sessions, mixed in another way.
 pub fn interleaved(history: [Operation], edit rng: Rng) -> List<Operation> {
   var sessions = history.reversed().group_by(operation => operation.client)

@@ -28,6 +28,12 @@ pub fn Model.new(operations: [Operation]) -> Model {
 
 fn Model.all(self) -> List<Int> { List.filled_by(@operations.size, position => position) }
 fn Model.is_write(self, a: Int) -> Bool { @operations[a].action is :write(_) }
+
+// A write that timed out only counts if it was read.
+fn Model.is_counted_write(self, a: Int) -> Bool {
+  @is_write(a) and (not @operations[a].is_timed_out or @all().any(read => @is_read_by(a, read)))
+}
+
 fn Model.same_key(self, a: Int, b: Int) -> Bool { @operations[a].key == @operations[b].key }
 fn Model.leads_to(self, a: Int, b: Int) -> Bool { @distances[a][b] is not none }
 
@@ -52,7 +58,7 @@ fn Model.is_older(self, a: Int, b: Int) -> Bool {
 
 // The writes to a read's key that are newer than what it returned.
 pub fn Model.newer_writes(self, read: Int) -> List<Int> {
-  writes = @all().filter(write => @is_write(write) and @same_key(write, read))
+  writes = @all().filter(write => @same_key(write, read) and @is_counted_write(write))
   if @operations[read].action == :read(none) { return writes }
   source = @source(read) else return []
   writes.filter(write => @is_older(source, write))
@@ -143,7 +149,7 @@ fn Model.has_walk(self, from: Int, shape: Str, to: Int) -> Bool {
 // The fewest links in a chain from a to b.
 pub fn Model.distance(self, a: Int, b: Int) -> Int? { @distances[a][b] }
 
-pub fn Model.writes(self) -> List<Int> { @all().filter(write => @is_write(write)) }
+pub fn Model.writes(self) -> List<Int> { @all().filter(write => @is_counted_write(write)) }
 fn Model.reads(self) -> List<Int> { @all().filter(read => not @is_write(read)) }
 pub fn Model.final_reads(self) -> List<Int> { @reads().filter(read => @operations[read].is_final) }
 

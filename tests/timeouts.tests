@@ -1,5 +1,7 @@
 import causal { DuplicateValue, Operation, final_read, read, timed_out_write, write }
+import random
 import ./helpers { outline, positions, witness_for }
+import ./histories { causal_history, random_history, with_final_reads, with_timeouts }
 
 // Each of the eleven guarantees that a history breaks, with the outline of its witness.
 fn violations(history: [Operation]) -> List<Text> {
@@ -64,4 +66,68 @@ test "the mark means nothing on a read" {
   var marked = copy history
   for edit operation in marked[1..] { operation.is_timed_out = true }
   expect "{causal.check_convergence(marked)}" == "{causal.check_convergence(history)}"
+}
+
+test "a timed-out write that nobody read can't be missed or lost" {
+  var history = [
+    write("ann", "x", "1"),
+    timed_out_write("ann", "x", "2"),
+    read("ann", "x", "1"),
+    final_read("r1", "x", "1"),
+  ]
+
+  expect violations(history) == []
+  history[1] = write("ann", "x", "2")
+  expect violations(history) == [
+    "read your writes: 0 1 2",
+    "no stale reads: 0 1 2",
+    "causal consistency: 0 1 2",
+    "no lost writes: 3 loses 0 1",
+    "one order of writes: causal 0 1 2",
+  ]
+}
+
+test "a timed-out write can be lost once it's read, wherever that is in the list" {
+  writes: List<Operation> = [write("ann", "x", "1"), timed_out_write("ann", "x", "2")]
+  (seen, last) = (read("bo", "x", "2"), final_read("r1", "x", "1"))
+  expect violations(writes + [seen, last])
+    == ["no lost writes: 3 loses 0 1", "one order of writes: 3 loses 0 1"]
+  expect violations([seen, last] + writes)
+    == ["no lost writes: 1 loses 2 3", "one order of writes: 1 loses 2 3"]
+  expect violations(writes + [last]) == []
+}
+
+test "a timed-out write that nobody read keeps its position, and isn't its key's first write" {
+  history = [timed_out_write("ann", "x", "1"), write("bo", "x", "2"), final_read("r1", "x", none)]
+  expect violations(history) == ["no lost writes: 2 loses 1", "one order of writes: 2 loses 1"]
+}
+
+test "a read of its value from another key doesn't show that a timed-out write took effect" {
+  history = [timed_out_write("ann", "x", "1"), read("bo", "y", "1"), final_read("r1", "x", none)]
+  expect violations(history)
+    == ["no invented values: 1", "causal consistency: 1", "one order of writes: causal 1"]
+}
+
+// The printed report, with each position replaced by its entry in `renumbered`.
+fn report_words(history: [Operation], renumbered: [Int]) -> List<Text> {
+  "{causal.check_convergence(history)}".words().map(word => {
+    number = word.strip_prefix("#") else return "{word}"
+    "#{renumbered[number.trim_suffix(",").to_int() else panic("{word} isn't a position")]}"
+  })
+}
+
+test "leaving out the timed-out writes that nobody read only changes the positions" (seed: u64) {
+  var rng = random.new(seed)
+  faulty = with_final_reads(random_history(edit rng), edit rng)
+  for unmarked in [faulty, causal_history(30, edit rng)] {
+    history = with_timeouts(unmarked, edit rng)
+    all = List.filled_by(history.size, at => at)
+    kept = all.filter(at => match history[at].action {
+      :write(value) if history[at].is_timed_out =>
+        history.any(other => other.key == history[at].key and other.action == :read(value))
+      else => true
+    })
+
+    expect report_words(history, all) == report_words(kept.map(at => history[at]), kept)
+  }
 }
