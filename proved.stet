@@ -8,7 +8,7 @@ import ./checker/definitions { cycle_has_a_read, is_broken }
 import ./checker/evidence { is_chain, is_evidence }
 import ./checker/history { has_duplicates, is_read_by, max_operations }
 import ./checker/interleaving { Mixing }
-import ./checker/marks { differ_only_in_marks }
+import ./checker/marks { differ_only_in_final_marks }
 import ./convergence/mixings
 
 // Holds (a, b) if the store knew of the operation at position a when it served the one at b.
@@ -120,7 +120,7 @@ pub proof fn marks_change_no_verdict(
   second: [Operation],
   guarantee: Guarantee,
 ) {
-  require differ_only_in_marks(first, second), first.size <= max_operations
+  require differ_only_in_final_marks(first, second), first.size <= max_operations
 
   claim has_duplicates(first) == has_duplicates(second)
   claim if causal.check(first) returns before and causal.check(second) returns after {
@@ -131,14 +131,16 @@ pub proof fn marks_change_no_verdict(
   marks.broken_stays_broken(second, first, guarantee)
 }
 
-// The store knew of the client's earlier operations, of the write that it returned, and of all that
-// those had known of. Nothing else has to be ordered.
+// The store knew of the client's earlier operations that it had answered, of the write that it
+// returned, and of all that those had known of. Nothing else has to be ordered.
 pub spec fn respects_causes(operations: [Operation], known: Knowledge) -> Bool {
   size = operations.size
   (every a in 0..size { not known.has((a, a)) })
     and (every a in 0..size {
       every b in 0..size {
-        if (a < b and operations[a].client == operations[b].client)
+        if (a < b
+              and operations[a].client == operations[b].client
+              and not operations[a].is_timed_out_write())
             or is_read_by(operations[a], operations[b]) {
           known.has((a, b))
         }

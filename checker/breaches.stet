@@ -90,7 +90,11 @@ fn owed_chain(
     :monotonic_reads => [write, try seen.read_before(order, read, write), read]
     :monotonic_writes => {
       later = try seen.furthest_before(order, read, order.clients[write])
-      if later.write > write { [write, later.write, later.read, read] } else { none }
+      if order.is_in_order(write, later.write) {
+        [write, later.write, later.read, read]
+      } else {
+        none
+      }
     }
     :writes_follow_reads => reply_chain(order, seen, write, read)
     :no_invented_values | :no_cycles | :no_stale_reads | :causal_consistency => none

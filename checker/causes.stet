@@ -33,13 +33,14 @@ pub spec fn same_key(operations: [Operation], a: Int, b: Int) -> Bool {
 }
 
 // One client made `a`, and later `b`.
-pub spec fn in_order(operations: [Operation], a: Int, b: Int) -> Bool {
+pub spec fn made_before(operations: [Operation], a: Int, b: Int) -> Bool {
   a < b and same_client(operations, a, b)
 }
 
-// `later` is the same write, or a later one that its client made to that key.
-pub spec fn is_or_replaces(operations: [Operation], later: Int, write: Int) -> Bool {
-  write <= later and same_client(operations, write, later) and same_key(operations, write, later)
+// A client's own order puts `a` before `b`. A write that timed out may take effect after anything
+// that its client went on to do, so that order puts it before nothing.
+pub spec fn in_order(operations: [Operation], a: Int, b: Int) -> Bool {
+  made_before(operations, a, b) and not is_timed_out(operations, a)
 }
 
 // The read returned this write's value.

@@ -1,7 +1,9 @@
 // Searches for the chains with the fewest links. A link of client order may skip any number of that
 // client's operations, which keeps a witness short in a long history.
 
-import ./causes { in_order, is_link, is_or_leads_to, is_path, is_source, leads_to, leads_within }
+import ./causes {
+  in_order, is_link, is_or_leads_to, is_path, is_source, leads_to, leads_within, made_before,
+}
 import ./history { max_operations }
 import ./order { Order }
 
@@ -145,7 +147,7 @@ fn Search.follow(
     @arrive(reader, arrival)
   }
 
-  var next = order.next_of_client[position]
+  var next = if order.timed_out[position] { none } else { order.next_of_client[position] }
   while next is some(later) and not @is_passed[later] {
     invariant @has_arrived(links, starts, order)
       and @extends(old self, links)
@@ -180,7 +182,7 @@ spec fn Search.is_at(self, links: Int, starts: [Start], order: Order) -> Bool {
     and every at, is_passed in @is_passed {
       if is_passed {
         is_within(@arrivals, at, links) and every later in 0..order.size() {
-          if in_order(order.operations, at, later) { @is_passed[later] }
+          if made_before(order.operations, at, later) { @is_passed[later] }
         }
       }
     }

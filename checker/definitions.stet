@@ -1,7 +1,7 @@
 // What each guarantee means, in terms of the history alone. The claims compare `check` with these.
 
 import ./causes {
-  finds_nothing, in_order, is_source, leads_to, leads_within, same_client, same_key, took_effect,
+  finds_nothing, in_order, is_source, leads_to, leads_within, same_key, took_effect,
 }
 import ./history { Operation, is_invented }
 import ./report { Guarantee, Violation }
@@ -115,8 +115,7 @@ pub spec fn is_behind(operations: [Operation], read: Int, write: Int) -> Bool {
 
 // In a cycle, only a client's own order can make one write older than another.
 pub spec fn is_older(operations: [Operation], a: Int, b: Int) -> Bool {
-  if same_client(operations, a, b) { return in_order(operations, a, b) }
-  leads_to(operations, a, b) and not leads_to(operations, b, a)
+  in_order(operations, a, b) or (leads_to(operations, a, b) and not leads_to(operations, b, a))
 }
 
 pub spec fn has_best_witness(violation: Violation, operations: [Operation]) -> Bool {

@@ -20,8 +20,9 @@ pub fn is_chain(steps: [Step], operations: [Operation]) -> Bool {
 fn follows(previous: Step, step: Step) -> Bool {
   match step.link {
     none => false
-    some(:client_order) =>
-      previous.operation.client == step.operation.client and previous.position < step.position
+    some(:client_order) => previous.operation.client == step.operation.client
+      and previous.position < step.position
+      and not previous.operation.is_timed_out_write()
     some(:read_of_write) => is_read_by(previous.operation, step.operation)
   }
 }

@@ -1,4 +1,4 @@
-import ../causal { read, write }
+import ../causal { read, timed_out_write, write }
 import ./witness { Anomaly }
 
 fn recorded() -> List<Operation> {
@@ -41,6 +41,18 @@ test "a link can't join two clients, run backward or read another value" {
   expect not accepts(:missed_write, 2, [(each(Link.all), 5)])
   expect not accepts(:cycle, 0, [(:client_order, 1), (:client_order, 0)])
   expect not accepts(:overwritten_value(1), 0, [(:client_order, 1), (:read_of_write, 4)])
+}
+
+test "a link of client order can't start at a write that timed out" {
+  has_timed_out = each(false, true)
+  first = if has_timed_out { timed_out_write("ann", "x", "1") } else { write("ann", "x", "1") }
+  history = [first, read("ann", "x", none)]
+  steps = [
+    Step { link: none, position: 0, operation: history[0] },
+    Step { link: :client_order, position: 1, operation: history[1] },
+  ]
+
+  expect is_evidence(Witness { anomaly: :missed_write, steps }, history) == not has_timed_out
 }
 
 test "one step is only a witness if its value is invented" {

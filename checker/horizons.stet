@@ -1,19 +1,19 @@
-// Works out how every operation stands to one client's writes, in two passes over the order.
+// Works out how every operation stands to one lane's writes, in two passes over the order.
 
-import ./causes { in_order, is_link, is_or_leads_to, leads_to }
+import ./causes { is_link, is_or_leads_to, leads_to }
 import ./order { Order }
 
-// How an operation stands to one client's writes: those at positions before `past_end` lead to it,
+// How an operation stands to one lane's writes: those at positions before `past_end` lead to it,
 // and it leads to those from `future_start` on.
 pub data Horizon { past_end: u32, future_start: u32 }
 
 // A link between two components of the order.
 pub data Edge { cause: u32, effect: u32 }
 
-// Works out each component's horizon for the writes of one client.
+// Works out each component's horizon for the writes of one lane.
 pub fn find_horizons(order: Order, edges: [Edge], writes: [Size], edit horizons: [Horizon]) {
   proved require are_edges(edges, order)
-    and is_session(writes, order)
+    and is_lane(writes, order)
     and horizons.size == order.size()
 
   claim are_horizons(horizons, order, writes)
@@ -67,10 +67,12 @@ pub fn find_horizons(order: Order, edges: [Edge], writes: [Size], edit horizons:
   }
 }
 
-// These are one client's operations, in order.
-pub spec fn is_session(writes: [Size], order: Order) -> Bool {
+// These are operations of one lane, in order.
+pub spec fn is_lane(writes: [Size], order: Order) -> Bool {
   (every write in writes { write < order.size() }) and every b in 0..writes.size {
-    every a in 0..b { in_order(order.operations, writes[a], writes[b]) }
+    every a in 0..b {
+      writes[a] < writes[b] and order.lanes[writes[a]] == order.lanes[writes[b]]
+    }
   }
 }
 
@@ -126,8 +128,8 @@ pub fn edges_by_effect(order: Order) -> List<Edge> {
     invariant every edge in edges { is_edge(edge, order) }
     invariant every at in 0..position { has_edges_of(edges, order, at) }
 
-    if order.next_of_client[position] is some(next) {
-      edges.push(Edge { cause: component, effect: order.components[next] })
+    if order.previous[position] is some(previous) {
+      edges.push(Edge { cause: order.components[previous], effect: component })
     }
 
     if order.origins[position] is :write(write) {
@@ -161,8 +163,8 @@ spec fn is_edge(edge: Edge, order: Order) -> Bool {
 spec fn has_edges_of(edges: [Edge], order: Order, at: Int) -> Bool {
   require 0 <= at < order.size()
 
-  (if order.next_of_client[at] is some(next) {
-    joins(edges, order.components[at], order.components[next])
+  (if order.previous[at] is some(previous) {
+    joins(edges, order.components[previous], order.components[at])
   })
     and if order.origins[at] is :write(write) {
       joins(edges, order.components[write], order.components[at])

@@ -1,7 +1,7 @@
 // Proves that the definitions don't depend on how the clients are interleaved in the list.
 
 import ./causes {
-  finds_nothing, in_order, is_link, is_passed_on, is_source, is_write, leads_to, link_leads,
+  finds_nothing, is_link, is_passed_on, is_source, is_write, leads_to, link_leads, made_before,
   same_client, same_key,
 }
 import ./definitions { breaks, had_read, is_behind, is_broken, is_older, is_owed }
@@ -29,7 +29,7 @@ pub spec fn Mixing.is_fair(self) -> Bool {
     and (every to, at in @back { 0 <= at < size and @moved[at] == to })
     and every a in 0..size {
       every b in 0..size {
-        if in_order(@first, a, b) { @moved[a] < @moved[b] }
+        if made_before(@first, a, b) { @moved[a] < @moved[b] }
       }
     }
 }

@@ -5,16 +5,17 @@ import ./definitions { breaks, is_broken, is_owed }
 import ./history { Operation }
 import ./report { Guarantee }
 
-pub spec fn differ_only_in_marks(first: [Operation], second: [Operation]) -> Bool {
+pub spec fn differ_only_in_final_marks(first: [Operation], second: [Operation]) -> Bool {
   first.size == second.size and every at, operation in first {
     operation.client == second[at].client
       and operation.key == second[at].key
       and operation.action == second[at].action
+      and operation.is_timed_out == second[at].is_timed_out
   }
 }
 
 pub proof fn broken_stays_broken(first: [Operation], second: [Operation], guarantee: Guarantee) {
-  require differ_only_in_marks(first, second)
+  require differ_only_in_final_marks(first, second)
 
   claim if is_broken(first, guarantee) { is_broken(second, guarantee) }
 

@@ -1,41 +1,37 @@
 // Finds the stale reads. A read *misses* a write to its key if that write leads to it, and yet it
 // returns nothing or an older value.
 //
-// Vector clocks would need a number for each client at each operation. This takes one writer at a
-// time instead, so it does the same work in memory that doesn't grow with the number of clients.
+// Vector clocks would need a number for each lane at each operation. This takes one lane at a time
+// instead, so it does the same work in memory that doesn't grow with the number of lanes.
 
-import ./causes { is_or_replaces, took_effect }
+import ./causes { took_effect }
 import ./definitions { misses }
 import ./horizons {
-  Edge, Horizon, are_edges, are_horizons, edges_by_effect, find_horizons, is_session,
+  Edge, Horizon, are_edges, are_horizons, edges_by_effect, find_horizons, is_lane,
 }
 import ./order { Order }
 
-// `write` is the first of one client's writes that `read` missed.
+// `write` is the first of one lane's writes that `read` missed.
 pub data Miss { read: Size, write: Size }
 
 pub spec fn Miss.is_real(self, order: Order) -> Bool { misses(order.operations, @read, @write) }
 
-// A Miss stands for its client's later writes to that key too.
+// A Miss stands for its lane's later writes to that key too.
 pub spec fn Miss.covers(self, order: Order, write: Int) -> Bool {
-  took_effect(order.operations, write) and is_or_replaces(order.operations, write, @write)
+  took_effect(order.operations, write) and order.is_or_replaces(write, @write)
 }
 
 // What the search needs of a read, kept together so that it doesn't jump about in memory.
 data Read { position: u32, component: u32, source: Source? }
-pub data Source { position: u32, component: u32, client: u32 }
+pub data Source { position: u32, component: u32, lane: u32 }
 
 pub fn Source.new(order: Order, write: Size) -> Source {
   proved require write < order.size()
 
-  Source {
-    position: u32(write),
-    component: order.components[write],
-    client: u32(order.clients[write]),
-  }
+  Source { position: u32(write), component: order.components[write], lane: u32(order.lanes[write]) }
 }
 
-// What the searches for all the writers share. Each search overwrites the horizons.
+// What the searches for all the lanes share. Each search overwrites the horizons.
 pub type MissFinder { edges: List<Edge>, reads: Map<Size, List<Read>>, horizons: List<Horizon> }
 
 pub spec fn MissFinder.is_for(self, order: Order) -> Bool {
@@ -55,7 +51,7 @@ pub fn MissFinder.new(order: Order) -> MissFinder {
   }
 }
 
-// Returns a Miss for each read that missed any of these writes, which `writer` made.
+// Returns a Miss for each read that missed any of these writes of one lane, which `writer` made.
 pub fn MissFinder.find(edit self, order: Order, writer: Size, writes: [Size]) -> List<Miss> {
   proved require @is_for(order) and are_writes_by(writes, writer, order)
 
@@ -90,7 +86,7 @@ pub fn MissFinder.find(edit self, order: Order, writer: Size, writes: [Size]) ->
 }
 
 pub spec fn are_writes_by(writes: [Size], writer: Int, order: Order) -> Bool {
-  is_session(writes, order) and every write in writes {
+  is_lane(writes, order) and every write in writes {
     took_effect(order.operations, write) and order.clients[write] == writer
   }
 }
@@ -145,7 +141,7 @@ fn add_misses(
   }
 }
 
-// `writes` are those that `writer` made to the read's key, and `horizons` are that client's.
+// `writes` are those to the read's key in one of `writer`'s lanes, and `horizons` are that lane's.
 fn first_missed(
   read: Read,
   writer: Size,
@@ -176,12 +172,13 @@ fn first_missed(
   if write < past_end { write } else { none }
 }
 
-// The writer's writes from this position on are newer than the source. A cycle makes another
-// client's write both a cause and an effect of the source, and then neither counts as newer.
+// In one of the writer's lanes, the writes from this position on are newer than the source. A cycle
+// makes a write both a cause and an effect of the source, and then it only counts as newer by the
+// writer's own order, which takes a source in the writer's own lane.
 pub fn newer_writes_start(source: Source, writer: Size, horizons: [Horizon]) -> u32 {
-  if source.client == writer { return source.position + 1 }
   horizon = horizons[source.component]
-  max(horizon.future_start, horizon.past_end)
+  start = max(horizon.future_start, horizon.past_end)
+  if source.lane == writer { min(start, source.position + 1) } else { start }
 }
 
 // A read of an invented value is left out, since that value is neither older nor newer than any.
@@ -226,33 +223,35 @@ spec fn is_read(read: Read, order: Order) -> Bool {
       none => order.origins[read.position] is :nothing
       some(source) => order.origins[read.position] == :write(source.position)
         and source.component == order.components[source.position]
-        and source.client == order.clients[source.position]
+        and source.lane == order.lanes[source.position]
     }
 }
 
-pub fn writes_by_client(order: Order) -> Map<Size, List<Size>> {
+pub fn writes_by_lane(order: Order) -> Map<Size, List<Size>> {
   claim are_writes(result, order, order.size())
   claim never panics
 
   var writes = Map<Size, List<Size>>()
-  for position, client in order.clients {
+  for position, lane in order.lanes {
     invariant are_writes(writes, order, position)
 
-    if order.took_effect(position) { writes.get_or_insert(client, []).push(position) }
+    if order.took_effect(position) { writes.get_or_insert(lane, []).push(position) }
   }
 
   writes
 }
 
-// These are the writes before `end` that took effect, by client.
+// These are the writes before `end` that took effect, by lane.
 pub spec fn are_writes(writes: Map<Size, List<Size>>, order: Order, end: Int) -> Bool {
   writes.size <= end
-    and (every writer, own in writes {
-      own.size <= end and are_writes_by(own, writer, order) and every write in own { write < end }
+    and (every lane, own in writes {
+      0 < own.size <= end and is_lane(own, order) and every write in own {
+        write < end and took_effect(order.operations, write) and order.lanes[write] == lane
+      }
     })
-    and every at, client in order.clients {
+    and every at, lane in order.lanes {
       if at < end and took_effect(order.operations, at) {
-        writes.get(client) is some(own) and own.has(at)
+        writes.get(lane) is some(own) and own.has(at)
       }
     }
 }

@@ -3,8 +3,8 @@
 
 import graph { Graph }
 import ./causes {
-  in_order, is_link, is_or_leads_to, is_source, is_timed_out, leads_to, same_client, same_key,
-  took_effect,
+  in_order, is_link, is_or_leads_to, is_source, is_timed_out, leads_to, made_before, same_client,
+  same_key, took_effect,
 }
 import ./chains { Chains }
 import ./components { Causes, components_of }
@@ -22,6 +22,13 @@ pub type Order {
   pub readonly keys: List<Size>,
   pub readonly timed_out: List<Bool>,
   pub readonly next_of_client: List<Size?>,
+
+  // The last operation that its client made before it, apart from writes that timed out.
+  pub readonly previous: List<Size?>,
+
+  // A *lane* has operations by one client, each of which leads to the next. The one with a client's
+  // own number has all but its timed-out writes, whose lanes have numbers that no client has.
+  pub readonly lanes: List<Size>,
 
   // An edge from each write to each read of it.
   pub readonly readers: Graph,
@@ -43,6 +50,8 @@ pub type Order {
   claim @timed_out.size == @operations.size
   claim every at, flag in @timed_out { flag == is_timed_out(@operations, at) }
   claim are_next_of_client(@next_of_client, @operations)
+  claim are_previous(@previous, @operations)
+  claim are_lanes(@lanes, @clients, @operations)
   claim are_readers(@readers, @origins)
   claim are_components(@components, @operations)
 
@@ -57,11 +66,39 @@ pub spec fn are_all_sources(origins: [Origin], operations: [Operation]) -> Bool 
 spec fn are_next_of_client(next_of_client: [Size?], operations: [Operation]) -> Bool {
   next_of_client.size == operations.size
     and (every at, next in next_of_client {
-      if next is some(later) { in_order(operations, at, later) }
+      if next is some(later) { made_before(operations, at, later) }
     })
     and every at, next in next_of_client {
       every later in 0..operations.size {
-        if in_order(operations, at, later) { next is some(first) and first <= later }
+        if made_before(operations, at, later) { next is some(first) and first <= later }
+      }
+    }
+}
+
+spec fn are_previous(previous: [Size?], operations: [Operation]) -> Bool {
+  previous.size == operations.size
+    and (every at, found in previous {
+      if found is some(last) { in_order(operations, last, at) }
+    })
+    and every at, found in previous {
+      every earlier in 0..operations.size {
+        if in_order(operations, earlier, at) { found is some(last) and earlier <= last }
+      }
+    }
+}
+
+spec fn are_lanes(lanes: [Size], clients: [Size], operations: [Operation]) -> Bool {
+  lanes.size == clients.size
+    and (every at, lane in lanes {
+      if is_timed_out(operations, at) {
+        lanes.size <= lane < 2 * lanes.size
+      } else {
+        lane == clients[at]
+      }
+    })
+    and every a, lane in lanes {
+      every b, other in lanes {
+        if a < b and lane == other { same_client(operations, a, b) and leads_to(operations, a, b) }
       }
     }
 }
@@ -102,8 +139,11 @@ pub fn Order.new(operations: [Operation], take origins: List<Origin>) -> Order {
   keys = numbered(operations.map(operation => operation.key[..]))
   timed_out = operations.map(operation => operation.is_timed_out_write())
   next_of_client = next_occurrences(clients)
+  previous = previous_operations(clients, timed_out)
+  lanes: List<Size> =
+    List.filled_by(clients.size, at => if timed_out[at] { clients.size + at } else { clients[at] })
   readers = readers_of(origins)
-  components = find_components(origins, next_of_client, proof_only(operations))
+  components = find_components(origins, previous, proof_only(operations))
   Order {
     operations: proof_only(operations),
     origins,
@@ -111,6 +151,8 @@ pub fn Order.new(operations: [Operation], take origins: List<Origin>) -> Order {
     keys,
     timed_out,
     next_of_client,
+    previous,
+    lanes,
     readers,
     components,
   }
@@ -174,6 +216,45 @@ spec fn is_first_from(found: Size?, numbers: [Size], number: Int, from: Int) -> 
     }
 }
 
+// For each position, the last one before it that has the same client and didn't time out.
+fn previous_operations(clients: [Size], timed_out: [Bool]) -> List<Size?> {
+  proved require clients.size == timed_out.size <= max_operations
+
+  claim result.size == clients.size
+  claim every at, found in result { is_last_before(found, clients, timed_out, clients[at], at) }
+
+  var previous = List<Size?>(), latest = Map<Size, Size>()
+  for position, client in clients {
+    invariant previous.size == position and latest.size <= position
+    invariant every at, found in previous {
+      is_last_before(found, clients, timed_out, clients[at], at)
+    }
+
+    invariant every any_client: Size {
+      is_last_before(latest.get(any_client), clients, timed_out, any_client, position)
+    }
+
+    previous.push(latest.get(client))
+    if not timed_out[position] { latest[client] = position }
+  }
+
+  previous
+}
+
+spec fn is_last_before(
+  found: Size?,
+  clients: [Size],
+  timed_out: [Bool],
+  client: Int,
+  end: Int,
+) -> Bool {
+  end <= clients.size == timed_out.size
+    and (if found is some(at) { at < end and clients[at] == client and not timed_out[at] })
+    and every at, other in clients {
+      if at < end and other == client and not timed_out[at] { found is some(last) and at <= last }
+    }
+}
+
 fn readers_of(origins: [Origin]) -> Graph {
   proved require origins.size <= max_operations
   proved require every origin in origins {
@@ -200,29 +281,19 @@ fn readers_of(origins: [Origin]) -> Graph {
 
 fn find_components(
   origins: [Origin],
-  next_of_client: [Size?],
+  previous: [Size?],
   operations: ProofOnly<List<Operation>>,
 ) -> List<u32> {
   proved require operations.size <= max_operations
   proved require are_origins(origins, operations) and are_all_sources(origins, operations)
-  proved require are_next_of_client(next_of_client, operations)
+  proved require are_previous(previous, operations)
 
   claim are_components(result, operations)
 
-  var direct =
-    List.filled_by(origins.size, position => Causes { previous: position, source: position })
-  for position, origin in origins {
-    invariant every at in 0..position {
-      if next_of_client[at] is some(next) { direct[next].previous == at }
-    }
-
-    invariant every at in 0..position {
-      if origins[at] is :write(write) { direct[at].source == write }
-    }
-
-    if next_of_client[position] is some(next) { direct[next].previous = position }
-    if origin is :write(write) { direct[position].source = write }
-  }
+  direct = List.filled_by(origins.size, position => Causes {
+    previous: previous[position] else position,
+    source: if origins[position] is :write(write) { write } else { position },
+  })
 
   found = components_of(direct, operations)
   prove every a in 0..found.size {
@@ -230,7 +301,7 @@ fn find_components(
       if leads_to(operations, a, b) { found[a] <= found[b] }
     }
   } by {
-    steps_pass_on(operations, origins, next_of_client, a, b, at => is_no_later(found, a, at))
+    steps_pass_on(operations, origins, previous, a, b, at => is_no_later(found, a, at))
   }
 
   found
@@ -243,8 +314,8 @@ spec fn is_no_later(components: [u32], a: Int, b: Int) -> Bool {
 // This is `steps_pass_on`, for an Order that's been built.
 pub proof fn Order.passes_on(self, a: Int, b: Int, holds: fn(Int) -> Bool) {
   require holds(a)
-  require every at, next in @next_of_client {
-    if next is some(later) and holds(at) { holds(later) }
+  require every at, found in @previous {
+    if found is some(last) and holds(last) { holds(at) }
   }
 
   require every read, origin in @origins {
@@ -253,25 +324,25 @@ pub proof fn Order.passes_on(self, a: Int, b: Int, holds: fn(Int) -> Bool) {
 
   claim if leads_to(@operations, a, b) { holds(b) }
 
-  steps_pass_on(@operations, @origins, @next_of_client, a, b, holds)
+  steps_pass_on(@operations, @origins, @previous, a, b, holds)
 }
 
-// Induction over chains, a step at a time: what's true of `a`, and is passed on to each client's
-// next operation and to each write's readers, is true of all that `a` leads to.
+// Induction over chains, a step at a time: what's true of `a`, and is passed on from each previous
+// operation and to each write's readers, is true of all that `a` leads to.
 proof fn steps_pass_on(
   operations: [Operation],
   origins: [Origin],
-  next_of_client: [Size?],
+  previous: [Size?],
   a: Int,
   b: Int,
   holds: fn(Int) -> Bool,
 ) {
   require origins.size == operations.size,
     are_all_sources(origins, operations),
-    are_next_of_client(next_of_client, operations)
+    are_previous(previous, operations)
   require holds(a)
-  require every at, next in next_of_client {
-    if next is some(later) and holds(at) { holds(later) }
+  require every at, found in previous {
+    if found is some(last) and holds(last) { holds(at) }
   }
 
   require every read, origin in origins {
@@ -285,7 +356,7 @@ proof fn steps_pass_on(
       if in_order(operations, from, to) and holds(from) { holds(to) }
     }
   } by {
-    session_passes_on(operations, next_of_client, from, to, holds)
+    session_passes_on(operations, previous, from, to, holds)
   }
 
   causes.is_passed_on(operations, a, b, holds)
@@ -293,29 +364,36 @@ proof fn steps_pass_on(
 
 proof fn session_passes_on(
   operations: [Operation],
-  next_of_client: [Size?],
+  previous: [Size?],
   a: Int,
   b: Int,
   holds: fn(Int) -> Bool,
 ) {
-  require are_next_of_client(next_of_client, operations), in_order(operations, a, b), holds(a)
-  require every at, next in next_of_client {
-    if next is some(later) and holds(at) { holds(later) }
+  require are_previous(previous, operations), in_order(operations, a, b), holds(a)
+  require every at, found in previous {
+    if found is some(last) and holds(last) { holds(at) }
   }
 
   decreases b - a
 
   claim holds(b)
 
-  if next_of_client[a] is some(next) and next < b {
-    session_passes_on(operations, next_of_client, next, b, holds)
+  if previous[b] is some(last) and a < last {
+    session_passes_on(operations, previous, a, last, holds)
   }
 }
 
 pub fn Order.size(self) -> Size { @origins.size }
 
-// Whether one client made `a`, and later `b`.
-pub fn Order.is_in_order(self, a: Size, b: Size) -> Bool { a < b and @clients[a] == @clients[b] }
+// Whether a client's own order puts `a` before `b`.
+pub fn Order.is_in_order(self, a: Size, b: Size) -> Bool {
+  a < b and @clients[a] == @clients[b] and not @timed_out[a]
+}
+
+// Whether `later` is the same write, or a later one in its lane to that key.
+pub fn Order.is_or_replaces(self, later: Int, write: Int) -> Bool {
+  0 <= write <= later < @size() and @lanes[write] == @lanes[later] and @keys[write] == @keys[later]
+}
 
 // Whether this is a write, and not one that timed out and that nobody read.
 pub fn Order.took_effect(self, position: Size) -> Bool {

@@ -2,16 +2,15 @@
 // who had read that write first. A search has to try many clients, and every miss asks, so each
 // search also finds how long its answer will stay "no".
 
-import ./causes { is_or_replaces }
 import ./definitions { had_read, saw_reply }
 import ./order { Order }
 import ./seen { Seen }
 
-// Before the position `until`, a client read no reply to this write, or to a later one that its
-// writer made to that key.
+// Before the position `until`, a client read no reply to this write, or to a later one in its lane
+// to that key.
 data Lull { write: Size, until: Size }
 
-// The last search for each client. Misses come one writer and key at a time, so one is enough.
+// The last search for each client. Misses come one lane and key at a time, so one is enough.
 pub type Replies { lulls: List<Lull?> }
 
 pub spec fn Replies.is_for(self, order: Order) -> Bool {
@@ -23,10 +22,10 @@ pub spec fn Replies.is_for(self, order: Order) -> Bool {
   }
 }
 
-// The reader had read a reply to this write, or to a later one that its writer made to that key.
+// The reader had read a reply to this write, or to a later one in its lane to that key.
 pub spec fn saw_any_reply(order: Order, read: Int, write: Int) -> Bool {
   any post in 0..order.size() {
-    is_or_replaces(order.operations, post, write) and saw_reply(order.operations, read, post)
+    order.is_or_replaces(post, write) and saw_reply(order.operations, read, post)
   }
 }
 
@@ -48,8 +47,7 @@ pub fn Replies.had_read_any(edit self, order: Order, seen: Seen, read: Size, wri
   reader = order.clients[read]
   if @lulls[reader] is some(lull)
       and read <= lull.until
-      and order.keys[lull.write] == order.keys[write]
-      and (lull.write == write or order.is_in_order(lull.write, write)) {
+      and order.is_or_replaces(write, lull.write) {
     return false
   }
 
@@ -92,7 +90,7 @@ spec fn saw_reply_by(order: Order, relay: Int, read: Int, write: Int) -> Bool {
   any post in 0..order.size() {
     any reply, client in order.clients {
       client == relay
-        and is_or_replaces(order.operations, post, write)
+        and order.is_or_replaces(post, write)
         and had_read(order.operations, reply, post)
         and had_read(order.operations, read, reply)
     }
@@ -109,7 +107,7 @@ fn possible_relays(order: Order, seen: Seen, reader: Size, write: Size) -> [Size
     }
   }
 
-  relays = seen.relays_of(proof_only(order), order.clients[write], order.keys[write])
+  relays = seen.relays_of(proof_only(order), order.lanes[write], order.keys[write])
   writers = seen.writers_read_by(proof_only(order), reader)
   if writers.size < relays.size { writers } else { relays }
 }

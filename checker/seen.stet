@@ -1,6 +1,6 @@
 // What the clients read of each other's writes.
 
-import ./causes { in_order, is_or_replaces, is_source, is_write, same_key }
+import ./causes { in_order, is_source, is_write, same_key }
 import ./definitions { had_read }
 import ./history { Operation }
 import ./order { Order }
@@ -10,10 +10,10 @@ pub type Seen {
   // By reader and writer.
   at_any_key: Map<(Size, Size), Sightings> = Map(),
 
-  // By reader, writer and key.
+  // By reader, the write's lane and key.
   at_key: Map<(Size, Size, Size), Sightings> = Map(),
 
-  // By writer and key, the clients who read one of those writes and then wrote something.
+  // By lane and key, the clients who read one of those writes and then wrote something.
   relays: Map<(Size, Size), List<Size>> = Map(),
 
   // By reader, the clients whose writes it read.
@@ -42,19 +42,20 @@ pub fn Seen.new(order: Order) -> Seen {
     invariant are_first_reads(seen.first_reads, order, read)
 
     :write(write) = origin else continue
-    (reader, writer, key) = (order.clients[read], order.clients[write], order.keys[read])
+    (reader, writer) = (order.clients[read], order.clients[write])
+    (lane, key) = (order.lanes[write], order.keys[read])
     writes_later = last_writes.get(reader) is some(last) and last > read
     prove if writes_after(order.operations, read) { writes_later }
     prove if writes_after(order.operations, read)
-        and seen.at_key.get((reader, writer, key)) is some(earlier) {
+        and seen.at_key.get((reader, lane, key)) is some(earlier) {
       writes_after(order.operations, earlier.rising[0].read)
         and order.origins[earlier.rising[0].read] == :write(earlier.rising[0].write)
-        and seen.relays.get((writer, key)) is some(readers)
+        and seen.relays.get((lane, key)) is some(readers)
         and readers.has(reader)
     }
 
-    if writes_later and not seen.at_key.has((reader, writer, key)) {
-      seen.relays.get_or_insert((writer, key), []).push(reader)
+    if writes_later and not seen.at_key.has((reader, lane, key)) {
+      seen.relays.get_or_insert((lane, key), []).push(reader)
     }
 
     prove if seen.at_any_key.get((reader, writer)) is some(earlier) {
@@ -69,7 +70,7 @@ pub fn Seen.new(order: Order) -> Seen {
 
     sighting = Sighting { read, write }
     seen.at_any_key.get_or_insert((reader, writer), Sightings()).add(sighting)
-    seen.at_key.get_or_insert((reader, writer, key), Sightings()).add(sighting)
+    seen.at_key.get_or_insert((reader, lane, key), Sightings()).add(sighting)
     _ = seen.first_reads.get_or_insert((reader, write), read)
   }
 
@@ -109,47 +110,47 @@ pub fn Seen.furthest_before(self, order: Order, read: Size, writer: Size) -> Sig
   @at_any_key.get((order.clients[read], writer))?.furthest_before(read)
 }
 
-// The same, among the writes to the read's key.
-pub fn Seen.furthest_at_key(self, order: Order, read: Size, writer: Size) -> Sighting? {
+// The same, among one lane's writes to the read's key.
+pub fn Seen.furthest_at_key(self, order: Order, read: Size, lane: Size) -> Sighting? {
   proved require @is_for(order) and read < order.size()
 
   claim if result is some(found) {
     is_real(found, order)
       and in_order(order.operations, found.read, read)
-      and order.clients[found.write] == writer
+      and order.lanes[found.write] == lane
       and same_key(order.operations, read, found.write)
   }
 
-  claim every write, client in order.clients {
-    if client == writer
+  claim every write, its_lane in order.lanes {
+    if its_lane == lane
         and same_key(order.operations, read, write)
         and had_read(order.operations, read, write) {
       result is some(found) and found.write >= write
     }
   }
 
-  @at_key.get((order.clients[read], writer, order.keys[read]))?.furthest_before(read)
+  @at_key.get((order.clients[read], lane, order.keys[read]))?.furthest_before(read)
 }
 
-// Where a client first read this write, or a later one that its writer made to that key.
+// Where a client first read this write, or a later one in its lane to that key.
 pub fn Seen.first_reaching(self, order: Order, reader: Size, write: Size) -> Sighting? {
   proved require @is_for(order) and write < order.size()
 
   claim if result is some(found) {
     is_real(found, order)
       and order.clients[found.read] == reader
-      and is_or_replaces(order.operations, found.write, write)
+      and order.is_or_replaces(found.write, write)
   }
 
   claim every read, origin in order.origins {
     if origin is :write(source)
         and order.clients[read] == reader
-        and is_or_replaces(order.operations, source, write) {
+        and order.is_or_replaces(source, write) {
       result is some(found) and found.read <= read
     }
   }
 
-  @at_key.get((reader, order.clients[write], order.keys[write]))?.first_reaching(write)
+  @at_key.get((reader, order.lanes[write], order.keys[write]))?.first_reaching(write)
 }
 
 // Where a client first read anything that a writer wrote after this position.
@@ -195,20 +196,20 @@ pub fn Seen.read_before(self, order: Order, at: Size, write: Size) -> Size? {
   if first < at { first } else { none }
 }
 
-// The clients who read one of a writer's writes to a key, and then wrote something.
-pub fn Seen.relays_of(self, order: ProofOnly<Order>, writer: Size, key: Size) -> [Size] {
+// The clients who read one of a lane's writes to a key, and then wrote something.
+pub fn Seen.relays_of(self, order: ProofOnly<Order>, lane: Size, key: Size) -> [Size] {
   proved require @is_for(order)
 
   claim every read, origin in order.origins {
     if origin is :write(write)
-        and order.clients[write] == writer
+        and order.lanes[write] == lane
         and order.keys[write] == key
         and writes_after(order.operations, read) {
       result.has(order.clients[read])
     }
   }
 
-  @relays.get((writer, key)) else []
+  @relays.get((lane, key)) else []
 }
 
 // The clients whose writes a client read.
@@ -266,12 +267,12 @@ spec fn are_at_key(map: Map<(Size, Size, Size), Sightings>, order: Order, end: I
       0 < sightings.rising.size <= end and every kept in sightings.rising {
         kept.read < end
           and is_real(kept, order)
-          and view == (order.clients[kept.read], order.clients[kept.write], order.keys[kept.read])
+          and view == (order.clients[kept.read], order.lanes[kept.write], order.keys[kept.read])
       }
     })
     and every read, origin in order.origins {
       if read < end and origin is :write(write) {
-        map.get((order.clients[read], order.clients[write], order.keys[read])) is some(sightings)
+        map.get((order.clients[read], order.lanes[write], order.keys[read])) is some(sightings)
           and sightings.reaches(read, write)
       }
     }
@@ -282,7 +283,7 @@ spec fn are_relays(map: Map<(Size, Size), List<Size>>, order: Order, end: Int) -
     and (every _, readers in map { readers.size <= end })
     and every read, origin in order.origins {
       if read < end and origin is :write(write) and writes_after(order.operations, read) {
-        map.get((order.clients[write], order.keys[read])) is some(readers)
+        map.get((order.lanes[write], order.keys[read])) is some(readers)
           and readers.has(order.clients[read])
       }
     }

@@ -148,7 +148,7 @@ fn read_backward(order: Order, seen: Seen, miss: Miss) -> Size? {
     }
   }
 
-  earlier = try seen.furthest_at_key(order, miss.read, order.clients[miss.write])
+  earlier = try seen.furthest_at_key(order, miss.read, order.lanes[miss.write])
   if earlier.write >= miss.write { earlier.write } else { none }
 }
 
@@ -162,7 +162,8 @@ fn writes_reversed(order: Order, seen: Seen, miss: Miss) -> Bool {
 
   :write(source) = order.origins[miss.read] else return false
   order.clients[source] == order.clients[miss.write]
-    and read_backward(order, seen, miss) is not none
+    and read_backward(order, seen, miss) is some(newer)
+    and order.is_in_order(source, newer)
 }
 
 // The client had read something that the missed write's client wrote after it.
@@ -173,6 +174,7 @@ fn missed_earlier_write(order: Order, seen: Seen, miss: Miss) -> Bool {
     miss.covers(order, write) and saw_later_write(order.operations, miss.read, write)
   }
 
+  if order.timed_out[miss.write] { return false }
   later = seen.furthest_before(order, miss.read, order.clients[miss.write]) else return false
   later.write > miss.write
 }

@@ -80,8 +80,7 @@ pub fn overwrites_of(order: Order, read: Size, source: Size, from_source: Chains
 // Whether a write that `source` leads to is newer than it. In a cycle, only a client's own order
 // can say so.
 fn is_newer(order: Order, write: Size, source: Size) -> Bool {
-  if order.clients[write] == order.clients[source] { return write > source }
-  order.components[write] != order.components[source]
+  order.is_in_order(source, write) or order.components[write] != order.components[source]
 }
 
 // Joins a chain from a write to its overwrite with one from there to a read of the first write.

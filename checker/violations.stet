@@ -58,13 +58,13 @@ fn judge_misses(order: Order) -> (Sessions, Size?) {
   claim is_first_to_break(result.1, order.operations, :no_stale_reads)
 
   var finder = MissFinder(order), sessions = Sessions(order), first_stale: Size? = none
-  by_client = misses.writes_by_client(order)
-  for writer, writes in by_client {
+  by_lane = misses.writes_by_lane(order)
+  for lane, writes in by_lane {
     invariant finder.is_for(order) and sessions.is_for(order)
     invariant if first_stale is some(first) { is_stale(order.operations, first) }
-    invariant every write, client in order.clients {
+    invariant every write, its_lane in order.lanes {
       every read in 0..order.size() {
-        if definitions.misses(order.operations, read, write) and not _rest.has(client) {
+        if definitions.misses(order.operations, read, write) and not _rest.has(its_lane) {
           sessions.has_judged(order, read, write) and first_stale is some(first) and first <= read
         }
       }
@@ -72,7 +72,7 @@ fn judge_misses(order: Order) -> (Sessions, Size?) {
 
     spec before = first_stale
     spec judged = sessions
-    found = finder.find(order, writer, writes)
+    found = finder.find(order, order.clients[writes[0]], writes)
     for done, miss in found {
       invariant sessions.is_for(order) and sessions.improves_on(judged)
       invariant every at in 0..done { sessions.has_judged_miss(order, found[at]) }
@@ -84,8 +84,8 @@ fn judge_misses(order: Order) -> (Sessions, Size?) {
       first_stale = min(first_stale else miss.read, miss.read)
     }
 
-    prove every write, client in order.clients {
-      if client == writer and causes.took_effect(order.operations, write) {
+    prove every write, its_lane in order.lanes {
+      if its_lane == lane and causes.took_effect(order.operations, write) {
         writes.has(write) and misses.has_misses_of(found, order, write)
       }
     }

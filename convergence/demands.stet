@@ -4,8 +4,8 @@
 
 import ../checker/causes { is_link, is_or_leads_to, is_source, leads_to, took_effect }
 import ../checker/history { Operation }
-import ../checker/horizons { Horizon, are_horizons, edges_by_effect, find_horizons, is_session }
-import ../checker/misses { are_writes_by, writes_by_client }
+import ../checker/horizons { Horizon, are_horizons, edges_by_effect, find_horizons, is_lane }
+import ../checker/misses { writes_by_lane }
 import ../checker/order { Order }
 import ./overruling { overrules }
 import ./promises { is_final }
@@ -15,7 +15,7 @@ pub type Demands {
   // Its client's previous operation, and the write that it read.
   pub readonly causes: List<List<u32>>,
 
-  // Each client's last write that it overrules, unless that one leads to it. All the others follow
+  // Each lane's last write that it overrules, unless that one leads to it. All the others follow
   // from these and the causes.
   pub readonly overruled: List<List<u32>>,
 
@@ -25,14 +25,14 @@ pub type Demands {
   claim are_overruled(@overruled, @order)
   claim every loser in 0..@order.size() { is_accounted_for(@overruled, @order, loser) }
 
-// These are the links from the operations before `end`, and from the writes that those read.
+// These are the links to the operations before `end`.
 spec fn are_causes(causes: [List<u32>], order: Order, end: Int) -> Bool {
   causes.size == order.size()
     and (every at, direct in causes {
       direct.size <= 2 * end and every cause in direct { is_link(order.operations, cause, at) }
     })
-    and (every at, next in order.next_of_client {
-      if at < end and next is some(later) { lists(causes, later, at) }
+    and (every at, found in order.previous {
+      if at < end and found is some(previous) { lists(causes, at, previous) }
     })
     and every at, origin in order.origins {
       if at < end and origin is :write(write) { lists(causes, at, write) }
@@ -107,7 +107,7 @@ fn direct_causes(order: Order) -> List<List<u32>> {
   for position, origin in order.origins {
     invariant are_causes(causes, order, position)
 
-    if order.next_of_client[position] is some(next) { causes[next].push(u32(position)) }
+    if order.previous[position] is some(previous) { causes[position].push(u32(previous)) }
     if origin is :write(write) { causes[position].push(u32(write)) }
   }
 
@@ -125,18 +125,18 @@ fn find_overruled(operations: [Operation], order: Order) -> List<List<u32>> {
   finals = operations.map(operation => operation.is_final_read())
   var horizons = List.filled(order.size(), Horizon { past_end: 0, future_start: 0 })
   var overruled = List.filled(order.size(), List<u32>())
-  by_client = writes_by_client(order)
+  by_lane = writes_by_lane(order)
   spec var done = 0
-  for writer, writes in by_client {
+  for _, writes in by_lane {
     invariant horizons.size == order.size() and are_overruled(overruled, order)
-    invariant done + _rest.size() == by_client.size
+    invariant done + _rest.size() == by_lane.size
       and every losers in overruled { losers.size <= done }
-    invariant every loser, client in order.clients {
-      _rest.has(client) or is_accounted_for(overruled, order, loser)
+    invariant every loser, lane in order.lanes {
+      _rest.has(lane) or is_accounted_for(overruled, order, loser)
     }
 
     find_horizons(order, edges, writes, edit horizons)
-    add_overruled(order, finals, writer, writes, horizons, edit overruled)
+    add_overruled(order, finals, writes, horizons, edit overruled)
     spec done += 1
   }
 
@@ -148,16 +148,16 @@ spec fn are_finals(finals: [Bool], order: Order) -> Bool {
     and every at, flag in finals { flag == is_final(order.operations, at) }
 }
 
-// Adds to each write's list the last that it overrules of these writes, which `writer` made.
+// Adds to each write's list the last that it overrules of these writes of one lane.
 fn add_overruled(
   order: Order,
   finals: [Bool],
-  writer: Size,
   writes: [Size],
   horizons: [Horizon],
   edit overruled: [List<u32>],
 ) {
-  proved require are_writes_by(writes, writer, order) and are_horizons(horizons, order, writes)
+  proved require is_lane(writes, order) and are_horizons(horizons, order, writes)
+  proved require every write in writes { took_effect(order.operations, write) }
   proved require are_finals(finals, order) and are_overruled(overruled, order)
   proved require every losers in overruled { losers.size <= order.size() }
 
@@ -187,8 +187,8 @@ fn add_overruled(
   }
 }
 
-// The last of one client's writes that `winner` overrules, unless that one leads to it. `by_key`
-// has that client's writes, and `horizons` are that client's.
+// The last of one lane's writes that `winner` overrules, unless that one leads to it. `by_key`
+// has that lane's writes, and `horizons` are that lane's.
 fn last_overruled(
   order: Order,
   finals: [Bool],
@@ -198,7 +198,7 @@ fn last_overruled(
   writes: ProofOnly<List<Size>>,
 ) -> Size? {
   proved require winner < order.size() and are_finals(finals, order)
-  proved require is_session(writes, order) and are_horizons(horizons, order, writes)
+  proved require is_lane(writes, order) and are_horizons(horizons, order, writes)
   proved require every write in writes { took_effect(order.operations, write) }
   proved require are_by_key(by_key, writes, order)
 
@@ -222,7 +222,7 @@ fn last_overruled(
   rivals = try by_key.get(order.keys[winner])
   last = try rivals.get(rivals.partition_point(write => write < seen_end) - 1)
   prove every loser in rivals {
-    if loser < seen_end { loser == last or is_link(order.operations, loser, last) }
+    if loser < seen_end { is_or_leads_to(order.operations, loser, last) }
   }
 
   if last >= past_end { last } else { none }
@@ -230,7 +230,7 @@ fn last_overruled(
 
 spec fn are_by_key(by_key: Map<Size, List<Size>>, writes: [Size], order: Order) -> Bool {
   (every key, of_key in by_key {
-    is_session(of_key, order)
+    is_lane(of_key, order)
       and every write in of_key { writes.has(write) and order.keys[write] == key }
   })
     and every write in writes {
@@ -238,8 +238,8 @@ spec fn are_by_key(by_key: Map<Size, List<Size>>, writes: [Size], order: Order) 
     }
 }
 
-// Of one client's writes, those before this position lead to a read of `winner`, or else all do if
-// it has a final read. `horizons` are that client's.
+// Of one lane's writes, those before this position lead to a read of `winner`, or else all do if
+// it has a final read. `horizons` are that lane's.
 fn seen_by_readers(
   order: Order,
   finals: [Bool],

@@ -6,7 +6,7 @@ import ../checker/chains { Chains }
 import ../checker/finding { steps_of }
 import ../checker/history { Operation }
 import ../checker/horizons { Horizon, are_horizons, edges_by_effect, find_horizons }
-import ../checker/misses { Source, are_writes_by, newer_writes_start, writes_by_client }
+import ../checker/misses { Source, are_writes_by, newer_writes_start, writes_by_lane }
 import ../checker/order { Order }
 import ../checker/stale { overwrites_of }
 import ../checker/witness { lone_step }
@@ -40,13 +40,14 @@ fn first_to_lose(operations: [Operation], order: Order) -> Size? {
   edges = edges_by_effect(order)
   var horizons = List.filled(order.size(), Horizon { past_end: 0, future_start: 0 })
   var first: Size? = none
-  by_client = writes_by_client(order)
-  for writer, writes in by_client {
-    invariant every write, client in order.clients {
-      _rest.has(client) or has_caught(first, order, write)
+  by_lane = writes_by_lane(order)
+  for _, writes in by_lane {
+    invariant every write, lane in order.lanes {
+      _rest.has(lane) or has_caught(first, order, write)
     }
 
     find_horizons(order, edges, writes, edit horizons)
+    writer = order.clients[writes[0]]
     read = first_to_lose_any(order, by_key, writer, writes, horizons) else continue
     first = min(first else read, read)
   }
@@ -61,7 +62,7 @@ spec fn has_caught(found: Size?, order: Order, write: Int) -> Bool {
   }
 }
 
-// The first final read that loses any of these writes, which `writer` made.
+// The first final read that loses any of these writes of one lane, which `writer` made.
 fn first_to_lose_any(
   order: Order,
   by_key: Map<Size, List<Size>>,
@@ -83,7 +84,7 @@ fn first_to_lose_any(
       _rest.has(order.keys[write]) or has_caught(first, order, write)
     }
 
-    // A read that loses any of a client's writes loses its last one to that key.
+    // A read that loses any of a lane's writes loses its last one to that key.
     last = writes_to_key[writes_to_key.size - 1]
     prove writes.has(last) and order.keys[last] == key
     prove every write in writes {
@@ -140,7 +141,7 @@ spec fn are_final_reads(reads: Map<Size, List<Size>>, order: Order, end: Int) ->
 }
 
 // Whether a read returned nothing, or a value that's older than this write to its key. `horizons`
-// are those of the write's client.
+// are those of the write's lane.
 fn returns_older(order: Order, read: Size, write: Size, horizons: [Horizon]) -> Bool {
   match order.origins[read] {
     :nothing => true

@@ -11,7 +11,7 @@ import ./overruling { has_no_cycles, is_at_or_below, is_loop_start, meets_demand
 //
 // The search ranks an operation's causes before it turns to what that overrules. So no loop comes
 // back to this write by a chain, and the loop that was found has at most one overruling by each
-// client. That bounds the searches that it takes to explain the shortest.
+// lane. That bounds the searches that it takes to explain the shortest.
 pub fn find_loop_start(order: Order, demands: Demands) -> Size? {
   proved require identical(demands.order, order) and has_no_cycles(order.operations)
 

@@ -69,7 +69,7 @@ pub fn Routes.chain(self, order: Order, start: Size, goals: [u32]) -> List<Size>
   }
 
   proof start_is_reached(stops, goals, order, start)
-  first = nearest_stop(stops, start, order.clients[start]) else panic("the start leads to a goal")
+  first = nearest_stop(stops, order, start) else panic("the start leads to a goal")
   spec total = stops[first].links_from(start)
   prove every goal in goals { has_no_chain_below(order.operations, start, goal, total) }
 
@@ -168,21 +168,21 @@ fn add_stops(
   }
 }
 
-// The index of the stop that gives the shortest chain, of those at or after a client's operation.
-fn nearest_stop(stops: [Stop], start: Size, client: Size) -> Size? {
-  claim if result is some(best) {
-    best < stops.size and stops[best].client == client and stops[best].position >= start
-  }
+// The index of the stop that gives the shortest chain, of those at the start or after it in its
+// client's order.
+fn nearest_stop(stops: [Stop], order: Order, start: Size) -> Size? {
+  proved require start < order.size()
 
+  claim if result is some(best) { best < stops.size and stops[best].is_from(order, start) }
   claim every stop in stops {
-    if stop.client == client and stop.position >= start {
+    if stop.is_from(order, start) {
       result is some(best) and stops[best].links_from(start) <= stop.links_from(start)
     }
   }
 
   var nearest: Size? = none
   for index, stop in stops {
-    if stop.client != client or stop.position < start { continue }
+    if not stop.is_from(order, start) { continue }
     if nearest is some(best) and stops[best].links_from(start) <= stop.links_from(start) {
       continue
     }
@@ -191,6 +191,11 @@ fn nearest_stop(stops: [Stop], start: Size, client: Size) -> Size? {
   }
 
   nearest
+}
+
+fn Stop.is_from(self, order: Order, start: Size) -> Bool {
+  @client == order.clients[start]
+    and (@position == start or (@position > start and not order.timed_out[start]))
 }
 
 fn Stop.links_from(self, start: Size) -> Int { @links + Int(@position != start) }
@@ -301,9 +306,7 @@ proof fn start_is_reached(stops: [Stop], goals: [u32], order: Order, start: Int)
   require are_goals(goals, start, order), are_stops(stops, goals, order), has_goals(stops, goals)
   require every stop in stops { is_followed(stops, order, stop) }
 
-  claim any stop in stops {
-    stop.client == order.clients[start] and stop.position >= start
-  }
+  claim any stop in stops { stop.is_from(order, start) }
 
   prove every goal in goals {
     every length: Length {

@@ -84,7 +84,9 @@ fn expect_shortest_loop(model: Model, history: [Operation], witness: Divergence)
   expect count == model.fewest_reasons(reasons[0].write().position)
 
   // Each reason takes a search of the history, so there mustn't be many.
-  expect count <= Set.of(model.writes().map(write => history[write].client)).size
+  writes = model.writes().map(write => history[write])
+  writers = Set.of(writes.filter(write => not write.is_timed_out).map(write => write.client))
+  expect count <= writers.size + writes.count(write => write.is_timed_out)
 }
 
 // Returns where the chain ends.

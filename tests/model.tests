@@ -37,8 +37,10 @@ fn Model.is_counted_write(self, a: Int) -> Bool {
 fn Model.same_key(self, a: Int, b: Int) -> Bool { @operations[a].key == @operations[b].key }
 fn Model.leads_to(self, a: Int, b: Int) -> Bool { @distances[a][b] is not none }
 
+// A client didn't wait for a write that timed out, so nothing that it did next has to follow that.
 pub fn Model.in_order(self, a: Int, b: Int) -> Bool {
-  a < b and @operations[a].client == @operations[b].client
+  was_answered = not (@is_write(a) and @operations[a].is_timed_out)
+  a < b and @operations[a].client == @operations[b].client and was_answered
 }
 
 pub fn Model.is_read_by(self, write: Int, read: Int) -> Bool {
@@ -52,7 +54,7 @@ pub fn Model.source(self, read: Int) -> Int? {
 }
 
 fn Model.is_older(self, a: Int, b: Int) -> Bool {
-  if @operations[a].client == @operations[b].client { return a < b }
+  if @in_order(a, b) { return true }
   @leads_to(a, b) and not @leads_to(b, a)
 }
 

@@ -108,6 +108,65 @@ test "a read of its value from another key doesn't show that a timed-out write t
     == ["no invented values: 1", "causal consistency: 1", "one order of writes: causal 1"]
 }
 
+test "a timed-out write may take effect after its client's next read" {
+  history = [
+    timed_out_write("ann", "x", "1"),
+    read("ann", "x", none),
+    read(each("ann", "bo"), "x", "1"),
+  ]
+  expect violations(history) == []
+}
+
+test "a timed-out write may take effect after its client's next write" {
+  history = [
+    timed_out_write("ann", "x", "1"),
+    write("ann", "y", "2"),
+    read("bo", "y", "2"),
+    read("bo", "x", none),
+    read("bo", "x", "1"),
+  ]
+
+  expect violations(history) == []
+}
+
+test "either a timed-out write or its retry may win" {
+  retry = if each(false, true) { write("ann", "x", "2") } else { timed_out_write("ann", "x", "2") }
+  (loser, winner) = if each(false, true) { ("1", "2") } else { ("2", "1") }
+  history = [
+    timed_out_write("ann", "x", "1"),
+    retry,
+    read("bo", "x", loser),
+    final_read("r1", "x", winner),
+  ]
+  expect violations(history) == []
+}
+
+test "once its client has read a timed-out write, it mustn't be missed" {
+  history = [timed_out_write("ann", "x", "1"), read("ann", "x", "1"), read("ann", "x", none)]
+  expect violations(history) == [
+    "monotonic reads: 0 1 2",
+    "no stale reads: 0 1 2",
+    "causal consistency: 0 1 2",
+    "one order of writes: causal 0 1 2",
+  ]
+}
+
+test "a client's own order goes on past a timed-out write" {
+  history = [
+    write("ann", "x", "1"),
+    timed_out_write("ann", "y", "2"),
+    read("ann", "x", none),
+    read("bo", "y", "2"),
+  ]
+
+  expect violations(history)[0] == "read your writes: 0 2"
+}
+
+test "a timed-out write can't take effect before it's made" {
+  expect violations([read("ann", "x", "1"), timed_out_write("ann", "x", "1")])
+    == ["no cycles: 1 0 1", "causal consistency: 1 0 1", "one order of writes: causal 1 0 1"]
+}
+
 // The printed report, with each position replaced by its entry in `renumbered`.
 fn report_words(history: [Operation], renumbered: [Int]) -> List<Text> {
   "{causal.check_convergence(history)}".words().map(word => {
