@@ -1,9 +1,9 @@
 // Follows the README's advice on recording a history. If that advice changes, so must `recorded`.
 
-import causal { Operation, final_read, read, write }
+import causal { Operation, final_read, read, timed_out_write, write }
 import random
 import ./helpers { broken }
-import ./histories { random_history }
+import ./histories { random_history, with_timeouts }
 
 // What the store held at a key before the test began.
 fn starting_value(key: Str) -> Text { "start of {key}" }
@@ -14,10 +14,8 @@ fn recorded(observed: [Operation], timed_out: [Size] = []) -> List<Operation> {
   var history = List<Operation>()
   for at, operation in observed {
     (client, key) = (operation.client, operation.key)
-    if timed_out.has(at) {
-      name = "timeout {at}"
-      history.extend([write(client, name, name), read(name, name, name)])
-      history.push(Operation { ..operation, client: name })
+    if timed_out.has(at) and operation.action is :write(value) {
+      history.push(timed_out_write(client, key, value))
     } else if operation.action == :read(starting_value(key)) {
       history.push(read(client, key, none))
     } else if operation.action == :read(none) {
@@ -79,8 +77,33 @@ test "a client's last write keeps its causes if it times out and takes effect" (
   expect found.has(:causal_consistency) == broken(history).has(:causal_consistency)
 }
 
-test "a write that timed out and that nobody read is reported as lost, unless it's left out" {
+test "a write that timed out and that nobody read isn't reported as lost" {
   observed = [write("ann", "x", "1"), write("ann", "x", "2"), final_read("r1", "x", "1")]
-  expect not causal.check_convergence(recorded(observed, [1])).holds(:no_lost_writes)
+  expect causal.check_convergence(recorded(observed, [1])).violations.is_empty()
   expect causal.check_convergence(recorded([observed[0], observed[2]])).violations.is_empty()
+}
+
+// The way round that testers took before there was a mark: a made-up client makes the write, and is
+// linked to the real one through a spare key.
+fn with_made_up_clients(marked: [Operation]) -> List<Operation> {
+  var history = List<Operation>()
+  for at, operation in marked {
+    if operation.is_timed_out {
+      name = "timeout {at}"
+      history.extend([write(operation.client, name, name), read(name, name, name)])
+      history.push(Operation { ..operation, client: name, is_timed_out: false })
+    } else {
+      history.push(operation)
+    }
+  }
+
+  history
+}
+
+test "the mark finds a history causal just when made-up clients do" (seed: u64) {
+  var rng = random.new(seed)
+  for _ in 0..10 {
+    marked = with_timeouts(random_history(edit rng), edit rng)
+    expect broken(marked).is_empty() == broken(with_made_up_clients(marked)).is_empty()
+  }
 }

@@ -1,6 +1,6 @@
 // A replicated store whose guarantees can be turned off, to record histories from.
 
-import causal { Operation, final_read, read, write }
+import causal { Operation, final_read, read, timed_out_write, write }
 import random { Rng }
 
 pub data Setup {
@@ -20,6 +20,10 @@ pub data Setup {
   // A replica keeps the write that arrived last, and not the one that was made last. Replicas then
   // disagree about the order of unrelated writes.
   last_arrival_wins: Bool = false,
+
+  // The share of writes that time out. A quarter of those are never applied, and the others reach
+  // even their client's replica like a message from another.
+  timeouts: F64 = 0.0,
 
   // Once the replicas have caught up, this many clients read every key, each at the next replica.
   final_readers: Size = 0,
@@ -49,18 +53,23 @@ pub fn record(setup: Setup, size: Size, edit rng: Rng) -> List<Operation> {
     } else {
       session.needs.retain(needed => not replicas.all(replica => replica.has[needed]))
       made = Write { position, key, needs: copy session.needs }
-      if setup.keeps_write_order { session.needs.push(position) }
+      times_out = setup.timeouts > 0.0 and rng.chance(setup.timeouts)
+      is_dropped = times_out and rng.chance(0.25)
+      if setup.keeps_write_order and not times_out { session.needs.push(position) }
       for number, edit replica in replicas {
-        if number == home {
+        if number == home and not times_out {
           replica.apply(setup, made)
-        } else {
+        } else if not is_dropped {
           replica.inbox.push(Message { write: made, due: position + delay(edit rng) })
         }
 
         replica.catch_up(setup, position)
       }
 
-      history.push(write("c{client}", "k{key}", "{position}"))
+      (name, place, value) = ("c{client}", "k{key}", "{position}")
+      history.push(
+        if times_out { timed_out_write(name, place, value) } else { write(name, place, value) }
+      )
     }
   }
 

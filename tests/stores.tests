@@ -1,6 +1,6 @@
 // These ask what a tester would, and don't rely on the checker's definitions or on the model.
 
-import causal { ConvergenceReport, Guarantee }
+import causal { ConvergenceReport, Guarantee, Operation }
 import random
 import ./helpers { broken }
 import ./store { Setup }
@@ -60,4 +60,40 @@ test "replicas end up alike if they keep the latest write, even if they aren't c
 
   // A client that roams can also see two unrelated writes in the wrong order, which is causal.
   if not report.causal.holds(:causal_consistency) { expect not report.holds(:one_order_of_writes) }
+}
+
+test "a sound store isn't accused when writes time out, and take effect late or never" (seed: u64) {
+  timeouts = each(0.1, 0.6)
+  expect converging(Setup { timeouts }, seed).violations.is_empty()
+
+  // In a single copy, a late write can also replace the ones that its client made next.
+  arrivals = Setup { timeouts, last_arrival_wins: true }
+  expect converging(Setup { ..arrivals, replicas: 1 }, seed).violations.is_empty()
+  expect broken_by(arrivals, 300, seed) == []
+}
+
+test "that store would be accused if those writes were in their clients' order" {
+  var rng = random.new(1)
+  history =
+    store.record(Setup { timeouts: 0.3, replicas: 1, last_arrival_wins: true }, 2000, edit rng)
+  was_read = history.filter(operation => match operation.action {
+    :write(value) => history.any(other => other.action == :read(value))
+    :read(_) => true
+  })
+
+  expect broken(was_read) == []
+  expect broken(was_read.map(each => Operation { ..each, is_timed_out: false }))
+    .has(:read_your_writes)
+}
+
+test "timeouts don't hide a faulty store" {
+  set_time_limit(120s)
+
+  (size, setup) = (40_000, Setup { timeouts: 0.01 })
+  overall: List<Guarantee> = [:no_stale_reads, :causal_consistency]
+  expect broken_by(Setup { ..setup, keeps_write_order: false }, size, 1)
+    == [:monotonic_writes] + overall
+  expect broken_by(Setup { ..setup, follows_reads: false }, size, 1)
+    == [:writes_follow_reads] + overall
+  expect broken_by(Setup { ..setup, is_sticky: false }, size, 1) == Guarantee.all[..4] + overall
 }
