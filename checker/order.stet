@@ -11,6 +11,7 @@ import ./components { Causes, components_of }
 import ./definitions { is_broken }
 import ./finding { Finding }
 import ./history { Operation, Origin, are_origins, has_duplicates, max_operations }
+import ./lanes { joined_lanes }
 
 pub type Order {
   // The history, which only the claims read.
@@ -87,7 +88,7 @@ spec fn are_previous(previous: [Size?], operations: [Operation]) -> Bool {
     }
 }
 
-spec fn are_lanes(lanes: [Size], clients: [Size], operations: [Operation]) -> Bool {
+pub spec fn are_lanes(lanes: [Size], clients: [Size], operations: [Operation]) -> Bool {
   lanes.size == clients.size
     and (every at, lane in lanes {
       if is_timed_out(operations, at) {
@@ -144,7 +145,7 @@ pub fn Order.new(operations: [Operation], take origins: List<Origin>) -> Order {
     List.filled_by(clients.size, at => if timed_out[at] { clients.size + at } else { clients[at] })
   readers = readers_of(origins)
   components = find_components(origins, previous, proof_only(operations))
-  Order {
+  var order = Order {
     operations: proof_only(operations),
     origins,
     clients,
@@ -156,6 +157,10 @@ pub fn Order.new(operations: [Operation], take origins: List<Origin>) -> Order {
     readers,
     components,
   }
+
+  // Each timed-out write starts in a lane of its own, since it takes an Order to join them.
+  if order.timed_out.has(true) { order.lanes = joined_lanes(order) }
+  order
 }
 
 // Gives equal names the same number.
