@@ -53,6 +53,30 @@ pub proof fn clean_report_means_a_causal_history(operations: [Operation], known:
       every write in 0..operations.size { not definitions.misses(operations, read, write) }
     }
 
+    prove every read in 0..operations.size {
+      every write in 0..operations.size {
+        if knew_write(operations, known, write, read) { causes.took_effect(operations, write) }
+      }
+    } by {
+      causes.cause_took_effect(operations, write, read)
+    }
+
+    prove every source in 0..operations.size {
+      every write in 0..operations.size {
+        if leads_to(operations, source, write) { definitions.is_older(operations, source, write) }
+      }
+    }
+
+    prove every read in 0..operations.size {
+      every source in 0..operations.size {
+        every write in 0..operations.size {
+          if causes.is_source(operations, source, read) and known.has((source, write)) {
+            not knew_write(operations, known, write, read)
+          }
+        }
+      }
+    }
+
     prove every read in 0..operations.size { not definitions.reads_invention(operations, read) }
   }
 }
@@ -222,6 +246,20 @@ pub proof fn either_order_keeps_the_promise(operations: [Operation], known: Know
   ]
   require every a: Int {
     every b: Int { known.has((a, b)) == (0 <= a < 2 <= b < 4) }
+  }
+
+  claim respects_causes(operations, known) and serves_newest(operations, known)
+}
+
+// It also allows a write that timed out to take effect after its client's later operations.
+pub proof fn late_write_keeps_the_promise(operations: [Operation], known: Knowledge) {
+  require operations == [
+    causal.timed_out_write("ann", "x", "1"),
+    causal.read("ann", "x", none),
+    causal.read("ann", "x", "1"),
+  ]
+  require every a: Int {
+    every b: Int { known.has((a, b)) == (0 <= a < b and b == 2) }
   }
 
   claim respects_causes(operations, known) and serves_newest(operations, known)

@@ -1,11 +1,11 @@
 // Explains a read that breaks a session guarantee, by the shortest chain that has that guarantee's
 // links.
 
-import ./causes { is_path, is_source }
+import ./causes { in_order, is_path, is_source }
 import ./chains { Chains }
 import ./definitions {
-  has_no_breach_below, has_no_chain_below, is_behind, is_first_to_break, is_owed, links_of,
-  saw_reply, went_back,
+  had_read, has_no_breach_below, has_no_chain_below, is_behind, is_first_to_break, is_owed,
+  links_of, saw_reply, went_back,
 }
 import ./finding { Finding, has_links_of }
 import ./order { Order }
@@ -23,7 +23,10 @@ pub fn explain(order: Order, seen: Seen, read: Size, guarantee: Guarantee) -> Fi
   claim never panics
 
   :write(source) = order.origins[read] else {
-    for write in order.writes_to_key_of(read) {
+    writes = order.writes_to_key_of(read)
+    for done, write in writes {
+      invariant every at in 0..done { not is_owed(order.operations, read, writes[at], guarantee) }
+
       chain = owed_chain(order, seen, write, read, guarantee) else continue
       return Finding { anomaly: :missed_write, chain }
     }
@@ -107,7 +110,15 @@ fn reply_chain(order: Order, seen: Seen, post: Size, read: Size) -> List<Size>? 
   claim if result is some(chain) { has_shape(order, chain, post, read, :writes_follow_reads) }
   claim if saw_reply(order.operations, read, post) { result is not none }
 
-  for read_of_post in order.readers.successors(post) {
+  reads_of_post = order.readers.successors(post)
+  for done, read_of_post in reads_of_post {
+    invariant every at in 0..done {
+      every reply in 0..order.size() {
+        not (in_order(order.operations, reads_of_post[at], reply)
+          and had_read(order.operations, read, reply))
+      }
+    }
+
     reply = seen.furthest_before(order, read, order.clients[read_of_post]) else continue
     if read_of_post < reply.write { return [post, read_of_post, reply.write, reply.read, read] }
   }

@@ -175,3 +175,14 @@ pub proof fn chains_join(operations: [Operation], a: Int, b: Int, c: Int) {
     is_passed_on(operations, b, c, at => leads_to(operations, a, at))
   }
 }
+
+// A write that timed out only leads on through a read of it.
+pub proof fn cause_took_effect(operations: [Operation], write: Int, effect: Int) {
+  claim if is_write(operations, write) and leads_to(operations, write, effect) {
+    took_effect(operations, write)
+  }
+
+  if is_write(operations, write) and not took_effect(operations, write) {
+    is_passed_on(operations, write, effect, _ => false)
+  }
+}

@@ -141,8 +141,7 @@ pub fn Order.new(operations: [Operation], take origins: List<Origin>) -> Order {
   timed_out = operations.map(operation => operation.is_timed_out_write())
   next_of_client = next_occurrences(clients)
   previous = previous_operations(clients, timed_out)
-  lanes: List<Size> =
-    List.filled_by(clients.size, at => if timed_out[at] { clients.size + at } else { clients[at] })
+  lanes = separate_lanes(clients, timed_out)
   readers = readers_of(origins)
   components = find_components(origins, previous, proof_only(operations))
   var order = Order {
@@ -158,7 +157,7 @@ pub fn Order.new(operations: [Operation], take origins: List<Origin>) -> Order {
     components,
   }
 
-  // Each timed-out write starts in a lane of its own, since it takes an Order to join them.
+  // It takes an Order to find out which lanes can be joined.
   if order.timed_out.has(true) { order.lanes = joined_lanes(order) }
   order
 }
@@ -258,6 +257,25 @@ spec fn is_last_before(
     and every at, other in clients {
       if at < end and other == client and not timed_out[at] { found is some(last) and at <= last }
     }
+}
+
+// Gives each timed-out write a lane of its own.
+fn separate_lanes(clients: [Size], timed_out: [Bool]) -> List<Size> {
+  proved require clients.size == timed_out.size <= max_operations
+
+  claim result.size == clients.size
+  claim every at, lane in result {
+    lane == if timed_out[at] { clients.size + at } else { clients[at] }
+  }
+
+  claim never panics
+
+  var lanes = copy clients
+  for position, is_apart in timed_out {
+    if is_apart { lanes[position] = clients.size + position }
+  }
+
+  lanes
 }
 
 fn readers_of(origins: [Origin]) -> Graph {
