@@ -9,7 +9,9 @@ import ./checker/evidence { is_chain, is_evidence }
 import ./checker/history { has_duplicates, is_read_by, max_operations }
 import ./checker/interleaving { Mixing }
 import ./checker/marks { differ_only_in_final_marks }
+import ./checker/omission { Omission }
 import ./convergence/mixings
+import ./convergence/omissions
 
 // Holds (a, b) if the store knew of the operation at position a when it served the one at b.
 pub type Knowledge = SpecSet<(Int, Int)>
@@ -153,6 +155,34 @@ pub proof fn marks_change_no_verdict(
 
   marks.broken_stays_broken(first, second, guarantee)
   marks.broken_stays_broken(second, first, guarantee)
+}
+
+// Leaving out timed-out writes that nobody read changes none of the eight verdicts.
+pub proof fn unread_timeouts_change_no_verdict(left_out: Omission, guarantee: Guarantee) {
+  require left_out.is_fair(), left_out.longer.size <= max_operations
+
+  claim if causal.check(left_out.longer) returns before
+      and causal.check(left_out.shorter) returns after {
+    before.holds(guarantee) == after.holds(guarantee)
+  }
+
+  omission.verdict_stays(left_out, guarantee)
+}
+
+// Nor does it change a verdict on convergence.
+pub proof fn unread_timeouts_change_no_convergence(
+  left_out: Omission,
+  guarantee: ConvergenceGuarantee,
+) {
+  require left_out.is_fair(), left_out.longer.size <= max_operations
+
+  claim if causal.check_convergence(left_out.longer) returns before
+      and causal.check_convergence(left_out.shorter) returns after {
+    before.holds(guarantee) == after.holds(guarantee)
+  }
+
+  omissions.bad_final_reads_stay(left_out)
+  omissions.ranking_stays(left_out)
 }
 
 // The store knew of the client's earlier operations that it had answered, of the write that it
