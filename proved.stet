@@ -9,7 +9,7 @@ import ./checker/evidence { is_chain, is_evidence }
 import ./checker/history { has_duplicates, is_read_by, max_operations }
 import ./checker/interleaving { Mixing }
 import ./checker/marks { differ_only_in_final_marks }
-import ./checker/omission { Omission }
+import ./checker/omission { Omission, has_no_unread_timeout }
 import ./convergence/mixings
 import ./convergence/omissions
 
@@ -183,6 +183,39 @@ pub proof fn unread_timeouts_change_no_convergence(
 
   omissions.bad_final_reads_stay(left_out)
   omissions.ranking_stays(left_out)
+}
+
+// And no witness of the eleven has such a write.
+pub proof fn unread_timeouts_are_in_no_witness(operations: [Operation]) {
+  require operations.size <= max_operations
+
+  claim if causal.check(operations) returns report {
+    every violation in report.violations {
+      has_no_unread_timeout(violation.witness.steps, operations)
+    }
+  }
+
+  claim if causal.check_convergence(operations) returns report {
+    every violation in report.violations {
+      omissions.avoids_unread_timeouts(violation.witness, operations)
+    }
+  }
+
+  if causal.check(operations) returns report {
+    prove every violation in report.violations {
+      has_no_unread_timeout(violation.witness.steps, operations)
+    } by {
+      omission.evidence_avoids_unread_timeouts(violation.witness, operations)
+    }
+  }
+
+  if causal.check_convergence(operations) returns report {
+    prove every violation in report.violations {
+      omissions.avoids_unread_timeouts(violation.witness, operations)
+    } by {
+      omissions.shown_witness_avoids_them(violation.witness, operations)
+    }
+  }
 }
 
 // The store knew of the client's earlier operations that it had answered, of the write that it

@@ -1,4 +1,5 @@
-// Proves that the eight definitions don't depend on the timed-out writes that nobody read.
+// Proves that the eight definitions don't depend on the timed-out writes that nobody read, and that
+// no witness has one.
 
 import ./causes {
   in_order, is_link, is_passed_on, is_source, is_write, leads_to, link_leads, took_effect,
@@ -7,8 +8,10 @@ import ./definitions {
   breaks, had_read, is_behind, is_broken, is_owed, reads_invention, saw_later_write, saw_reply,
   went_back_in_session, went_back_to_post,
 }
+import ./evidence { is_chain, is_evidence }
 import ./history { Operation }
 import ./report { Guarantee }
+import ./witness { Step, Witness }
 
 // The operation at position `at` in the shorter list is at `kept[at]` in the longer one, and `back`
 // undoes that.
@@ -166,4 +169,28 @@ spec fn leads_in_longer(omission: Omission, a: Int, b: Int) -> Bool {
 
 spec fn leads_in_shorter(omission: Omission, a: Int, was: Int) -> Bool {
   omission.keeps(was) and leads_to(omission.shorter, a, omission.back[was])
+}
+
+pub spec fn has_no_unread_timeout(steps: [Step], operations: [Operation]) -> Bool {
+  every step in steps { not is_unread_timeout(operations, step.position) }
+}
+
+// No link starts at such a write, so it could only be a chain's last step.
+pub proof fn chain_avoids_unread_timeouts(steps: [Step], operations: [Operation]) {
+  require is_chain(steps, operations)
+
+  claim is_unread_timeout(operations, steps[steps.size - 1].position)
+    or has_no_unread_timeout(steps, operations)
+
+  prove every at in 0..steps.size - 1 {
+    is_link(operations, steps[at].position, steps[at + 1].position)
+  }
+}
+
+pub proof fn evidence_avoids_unread_timeouts(witness: Witness, operations: [Operation]) {
+  require is_evidence(witness, operations)
+
+  claim has_no_unread_timeout(witness.steps, operations)
+
+  chain_avoids_unread_timeouts(witness.steps, operations)
 }

@@ -1,12 +1,17 @@
-// Proves that the guarantees of convergence don't depend on the timed-out writes that nobody read.
+// Proves that the guarantees of convergence don't depend on the timed-out writes that nobody read,
+// and that no witness has one.
 
 import ../checker/causes { is_source, took_effect }
-import ../checker/history { max_operations }
-import ../checker/omission { Omission, being_behind_stays, relations_stay }
+import ../checker/history { Operation, max_operations }
+import ../checker/omission {
+  Omission, being_behind_stays, chain_avoids_unread_timeouts, has_no_unread_timeout, relations_stay,
+}
+import ./divergence { Divergence, Reason }
 import ./promises {
   disagree, explains, has_disagreement, has_lost_write, has_ranking, has_seen, is_final, loses,
   returns_highest,
 }
+import ./showing { ranks_below, shows_disagreement, shows_loop, shows_lost_write }
 
 pub proof fn bad_final_reads_stay(omission: Omission) {
   require omission.is_fair()
@@ -72,4 +77,51 @@ proof fn same_ranks_explain(omission: Omission, few: List<Size>, all: List<Size>
   }
 
   prove explains(few, shorter) == explains(all, longer)
+}
+
+pub spec fn avoids_unread_timeouts(witness: Divergence, operations: [Operation]) -> Bool {
+  match witness {
+    :disagreement(first, other) => has_no_unread_timeout([first, other], operations)
+    :lost_write(read, chain) =>
+      has_no_unread_timeout([read], operations) and has_no_unread_timeout(chain, operations)
+    :ranking_loop(reasons) => every reason in reasons { reason_avoids_them(reason, operations) }
+    :causal(chain) => has_no_unread_timeout(chain.steps, operations)
+  }
+}
+
+spec fn reason_avoids_them(reason: Reason, operations: [Operation]) -> Bool {
+  match reason {
+    :leads_to(chain) | :seen_by_read(chain) => has_no_unread_timeout(chain, operations)
+    :final_read(write, read) => has_no_unread_timeout([write, read], operations)
+  }
+}
+
+pub proof fn shown_witness_avoids_them(witness: Divergence, operations: [Operation]) {
+  claim if shows_disagreement(witness, operations)
+      or shows_lost_write(witness, operations)
+      or shows_loop(witness, operations) {
+    avoids_unread_timeouts(witness, operations)
+  }
+
+  if shows_lost_write(witness, operations) and witness is :lost_write(_, chain) {
+    chain_avoids_unread_timeouts(chain, operations)
+  }
+
+  if shows_loop(witness, operations) and witness is :ranking_loop(reasons) {
+    prove every at, reason in reasons { reason_avoids_them(reason, operations) } by {
+      next = showing.write_of(reasons[if at + 1 < reasons.size { at + 1 } else { 0 }])
+      sound_reason_avoids_them(reason, next, operations)
+    }
+  }
+}
+
+proof fn sound_reason_avoids_them(reason: Reason, next: Int, operations: [Operation]) {
+  require ranks_below(reason, next, operations)
+
+  claim reason_avoids_them(reason, operations)
+
+  match reason {
+    :leads_to(chain) | :seen_by_read(chain) => chain_avoids_unread_timeouts(chain, operations)
+    :final_read(_, _) => {}
+  }
 }
