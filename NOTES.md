@@ -10,7 +10,7 @@
 4. A witness is short: no shorter chain shows that its read breaks its guarantee, however long the history is. In a loop of writes, each chain is a shortest one between its ends, and no loop through its first write has fewer reasons that rest on what a read returned.
 5. A history is refused if it writes a value twice, and for no other reason.
 6. Only each client's own order matters. How the clients are interleaved in the list changes no verdict, of the eight or of the three on convergence.
-7. "One order of writes" holds exactly when some ranking of all the writes explains every read.
+7. "One order of writes" holds exactly when some ranking of all the writes that took effect explains every read.
 8. Asking for convergence, or marking reads as final, changes none of the eight verdicts or their witnesses. A tester who doesn't ask gets only those eight, and doesn't wait for the rest.
 9. A timed-out write that nobody read changes no verdict, and is in no witness. It keeps its position, and its value still has to be unique.
 10. A history with no timed-out write gets the report that it got before writes could be marked, word for word and as quickly.

@@ -56,11 +56,8 @@ its `operation`, its `position`, and its `link` from the step before, which is `
 - Write each value only once, across all keys. Otherwise `check` fails with `DuplicateValue`, which
   names both writes.
 - Leave out a failed read, and a write that surely failed.
-- A write that timed out may take effect later, or never. So record it under a new name, which is
-  used for nothing else, and link that to its client through a spare key. The client goes on under
-  its own name. If Ann's write of "2" timed out, record `write("ann", "t1", "t1")`,
-  `read("t1", "t1", "t1")` and `write("t1", "x", "2")`. If you ask for convergence, see its limits
-  below.
+- Record a write that timed out with `timed_out_write`, where its client made it. The client goes on
+  under the same name. Read or not, its value has to be unique, so a retry needs a fresh one.
 
 ## The guarantees
 One operation *leads to* another if a chain of links joins them, and each link is one client's own
@@ -70,9 +67,9 @@ Two writes with no chain between them may be seen in either order.
 
 | Guarantee | It holds if |
 |-|-|
-| `:read_your_writes` | No client misses a write that it made. |
+| `:read_your_writes` | No client misses a write that it made, and that didn't time out. |
 | `:monotonic_reads` | No client misses a write that it has read. |
-| `:monotonic_writes` | No client that has read a write then misses an earlier write by the same writer, or reads backward to one. |
+| `:monotonic_writes` | No client that has read a write then misses an earlier write by the same writer, or reads backward to one. The earlier write is one that didn't time out. |
 | `:writes_follow_reads` | No client that has read a write then misses one that its writer had read first, or reads backward to one. |
 | `:no_invented_values` | Every value that's read was written to that key. |
 | `:no_cycles` | No operation leads to itself. |
@@ -94,6 +91,52 @@ A witness is for the first read in the list that breaks its guarantee, and is a 
 that read, though a later read may have a shorter one. A session guarantee's witness has to take the
 links that the guarantee is about, so it may be longer than the one for `:no_stale_reads`.
 `:causal_consistency` gets the shortest of the other witnesses.
+
+## Writes that time out
+A write that timed out may take effect later, or never. The reads tell which:
+- **If no read returned its value from its key,** the history is judged as if it had been left out,
+  and it's in no witness. It keeps its position, so positions still match your list.
+- **If some read did,** ordinary or final and anywhere in the list, then it took effect. It counts as
+  a write by its client for every verdict, and comes after that client's earlier operations.
+
+Since it may take effect late, no link of client order starts at it. It only leads on through the
+reads of it. So if Ann's write times out, she may still read the old value, and the write may even
+replace her retry. Once she has read it, to miss it breaks `:monotonic_reads`, and not
+`:read_your_writes`. If you know that it took effect before she went on, record an ordinary write.
+
+```stet
+import testing/causal { read, timed_out_write, write }
+
+fn main() -> u8 {
+  report = causal.check([
+    write("ann", "x", "1"),
+    timed_out_write("ann", "x", "never read"),
+    timed_out_write("ann", "y", "2"),
+    read("ann", "y", none),  // It hasn't taken effect yet, which is no violation.
+    read("bo", "y", "2"),
+    read("bo", "x", none),
+  ])
+
+  Console.print("{report}")
+  if report.holds(:causal_consistency) { 0 } else { 1 }
+}
+```
+```text
+read your writes: holds
+monotonic reads: holds
+monotonic writes: VIOLATED, since #5 finds nothing, though the write at #0 comes before it
+            #0 ann writes "1" to x
+  and later #2 ann writes "2" to y (timed out)
+  seen when #4 bo reads "2" from y
+  and later #5 bo finds nothing at x
+writes follow reads: holds
+no invented values: holds
+no cycles: holds
+no stale reads: VIOLATED, as shown for monotonic writes
+causal consistency: VIOLATED, as shown for monotonic writes
+```
+
+As data, the mark is a step's `operation.is_timed_out`.
 
 ## Convergence
 Most stores also promise to pick one winner among unrelated writes, so that their replicas end up
@@ -147,12 +190,9 @@ Your word is taken that a read is final, wherever it is in the list. With no fin
 two hold, `report.has_final_reads` is false, and the printed report says so. They can also hold while
 causal consistency is violated. The third only holds if all the other ten do.
 
-There are two limits:
-- **A store that ranks each key's writes by itself doesn't promise `:one_order_of_writes`.** If Ann
-  writes x and then y, and Bo writes y and then x, it may keep Ann's x and Bo's y, which no one
-  ranking explains. For such a store, go by the first two and `:causal_consistency`.
-- **Leave out a write that timed out and that nobody read.** It may never have taken effect, so it
-  could be reported as lost.
+**A store that ranks each key's writes by itself doesn't promise `:one_order_of_writes`.** If Ann
+writes x and then y, and Bo writes y and then x, it may keep Ann's x and Bo's y, which no one ranking
+explains. For such a store, go by the first two and `:causal_consistency`.
 
 A witness is a `Divergence`, which is one of these:
 
@@ -201,6 +241,13 @@ whether it holds or not, and 100,000 by 10,000 clients take about 20 seconds. Me
 with the operations times the clients that write, if a key has many unrelated writes that are all
 read. One client that read each of 50,000 writes to one key by 10,000 others took 3 GB.
 
+If one write in a hundred times out, a million operations by 100 clients on 100 keys take about twice
+as long, and no more memory: about 4 seconds, or 10 with convergence. On 10,000 keys, where a write
+takes longer to be noticed, that's 6 and 30 seconds. A timed-out write that nobody read costs nothing
+extra. One that was read can cost as much as another client that writes, unless an earlier timed-out
+write by its client leads to it. So it's worst if the writers never read. With 99 such writers of one
+key, and a client that read every write, it took a minute, or with convergence 3 minutes and 8 GB.
+
 ## How sure it is
 **Proved,** for every history of up to 2^30 operations. The claims are on `check` and
 `check_convergence` in causal.stet, and in proved.stet. Of `check`:
@@ -211,7 +258,7 @@ read. One client that read each of 50,000 writes to one key by 10,000 others too
   guarantee once, in the table's order.
 - A causal store is never accused. And if `:causal_consistency` holds, then a causal store could have
   given those answers. That's a store that knows of all that leads to a read, and answers with any
-  value that no write that it knows of has replaced.
+  value that no write that it knows of has replaced. It may apply a timed-out write late, or never.
 - A witness's operations are in the history, and each link is one client's own order or a read of a
   write. The chain shows its anomaly, and has the links of the guarantee that it's filed under.
 - A witness is for the first read that breaks its guarantee, and no shorter chain shows that read to
@@ -219,6 +266,7 @@ read. One client that read each of 50,000 writes to one key by 10,000 others too
   exception is `:causal_consistency`, which gets the shortest of the other witnesses.
 - Mixing the clients' operations in another way changes no verdict. It may change the witnesses.
 - Marking reads as final changes no verdict.
+- Leaving out timed-out writes that nobody read changes no verdict, and no witness has one.
 
 Of `check_convergence`:
 - It ends without a panic, unless memory runs out. It refuses the same histories as `check`, and
@@ -230,6 +278,7 @@ Of `check_convergence`:
   client's own order or a read of a write, each chain is a shortest one, and no loop through a loop's
   first write has fewer reasons of the last two kinds.
 - Mixing the clients' operations in another way changes none of the three verdicts.
+- Nor does leaving out timed-out writes that nobody read, and no witness has one.
 
 **Where the proofs stop.**
 - "Right" means as checker/definitions.stet says, which writes out the definitions above. A causal
@@ -245,9 +294,10 @@ Of `check_convergence`:
 **Checked on every call** as well, though it's proved to pass: each witness of the eight, against
 the history and its guarantee. A longer history than 2^30 operations is a panic.
 
-**Only tested:** the printed text, the advice on recording a history, speed, and that marking reads
-as final changes no witness of the eight, apart from the mark on an operation that it quotes. The
-tests also compare `check` and `check_convergence` with a slow model on generated histories, hide a
-lone violation among as many as 5,000 writers or 70,000 readers, and run them on simulated stores,
-both sound and faulty, of up to a million operations. The model tries every ranking of up to six
-writes. The figures for time and memory were measured by hand.
+**Only tested:** the printed text, the advice on recording a history, speed, that marking reads as
+final changes no witness of the eight, apart from the mark on an operation that it quotes, and that
+leaving out timed-out writes that nobody read changes only a witness's positions. The tests also
+compare `check` and `check_convergence` with a slow model on generated histories, hide a lone
+violation among as many as 5,000 writers or 70,000 readers, and run them on simulated stores, both
+sound and faulty, with and without timeouts, of up to a million operations. The model tries every
+ranking of up to six writes. The figures for time and memory were measured by hand.

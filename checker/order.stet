@@ -1,5 +1,6 @@
 // The order of cause and effect. One operation leads to another if a chain of links joins them,
-// and each link is either one client's own order or a read of a write.
+// and each link is either one client's own order or a read of a write. No link of client order
+// starts at a write that timed out.
 
 import graph { Graph }
 import ./causes {

@@ -5,7 +5,7 @@ import ./witness { Witness }
 // A read *misses* a write to its key if that write is among its causes, and yet it returns nothing
 // or an older value.
 pub table Guarantee   | title: Str {
-  // A client never misses a write that it made.
+  // A client never misses a write that it made, and that didn't time out.
   read_your_writes    | "read your writes"
 
   // A client never misses a write that it has read.
