@@ -35,6 +35,8 @@ pub fn find_horizons(order: Order, edges: [Edge], writes: [Size], edit horizons:
 
   for done, edge in edges {
     invariant are_sound(horizons, order, writes)
+
+    // Every edge into a component comes before those out of it, so one pass is enough.
     invariant every at in 0..done {
       horizons[edges[at].cause].past_end <= horizons[edges[at].effect].past_end
     }

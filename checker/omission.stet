@@ -53,10 +53,6 @@ pub proof fn verdict_stays(omission: Omission, guarantee: Guarantee) {
   } by {
     breach_stays(omission, read, guarantee)
   }
-
-  prove every was in 0..omission.longer.size {
-    if breaks(omission.longer, was, guarantee) { omission.keeps(was) }
-  }
 }
 
 proof fn breach_stays(omission: Omission, read: Int, guarantee: Guarantee) {
@@ -146,10 +142,6 @@ proof fn chain_stays(omission: Omission, a: Int, b: Int) {
   spec (shorter, longer, kept) = (omission.shorter, omission.longer, omission.kept)
   claim leads_to(shorter, a, b) == leads_to(longer, kept[a], kept[b])
 
-  prove every from, was in kept {
-    every to, other in kept { is_link(shorter, from, to) == is_link(longer, was, other) }
-  }
-
   is_passed_on(shorter, a, b, at => leads_in_longer(omission, a, at))
 
   // No link starts at a write that was left out, so no chain passes through one.
@@ -181,16 +173,10 @@ pub proof fn chain_avoids_unread_timeouts(steps: [Step], operations: [Operation]
 
   claim is_unread_timeout(operations, steps[steps.size - 1].position)
     or has_no_unread_timeout(steps, operations)
-
-  prove every at in 0..steps.size - 1 {
-    is_link(operations, steps[at].position, steps[at + 1].position)
-  }
 }
 
 pub proof fn evidence_avoids_unread_timeouts(witness: Witness, operations: [Operation]) {
   require is_evidence(witness, operations)
 
   claim has_no_unread_timeout(witness.steps, operations)
-
-  chain_avoids_unread_timeouts(witness.steps, operations)
 }

@@ -231,9 +231,6 @@ fn previous_operations(clients: [Size], timed_out: [Bool]) -> List<Size?> {
   var previous = List<Size?>(), latest = Map<Size, Size>()
   for position, client in clients {
     invariant previous.size == position and latest.size <= position
-    invariant every at, found in previous {
-      is_last_before(found, clients, timed_out, clients[at], at)
-    }
 
     invariant every any_client: Size {
       is_last_before(latest.get(any_client), clients, timed_out, any_client, position)
@@ -469,6 +466,9 @@ pub fn Order.find_cycle(self) -> Finding? {
   claim never panics
 
   for read, origin in @origins {
+    // This is the first read in a cycle, if it's in one.
+    invariant every at in 0..read { not definitions.reads_own_effect(@operations, at) }
+
     if origin is :write(write) and @components[write] == @components[read] {
       return Finding { anomaly: :cycle, chain: [write] + Chains(self, read).to(write) }
     }

@@ -177,6 +177,7 @@ fn add_overruled(
       was.is_prefix_of(overruled[at]) and overruled[at].size <= was.size + Int(at < winner)
     }
 
+    // The winners so far have all that they overrule in this lane.
     invariant every at in 0..winner {
       every loser in writes { covers(overruled[at], order, at, loser) }
     }
@@ -213,6 +214,8 @@ fn last_overruled(
 
   past_end = horizons[order.components[winner]].past_end
   seen_end = seen_by_readers(order, finals, winner, horizons, writes)
+
+  // It only overrules what a read of it had seen, and what doesn't lead to it.
   prove every loser in writes {
     only_overrules(order.operations, winner, loser)
       == (order.keys[loser] == order.keys[winner] and past_end <= loser < seen_end)

@@ -277,6 +277,8 @@ proof fn Search.goes_on(self, limit: Int) {
       not (is_at_or_below(operations, @start, loser) and overrules(operations, @start, loser))
     } by {
       overruling.is_passed_up(operations, @start, loser, at => not @is_within(at, limit))
+
+      // The search began with the writes that the start overrules.
       if only_overrules(operations, @start, loser) { @reaches_loser(limit, @start, loser, 1) }
     }
   }

@@ -5,7 +5,7 @@ import ../checker/causes { is_path }
 import ../checker/chains { Chains }
 import ../checker/finding { steps_of }
 import ../checker/history { Operation }
-import ../checker/horizons { Horizon, are_horizons, edges_by_effect, find_horizons }
+import ../checker/horizons { Horizon, are_horizons, edges_by_effect, find_horizons, is_lane }
 import ../checker/misses { Source, are_writes_by, newer_writes_start, writes_by_lane }
 import ../checker/order { Order }
 import ../checker/stale { overwrites_of }
@@ -87,6 +87,7 @@ fn first_to_lose_any(
     // A read that loses any of a lane's writes loses its last one to that key.
     last = writes_to_key[writes_to_key.size - 1]
     prove writes.has(last) and order.keys[last] == key
+    prove is_lane(writes_to_key, order)
     prove every write in writes {
       if order.keys[write] == key { writes_to_key.has(write) and write <= last }
     }
@@ -96,6 +97,15 @@ fn first_to_lose_any(
       every write in writes {
         if order.keys[write] == key {
           loses(order.operations, read, write) == returns_older(order, read, write, horizons)
+        }
+      }
+    }
+
+    // So the last write stands for them all.
+    prove every write in writes {
+      every read in 0..order.size() {
+        if order.keys[write] == key and loses(order.operations, read, write) {
+          reads.has(read) and returns_older(order, read, last, horizons)
         }
       }
     }

@@ -44,7 +44,6 @@ proof fn moved_ranks_explain(mixing: Mixing, ranks: [Size], moved: List<Size>) {
   claim has_ranking(mixing.second)
 
   (first, second) = (mixing.first, mixing.second)
-  interleaving.undoing_is_fair(mixing)
   relations_stay(mixing.undone())
   prove every read, at in mixing.back {
     every write, was in mixing.back {

@@ -75,8 +75,6 @@ proof fn same_ranks_explain(omission: Omission, few: List<Size>, all: List<Size>
   prove every read, at in omission.kept {
     returns_highest(few, shorter, read) == returns_highest(all, longer, at)
   }
-
-  prove explains(few, shorter) == explains(all, longer)
 }
 
 pub spec fn avoids_unread_timeouts(witness: Divergence, operations: [Operation]) -> Bool {
@@ -108,20 +106,6 @@ pub proof fn shown_witness_avoids_them(witness: Divergence, operations: [Operati
   }
 
   if shows_loop(witness, operations) and witness is :ranking_loop(reasons) {
-    prove every at, reason in reasons { reason_avoids_them(reason, operations) } by {
-      next = showing.write_of(reasons[if at + 1 < reasons.size { at + 1 } else { 0 }])
-      sound_reason_avoids_them(reason, next, operations)
-    }
-  }
-}
-
-proof fn sound_reason_avoids_them(reason: Reason, next: Int, operations: [Operation]) {
-  require ranks_below(reason, next, operations)
-
-  claim reason_avoids_them(reason, operations)
-
-  match reason {
-    :leads_to(chain) | :seen_by_read(chain) => chain_avoids_unread_timeouts(chain, operations)
-    :final_read(_, _) => {}
+    prove every at, reason in reasons { reason_avoids_them(reason, operations) }
   }
 }

@@ -56,7 +56,6 @@ fn reasons_for(
   var reasons = List<Reason>(), write = start
   for done, found in overrulings {
     invariant write == if done == 0 { start } else { overrulings[done - 1].winner }
-    invariant lead_up_to(reasons, write, operations)
     invariant alternate(reasons) and overruling_count(reasons) == done
 
     if write != found.loser {
