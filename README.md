@@ -257,13 +257,13 @@ key, and a client that read every write, it took a minute, or with convergence 3
   "violated". `report.verdict` agrees with `report.holds`, and `report.violations` has each broken
   guarantee once, in the table's order.
 - A causal store is never accused. And if `:causal_consistency` holds, then a causal store could have
-  given those answers. That's a store that knows of all that leads to a read, and answers with any
-  value that no write that it knows of has replaced. It may apply a timed-out write late, or never.
+  given those answers. A *causal store* knows of every write that leads to a read. If it knows of any
+  writes to the key, it returns one that none of the others has replaced.
 - A witness's operations are in the history, and each link is one client's own order or a read of a
   write. The chain shows its anomaly, and has the links of the guarantee that it's filed under.
-- A witness is for the first read that breaks its guarantee, and no shorter chain shows that read to
-  break it. For `:no_cycles`, that's among the cycles that take the link from its write to it. The
-  exception is `:causal_consistency`, which gets the shortest of the other witnesses.
+- Each of the first seven guarantees gets a witness for the first read that breaks it, and no shorter
+  chain shows that this read does. A cycle is a shortest one through the link from that read's write
+  to the read. `:causal_consistency` gets the shortest of those witnesses.
 - Mixing the clients' operations in another way changes no verdict. It may change the witnesses.
 - Marking reads as final changes no verdict.
 - Leaving out timed-out writes that nobody read changes no verdict, and no witness has one.
@@ -275,29 +275,34 @@ Of `check_convergence`:
   holds exactly when some ranking explains every read. `report.verdict`, `report.holds` and
   `report.violations` agree, and `report.has_final_reads` is right.
 - Each witness is the one that's described above. Its operations are in the history, each link is one
-  client's own order or a read of a write, each chain is a shortest one, and no loop through a loop's
-  first write has fewer reasons of the last two kinds.
+  client's own order or a read of a write, and each chain is a shortest one.
+- No other loop through a loop's first write has fewer `:seen_by_read` and `:final_read` reasons in
+  all. A loop among other writes may be far shorter.
 - Mixing the clients' operations in another way changes none of the three verdicts.
 - Nor does leaving out timed-out writes that nobody read, and no witness has one.
 
 **Where the proofs stop.**
-- "Right" means as checker/definitions.stet says, which writes out the definitions above. A causal
-  store is described separately, so that proof also vouches for the definition of
-  `:causal_consistency`. That the session guarantees are defined as a tester would expect is only
-  tested.
-- What a witness has to show is as checker/evidence.stet says, and that's only tested too.
-- For convergence, the definitions are in convergence/promises.stet, and what a witness has to show
-  is in convergence/showing.stet. That those say what this page does is only tested.
+- They use this page's definitions as they're written out in code, and it's only tested that the two
+  say the same. The guarantees are in checker/causes.stet, checker/definitions.stet and
+  convergence/promises.stet. What a witness has to show is in checker/evidence.stet and
+  convergence/showing.stet. Only `:causal_consistency` is also proved against a separate description,
+  that of a causal store.
+- They all allow a timed-out write to take effect late, or never. If your store promises not to apply
+  one after its client has gone on, "holds" doesn't show that it kept that promise.
 - They take the word of Stet's standard library and its `graph` package for what those claim.
-- They can't know that a history was recorded truly.
+- They can't know that a history was recorded truly, or that your final reads cover every key and
+  replica. A write that's lost at a key with no final read doesn't break `:no_lost_writes`.
 
 **Checked on every call** as well, though it's proved to pass: each witness of the eight, against
 the history and its guarantee. A longer history than 2^30 operations is a panic.
 
-**Only tested:** the printed text, the advice on recording a history, speed, that marking reads as
-final changes no witness of the eight, apart from the mark on an operation that it quotes, and that
-leaving out timed-out writes that nobody read changes only a witness's positions. The tests also
-compare `check` and `check_convergence` with a slow model on generated histories, hide a lone
-violation among as many as 5,000 writers or 70,000 readers, and run them on simulated stores, both
-sound and faulty, with and without timeouts, of up to a million operations. The model tries every
+**Only tested:**
+- The printed text, `reason.write()`, the advice on recording a history, and speed.
+- That `write`, `timed_out_write`, `read` and `final_read` record just what you give them.
+- That marking reads as final changes no witness of the eight, apart from the marks that it quotes.
+- That leaving out timed-out writes that nobody read changes only a witness's positions.
+
+The tests also compare `check` and `check_convergence` with a slow model on generated histories, hide
+a lone violation among as many as 5,000 writers or 70,000 readers, and run them on simulated stores,
+both sound and faulty, with and without timeouts, of up to a million operations. The model tries every
 ranking of up to six writes. The figures for time and memory were measured by hand.
