@@ -32,3 +32,11 @@ pub fn outline(witness: Divergence) -> Text {
       .join(", ")
   }
 }
+
+// Each of the eleven guarantees that a history breaks, with the outline of its witness.
+pub fn violations(history: [Operation]) -> List<Text> {
+  report = causal.check_convergence(history)
+  expect report.causal == causal.check(history)
+  report.causal.violations.map(found => "{found.guarantee.title}: {positions(found.witness.steps)}")
+    + report.violations.map(found => "{found.guarantee.title}: {outline(found.witness)}")
+}

@@ -1,15 +1,7 @@
 import causal { DuplicateValue, Operation, final_read, read, timed_out_write, write }
 import random
-import ./helpers { outline, positions, witness_for }
+import ./helpers { violations, witness_for }
 import ./histories { causal_history, random_history, with_final_reads, with_timeouts }
-
-// Each of the eleven guarantees that a history breaks, with the outline of its witness.
-fn violations(history: [Operation]) -> List<Text> {
-  report = causal.check_convergence(history)
-  expect report.causal == causal.check(history)
-  report.causal.violations.map(found => "{found.guarantee.title}: {positions(found.witness.steps)}")
-    + report.violations.map(found => "{found.guarantee.title}: {outline(found.witness)}")
-}
 
 test "a timed-out write can be read" {
   history = [timed_out_write("ann", "x", "1"), read("bo", "x", "1"), final_read("r1", "x", "1")]

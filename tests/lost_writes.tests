@@ -1,0 +1,63 @@
+// What a tester may conclude from the line on lost writes.
+
+import causal { Operation, final_read, read, timed_out_write, write }
+import ./helpers { violations }
+
+fn line_for(history: [Operation]) -> Text {
+  "{causal.check_convergence(history)}".lines()
+      .first_where(line => line.starts_with("no lost writes"))
+    else panic("each guarantee has a line")
+}
+
+test "a final read of an invented value loses its key's first write" {
+  history = [
+    write("ann", "x", "1"),
+    read("ann", "x", "gone"),
+    final_read("r1", "x", "gone"),
+    final_read("r2", "x", "gone"),
+  ]
+
+  expect violations(history) == [
+    "no invented values: 1",
+    "causal consistency: 1",
+    "no lost writes: 2 loses 0",
+    "one order of writes: causal 1",
+  ]
+
+  expect "{causal.check_convergence(history)}".ends_with("""
+    no lost writes: VIOLATED, since the final read #2 returns a value that nobody wrote to that key, though #0 wrote to it
+                #0 ann writes "1" to x
+                #2 r1 reads "gone" from x
+    one order of writes: VIOLATED, as shown for no invented values
+    """)
+}
+
+test "it doesn't lose a timed-out write that nobody read" {
+  (unread, last) = (timed_out_write("ann", "x", "1"), final_read("r1", "x", "gone"))
+  expect line_for([unread, last]) == "no lost writes: holds"
+  expect violations([unread, last])
+    == ["no invented values: 1", "causal consistency: 1", "one order of writes: causal 1"]
+  expect violations([unread, write("bo", "x", "2"), last]) == [
+    "no invented values: 2",
+    "causal consistency: 2",
+    "no lost writes: 2 loses 1",
+    "one order of writes: causal 2",
+  ]
+}
+
+test "the witness is the first final read that loses a write in any way" {
+  history = [
+    write("ann", "x", "1"),
+    write("ann", "y", "2"),
+    final_read("r1", "x", "2"),
+    final_read("r2", "x", none),
+  ]
+
+  expect violations(history) == [
+    "no invented values: 2",
+    "causal consistency: 2",
+    "final reads agree: 2 differs from 3",
+    "no lost writes: 2 loses 0",
+    "one order of writes: causal 2",
+  ]
+}
