@@ -3,7 +3,7 @@
 // rest on checker/definitions.stet. Users of the package can't import this file.
 
 import ./causal { ConvergenceGuarantee, Guarantee, Operation, Step, Witness }
-import ./checker/causes { is_link, leads_to }
+import ./checker/causes { is_link, leads_to, took_effect }
 import ./checker/definitions { cycle_has_a_read, is_broken }
 import ./checker/evidence { is_chain, is_evidence }
 import ./checker/history { has_duplicates, is_read_by, max_operations }
@@ -104,6 +104,18 @@ pub proof fn every_cycle_is_found(operations: [Operation]) {
         leads_to(operations, read, read)
       }
     }
+  }
+}
+
+// "No lost writes" only holds if each final read of a written key returned a value that was written
+// to it.
+pub proof fn no_loss_means_written_values(operations: [Operation], write: Size, read: Size) {
+  require operations.size <= max_operations, write < operations.size, read < operations.size
+  require took_effect(operations, write), operations[read].is_final_read()
+  require operations[read].key == operations[write].key
+
+  claim if causal.check_convergence(operations) returns report and report.holds(:no_lost_writes) {
+    any source in operations { is_read_by(source, operations[read]) }
   }
 }
 
