@@ -13,7 +13,7 @@
 7. "One order of writes" holds exactly when some ranking of all the writes that took effect explains every read.
 8. Asking for convergence, or marking reads as final, changes none of the eight verdicts or their witnesses. A tester who doesn't ask gets only those eight, and doesn't wait for the rest.
 9. A timed-out write that nobody read changes no verdict, and is in no witness. It keeps its position, and its value still has to be unique.
-10. A history with no timed-out write gets the report that it got before writes could be marked, word for word and as quickly.
+10. A history with no timed-out write gets the report that it got before writes could be marked, word for word and as quickly. The exceptions are both in "no lost writes": a final read of an invented value loses a write, and the line names a written key that has no final read.
 
 ## Other rules
 - A read that returns a value that was only written to another key has invented it.
@@ -22,6 +22,6 @@
 - Values are printed as JSON strings, and so is a client or a key that isn't a plain word. Whatever is unsafe to send to a terminal is escaped.
 - A final read is printed like any other read. As data, a witness quotes it as it was given, with its mark.
 - The mark of a final read means nothing on a write, and that of a timeout means nothing on a read.
-- Final reads are compared by what they returned, so two that return the same invented value agree. An invented value is never older than a write, so it loses none.
+- Final reads are compared by what they returned, so two that return the same invented value agree.
 - A loop of writes doesn't have two chains from write to write in a row even where it closes, from its last reason to its first.
 - If a final read and a chain to a read both rank one write below another, a loop gives the final read.

@@ -50,7 +50,9 @@ its `operation`, its `position`, and its `link` from the step before, which is `
   any way, so you can just join their logs.
 - Every key starts out empty. If your store started with data, record a read of a key's starting
   value as `none`. If a read finds that such a key has lost its data, record a value that nobody
-  wrote, such as `"gone"`. Don't record that data as writes by a client of its own: nothing would
+  wrote, such as `"gone"`. An ordinary read of `"gone"` shows only as an invented value, and not as
+  a stale read or a lost write. A final read of it also breaks `:no_lost_writes`, if the history
+  writes that key. Don't record the starting data as writes by a client of its own: nothing would
   be newer than them, so a store could go back to them and not be caught.
 - There are no deletes. A read that finds nothing after one would be reported as stale.
 - Write each value only once, across all keys. Otherwise `check` fails with `DuplicateValue`, which
@@ -183,7 +185,7 @@ one order of writes: VIOLATED, as shown for final reads agree
 | Guarantee | It holds if |
 |-|-|
 | `:final_reads_agree` | All final reads of a key return the same. Finding nothing differs from any value. |
-| `:no_lost_writes` | No final read finds nothing at a key that was written, or returns a value that's older than some write to its key. |
+| `:no_lost_writes` | No final read of a key that was written finds nothing, returns an invented value, or returns one that's older than some write to that key. |
 | `:one_order_of_writes` | One ranking of all writes, across all keys, explains every read. A write ranks below each write that it leads to, and a read returns the highest-ranked write to its key that it has seen. An ordinary read has seen the writes that lead to it, and a final read has seen them all. |
 
 Your word is taken that a read is final, wherever it is in the list. With no final reads the first
@@ -199,7 +201,7 @@ A witness is a `Divergence`, which is one of these:
 | Witness | It has |
 |-|-|
 | `:disagreement(first, other)` | The first final read in the list that differs from its key's first, after that one. |
-| `:lost_write(read, chain)` | The first final read in the list that loses a write, and a shortest chain from its value's write to a lost one. If it found nothing, the chain is just the key's first write in the list. |
+| `:lost_write(read, chain)` | The first final read in the list that loses a write, and a shortest chain from its value's write to a lost one. If it found nothing or an invented value, the chain is just the key's first write in the list. |
 | `:causal(witness)` | The witness against causal consistency. |
 | `:ranking_loop(reasons)` | A loop of writes that must each rank below the next, with a reason for each. |
 

@@ -4,7 +4,8 @@ import ../checker/witness { Step, Witness, steps_text }
 
 // - disagreement: two final reads of a key returned different things. `first` is that key's first.
 // - lost_write: a final read returned the value of the chain's first write, though that leads to
-//   its last, which is to the same key. If the read found nothing, the chain is just one write.
+//   its last, which is to the same key. If the read found nothing or an invented value, the chain
+//   is just one write.
 // - ranking_loop: each reason's write has to rank below the next one's, and the last below the
 //   first.
 // - causal: the witness against causal consistency, which also rules out any ranking.
@@ -50,6 +51,11 @@ fn loss_summary(read: Step, chain: [Step]) -> Text {
   (first, lost) = (chain[0].position, chain[chain.size - 1].position)
   if read.operation.action is :read(none) {
     return "the final read #{read.position} finds nothing, though #{lost} wrote to that key"
+  }
+
+  if chain.size == 1 {
+    invented = "a value that nobody wrote to that key"
+    return "the final read #{read.position} returns {invented}, though #{lost} wrote to it"
   }
 
   "the final read #{read.position} returns the value of #{first}, which #{lost} overwrote"

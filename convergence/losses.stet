@@ -1,5 +1,5 @@
-// Finds the writes that a store lost. A final read *loses* a write to its key if it returns nothing
-// or an older value, whether or not that write leads to it.
+// Finds the writes that a store lost. A final read *loses* a write to its key if it returns
+// nothing, an invented value or an older one, whether or not that write leads to it.
 
 import ../checker/causes { is_path }
 import ../checker/chains { Chains }
@@ -96,7 +96,7 @@ fn first_to_lose_any(
     prove every read in reads {
       every write in writes {
         if order.keys[write] == key {
-          loses(order.operations, read, write) == returns_older(order, read, write, horizons)
+          loses(order.operations, read, write) == would_lose(order, read, write, horizons)
         }
       }
     }
@@ -105,12 +105,12 @@ fn first_to_lose_any(
     prove every write in writes {
       every read in 0..order.size() {
         if order.keys[write] == key and loses(order.operations, read, write) {
-          reads.has(read) and returns_older(order, read, last, horizons)
+          reads.has(read) and would_lose(order, read, last, horizons)
         }
       }
     }
 
-    read = reads.first_where(read => returns_older(order, read, last, horizons)) else continue
+    read = reads.first_where(read => would_lose(order, read, last, horizons)) else continue
     first = min(first else read, read)
   }
 
@@ -150,19 +150,19 @@ spec fn are_final_reads(reads: Map<Size, List<Size>>, order: Order, end: Int) ->
     }
 }
 
-// Whether a read returned nothing, or a value that's older than this write to its key. `horizons`
-// are those of the write's lane.
-fn returns_older(order: Order, read: Size, write: Size, horizons: [Horizon]) -> Bool {
+// Whether a read returned nothing, an invented value, or one that's older than this write to its
+// key. `horizons` are those of the write's lane.
+fn would_lose(order: Order, read: Size, write: Size, horizons: [Horizon]) -> Bool {
   match order.origins[read] {
-    :nothing => true
+    :nothing | :invented => true
     :write(source) =>
       write >= newer_writes_start(Source(order, source), order.clients[write], horizons)
-    :own | :invented => false
+    :own => false
   }
 }
 
-// A shortest chain from the write that a read returned to a newer one, or if it found nothing, just
-// its key's first write.
+// A shortest chain from the write that a read returned to a newer one, or if it returned no
+// write, just its key's first.
 fn chain_to_lost_write(order: Order, read: Size) -> List<Size> {
   proved require loses_any(order.operations, read)
 

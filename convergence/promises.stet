@@ -2,7 +2,7 @@
 // `check_convergence` with these.
 
 import ../checker/causes { finds_nothing, is_source, is_write, leads_to, same_key, took_effect }
-import ../checker/definitions { is_behind }
+import ../checker/definitions { is_behind, reads_invention }
 import ../checker/history { Operation }
 import ./verdicts { ConvergenceGuarantee }
 
@@ -32,9 +32,12 @@ pub spec fn has_disagreement(operations: [Operation]) -> Bool {
   }
 }
 
-// A final read returned nothing, or a value that's older than this write to its key.
+// A final read returned nothing, an invented value, or one that's older than this write to its key.
 pub spec fn loses(operations: [Operation], read: Int, write: Int) -> Bool {
-  is_final(operations, read) and is_behind(operations, read, write)
+  is_final(operations, read)
+    and took_effect(operations, write)
+    and same_key(operations, read, write)
+    and (is_behind(operations, read, write) or reads_invention(operations, read))
 }
 
 pub spec fn loses_any(operations: [Operation], read: Int) -> Bool {

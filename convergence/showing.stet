@@ -1,7 +1,7 @@
 // What a witness against convergence has to show, in terms of the history alone.
 
 import ../checker/causes { finds_nothing, is_source, same_key, took_effect }
-import ../checker/definitions { has_no_chain_below }
+import ../checker/definitions { has_no_chain_below, reads_invention }
 import ../checker/evidence { is_chain }
 import ../checker/history { Operation }
 import ../checker/witness { Step }
@@ -60,7 +60,7 @@ pub spec fn shows_lost_write(witness: Divergence, operations: [Operation]) -> Bo
 pub spec fn is_chain_for_loss(operations: [Operation], read: Int, chain: [Size]) -> Bool {
   lost = chain.last() else return false
   loses(operations, read, lost)
-    and if finds_nothing(operations, read) {
+    and if finds_nothing(operations, read) or reads_invention(operations, read) {
       chain.size == 1 and every write in 0..lost { not loses(operations, read, write) }
     } else {
       is_source(operations, chain[0], read) and every write in 0..operations.size {

@@ -7,7 +7,7 @@ pub table ConvergenceGuarantee | title: Str {
   // All final reads of a key return the same.
   final_reads_agree            | "final reads agree"
 
-  // No final read finds nothing at a key that was written, or returns an overwritten value.
+  // No final read of a written key finds nothing, or returns an invented or overwritten value.
   no_lost_writes               | "no lost writes"
 
   // One ranking of all the writes explains every read.

@@ -47,7 +47,7 @@ fn expect_model_agrees(history: [Operation]) {
 fn expect_first_loss(model: Model, history: [Operation], witness: Divergence) {
   :lost_write(read, chain) = witness else panic("{witness} isn't a lost write")
   expect read.position == model.first_to_lose() and read == step_at(history, read.position)
-  lost = model.newer_writes(read.position)
+  lost = model.lost_writes(read.position)
   if model.source(read.position) is some(source) {
     end = expect_shortest_chain(model, history, chain)
     expect chain[0].position == source and lost.has(end)

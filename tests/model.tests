@@ -165,8 +165,14 @@ pub fn Model.disagreement(self) -> (Int, Int)? {
   none
 }
 
+// A final read that returned no write's value loses all the writes to its key.
+pub fn Model.lost_writes(self, read: Int) -> List<Int> {
+  if @source(read) is not none { return @newer_writes(read) }
+  @writes().filter(write => @same_key(write, read))
+}
+
 pub fn Model.first_to_lose(self) -> Int? {
-  @final_reads().first_where(read => not @newer_writes(read).is_empty())
+  @final_reads().first_where(read => not @lost_writes(read).is_empty())
 }
 
 fn Model.has_seen(self, read: Int, write: Int) -> Bool {
