@@ -61,3 +61,24 @@ test "the witness is the first final read that loses a write in any way" {
     "one order of writes: causal 2",
   ]
 }
+
+fn four_keys() -> List<Operation> {
+  [
+    write("ann", "x", "1"),
+    write("ann", "z", "2"),
+    write("ann", "y", "3"),
+    timed_out_write("ann", "w", "4"),
+    read("bo", "z", "2"),
+    final_read("r1", "x", "1"),
+  ]
+}
+
+test "the line names the first written key with no final read, and counts the rest" {
+  start = "no lost writes: holds, but there was no final read of"
+  expect violations(four_keys()) == []
+  expect line_for(four_keys()) == "{start} z, or of 1 other written key"
+  expect line_for(four_keys() + [read("bo", "w", "4")]) == "{start} z, or of 2 other written keys"
+  expect line_for(four_keys() + [final_read("r1", "z", "2")]) == "{start} y"
+  expect line_for([write("ann", "my\nkey", "1"), final_read("r1", "x", none)])
+    == "{start} \"my\\nkey\""
+}
