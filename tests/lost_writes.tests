@@ -1,7 +1,10 @@
 // What a tester may conclude from the line on lost writes.
 
 import causal { Operation, final_read, read, timed_out_write, write }
+import random
 import ./helpers { violations }
+import ./histories { causal_history, random_history, with_final_reads, with_timeouts }
+import ./model { Model }
 
 fn line_for(history: [Operation]) -> Text {
   "{causal.check_convergence(history)}".lines()
@@ -81,4 +84,26 @@ test "the line names the first written key with no final read, and counts the re
   expect line_for(four_keys() + [final_read("r1", "z", "2")]) == "{start} y"
   expect line_for([write("ann", "my\nkey", "1"), final_read("r1", "x", none)])
     == "{start} \"my\\nkey\""
+}
+
+test "a bare \"holds\" means that the final reads found a written value at every written key" (
+  seed: u64,
+) {
+  var rng = random.new(seed)
+  for _ in 0..10 {
+    faulty = with_final_reads(random_history(edit rng), edit rng)
+    for unmarked in [faulty, causal_history(12, edit rng)] {
+      for history in [unmarked, with_timeouts(unmarked, edit rng)] {
+        if line_for(history) == "no lost writes: holds" { expect_every_key_was_found(history) }
+      }
+    }
+  }
+}
+
+fn expect_every_key_was_found(history: [Operation]) {
+  model = Model(history)
+  for written in model.writes() {
+    reads = model.final_reads().filter(at => history[at].key == history[written].key)
+    expect not reads.is_empty() and reads.all(at => model.source(at) is not none)
+  }
 }
