@@ -14,6 +14,7 @@
 8. Asking for convergence, or marking reads as final, changes none of the eight verdicts or their witnesses. A tester who doesn't ask gets only those eight, and doesn't wait for the rest.
 9. A timed-out write that nobody read changes no verdict, and is in no witness. It keeps its position, and its value still has to be unique.
 10. A history with no timed-out write gets the report that it got before writes could be marked, word for word and as quickly. The exceptions are both in "no lost writes": a final read of an invented value loses a write, and the line names a written key that has no final read.
+11. The report says a bare "no lost writes: holds" only if every written key has a final read, and each such read returned a value that was written to it.
 
 ## Other rules
 - A read that returns a value that was only written to another key has invented it.
@@ -25,3 +26,4 @@
 - Final reads are compared by what they returned, so two that return the same invented value agree.
 - A loop of writes doesn't have two chains from write to write in a row even where it closes, from its last reason to its first.
 - If a final read and a chain to a read both rank one write below another, a loop gives the final read.
+- The count of other keys with no final read is printed like a position, with no commas.

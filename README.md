@@ -192,6 +192,17 @@ Your word is taken that a read is final, wherever it is in the list. With no fin
 two hold, `report.has_final_reads` is false, and the printed report says so. They can also hold while
 causal consistency is violated. The third only holds if all the other ten do.
 
+`:no_lost_writes` can't tell what became of a written key that has no final read.
+`report.keys_without_final_read` lists those keys, in the order of their first writes. If there are
+final reads and the verdict holds, its line names the first and counts the rest:
+
+```
+no lost writes: holds, but there was no final read of y, or of 2 other written keys
+```
+
+So a bare "no lost writes: holds" means that every written key has a final read, and that each of
+those returned a value that was written to it. A timed-out write that nobody read doesn't count.
+
 **A store that ranks each key's writes by itself doesn't promise `:one_order_of_writes`.** If Ann
 writes x and then y, and Bo writes y and then x, it may keep Ann's x and Bo's y, which no one ranking
 explains. For such a store, go by the first two and `:causal_consistency`.
@@ -276,6 +287,8 @@ Of `check_convergence`:
 - Each of the three verdicts is right by the definitions above, both ways. So `:one_order_of_writes`
   holds exactly when some ranking explains every read. `report.verdict`, `report.holds` and
   `report.violations` agree, and `report.has_final_reads` is right.
+- `report.keys_without_final_read` has just the keys that it should, in order. If `:no_lost_writes`
+  holds, each final read of a written key returned a value that was written to it.
 - Each witness is the one that's described above. Its operations are in the history, each link is one
   client's own order or a read of a write, and each chain is a shortest one.
 - No other loop through a loop's first write has fewer `:seen_by_read` and `:final_read` reasons in
@@ -292,8 +305,9 @@ Of `check_convergence`:
 - They all allow a timed-out write to take effect late, or never. If your store promises not to apply
   one after its client has gone on, "holds" doesn't show that it kept that promise.
 - They take the word of Stet's standard library and its `graph` package for what those claim.
-- They can't know that a history was recorded truly, or that your final reads cover every key and
-  replica. A write that's lost at a key with no final read doesn't break `:no_lost_writes`.
+- They can't know that a history was recorded truly, or that your final reads cover every replica.
+  A write that's lost at a key with no final read doesn't break `:no_lost_writes`, though the report
+  lists that key.
 
 **Checked on every call** as well, though it's proved to pass: each witness of the eight, against
 the history and its guarantee. A longer history than 2^30 operations is a panic.

@@ -13,7 +13,7 @@ import ./checker/violations
 import ./checker/witness
 import ./convergence/divergence
 import ./convergence/judge
-import ./convergence/promises { is_final, is_kept }
+import ./convergence/promises { are_keys_without_final_read, is_final, is_kept }
 import ./convergence/showing { is_well_shown }
 import ./convergence/verdicts
 
@@ -135,6 +135,10 @@ pub fn check_convergence(operations: [Operation]) -> ConvergenceReport fails Dup
   claim if succeeds { result.is_in_order() }
   claim if succeeds {
     result.has_final_reads == any at in 0..operations.size { is_final(operations, at) }
+  }
+
+  claim if succeeds {
+    are_keys_without_final_read(result.keys_without_final_read, operations)
   }
 
   // Each witness is as convergence/showing.stet says.

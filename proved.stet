@@ -12,6 +12,7 @@ import ./checker/marks { differ_only_in_final_marks }
 import ./checker/omission { Omission, has_no_unread_timeout }
 import ./convergence/mixings
 import ./convergence/omissions
+import ./convergence/promises
 
 // Holds (a, b) if the store knew of the operation at position a when it served the one at b.
 pub type Knowledge = SpecSet<(Int, Int)>
@@ -116,6 +117,32 @@ pub proof fn no_loss_means_written_values(operations: [Operation], write: Size, 
 
   claim if causal.check_convergence(operations) returns report and report.holds(:no_lost_writes) {
     any source in operations { is_read_by(source, operations[read]) }
+  }
+}
+
+// And every written key has a final read, or else the report lists it.
+pub proof fn no_key_goes_unread_in_silence(operations: [Operation], write: Size) {
+  require operations.size <= max_operations, write < operations.size, took_effect(operations, write)
+  decreases write
+
+  claim if causal.check_convergence(operations) returns report {
+    report.keys_without_final_read.has(operations[write].key)
+      or any read in operations { read.is_final_read() and read.key == operations[write].key }
+  }
+
+  // The report goes by the key's first write.
+  earlier = range_list(0, write)
+    .first_where(at => took_effect(operations, at) and causes.same_key(operations, at, write))
+  if earlier is some(at) {
+    no_key_goes_unread_in_silence(operations, at)
+  } else {
+    prove every at in 0..write {
+      range_list(0, write)[at] == at
+        and not (took_effect(operations, at) and causes.same_key(operations, at, write))
+    }
+
+    prove promises.is_first_unchecked(operations, write)
+      or any read in operations { read.is_final_read() and read.key == operations[write].key }
   }
 }
 

@@ -122,7 +122,7 @@ Operation is Shown {
 }
 
 // Anything but a plain word is quoted, so that a name can't be taken for part of the report.
-fn name_text(name: Str) -> Text {
+pub fn name_text(name: Str) -> Text {
   is_plain = name.bytes.all(byte => byte.is_letter() or byte.is_digit() or "_-./:".has(byte))
   if is_plain and not name.is_empty() { name } else { quoted(name) }
 }

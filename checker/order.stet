@@ -49,6 +49,7 @@ pub type Order {
     every b, other in @keys { (key == other) == same_key(@operations, a, b) }
   }
   claim every client in @clients { client < @clients.size }
+  claim every key in @keys { key < @keys.size }
   claim @timed_out.size == @operations.size
   claim every at, flag in @timed_out { flag == is_timed_out(@operations, at) }
   claim are_next_of_client(@next_of_client, @operations)

@@ -5,10 +5,11 @@ import ../checker/history { Operation, has_duplicates }
 import ../checker/order { Order }
 import ../checker/report { Report }
 import ./agreement { find_disagreement }
+import ./coverage { find_keys_without_final_read }
 import ./divergence { Divergence }
 import ./losses { find_lost_write }
 import ./overruling
-import ./promises { is_kept }
+import ./promises { are_keys_without_final_read, is_kept }
 import ./reasons { find_ranking_loop }
 import ./showing { is_well_shown }
 import ./verdicts { ConvergenceGuarantee, ConvergenceReport, ConvergenceViolation }
@@ -28,6 +29,7 @@ pub fn judge_convergence(
 
   claim every violation in result.violations { is_well_shown(violation, result, operations) }
   claim result.has_final_reads == any at in 0..operations.size { promises.is_final(operations, at) }
+  claim are_keys_without_final_read(result.keys_without_final_read, operations)
   claim never panics
 
   proof overruling.faults_rule_out_a_ranking(operations)
@@ -43,7 +45,8 @@ pub fn judge_convergence(
   add_violation(edit violations, :no_lost_writes, lost_write)
   add_violation(edit violations, :one_order_of_writes, disorder)
   has_final_reads = operations.any(operation => operation.is_final_read())
-  ConvergenceReport { causal, violations, has_final_reads }
+  keys_without_final_read = find_keys_without_final_read(operations, order)
+  ConvergenceReport { causal, violations, has_final_reads, keys_without_final_read }
 }
 
 fn add_violation(

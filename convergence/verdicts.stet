@@ -1,5 +1,6 @@
 // The guarantees of a store whose replicas converge, and a verdict on each.
 
+import ../checker/history { name_text }
 import ../checker/report { Report }
 import ./divergence { Divergence }
 
@@ -27,6 +28,10 @@ pub data ConvergenceReport {
 
   // Without any, the guarantees on final reads hold because there's nothing to judge.
   has_final_reads: Bool,
+
+  // The written keys that have no final read, in the order of their first writes. "No lost writes"
+  // says nothing about these. A timed-out write that nobody read doesn't count.
+  keys_without_final_read: List<Text>,
 }
 
 pub spec fn ConvergenceReport.is_in_order(self) -> Bool {
@@ -67,16 +72,27 @@ ConvergenceReport is Shown {
 }
 
 fn ConvergenceReport.verdict_text(self, guarantee: ConvergenceGuarantee) -> Text {
-  :violated(witness) = @verdict(guarantee) else {
-    is_unjudged = not @has_final_reads and guarantee is :final_reads_agree | :no_lost_writes
-    return if is_unjudged { "holds, as there were no final reads to judge" } else { "holds" }
-  }
-
+  :violated(witness) = @verdict(guarantee) else return @holds_text(guarantee)
   if @first_title_for(witness) is some(title) and title != guarantee.title {
     return "VIOLATED, as shown for {title}"
   }
 
   "VIOLATED, since {witness}"
+}
+
+fn ConvergenceReport.holds_text(self, guarantee: ConvergenceGuarantee) -> Text {
+  if guarantee is :one_order_of_writes { return "holds" }
+  if not @has_final_reads { return "holds, as there were no final reads to judge" }
+  if guarantee is :final_reads_agree { return "holds" }
+
+  first = @keys_without_final_read.first() else return "holds"
+  rest = match @keys_without_final_read.size - 1 {
+    0 => ""
+    1 => ", or of 1 other written key"
+    count => ", or of {count} other written keys"
+  }
+
+  "holds, but there was no final read of {name_text(first)}{rest}"
 }
 
 // The first of the eleven guarantees that has this witness.

@@ -19,6 +19,7 @@ fn expect_model_agrees(history: [Operation]) {
   (model, report) = (Model(history), causal.check_convergence(history))
   expect report.causal == causal.check(history)
   expect report.has_final_reads == not model.final_reads().is_empty()
+  expect report.keys_without_final_read == model.keys_without_final_read()
   expect report.violations.map(violation => violation.guarantee)
     == ConvergenceGuarantee.all.filter(guarantee => not report.holds(guarantee))
 

@@ -12,6 +12,10 @@ fn line_for(history: [Operation]) -> Text {
     else panic("each guarantee has a line")
 }
 
+fn unread_keys(history: [Operation]) -> List<Text> {
+  causal.check_convergence(history).keys_without_final_read
+}
+
 test "a final read of an invented value loses its key's first write" {
   history = [
     write("ann", "x", "1"),
@@ -63,6 +67,9 @@ test "the witness is the first final read that loses a write in any way" {
     "no lost writes: 2 loses 0",
     "one order of writes: causal 2",
   ]
+
+  expect line_for(history).ends_with("though #0 wrote to it")
+  expect unread_keys(history) == ["y"]
 }
 
 fn four_keys() -> List<Operation> {
@@ -84,6 +91,18 @@ test "the line names the first written key with no final read, and counts the re
   expect line_for(four_keys() + [final_read("r1", "z", "2")]) == "{start} y"
   expect line_for([write("ann", "my\nkey", "1"), final_read("r1", "x", none)])
     == "{start} \"my\\nkey\""
+}
+
+test "as data, those keys come in the order of their first writes that count" {
+  expect unread_keys(four_keys()) == ["z", "y"]
+  expect unread_keys(four_keys() + [read("bo", "w", "4")]) == ["z", "y", "w"]
+  expect unread_keys([timed_out_write("ann", "y", "0")] + four_keys()) == ["z", "y"]
+}
+
+test "with no final reads at all, they're only given as data" {
+  history = [write("ann", "x", "1"), write("ann", "y", "2")]
+  expect line_for(history) == "no lost writes: holds, as there were no final reads to judge"
+  expect unread_keys(history) == ["x", "y"]
 }
 
 test "a bare \"holds\" means that the final reads found a written value at every written key" (

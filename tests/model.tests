@@ -175,6 +175,11 @@ pub fn Model.first_to_lose(self) -> Int? {
   @final_reads().first_where(read => not @lost_writes(read).is_empty())
 }
 
+pub fn Model.keys_without_final_read(self) -> List<Text> {
+  unchecked = @writes().filter(write => not @final_reads().any(read => @same_key(write, read)))
+  Set.of(unchecked.map(write => @operations[write].key)).keys()
+}
+
 fn Model.has_seen(self, read: Int, write: Int) -> Bool {
   @same_key(write, read) and (@operations[read].is_final or @leads_to(write, read))
 }
