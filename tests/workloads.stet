@@ -1,0 +1,34 @@
+// Long histories of everyday shapes, for the scripts that time the package.
+
+import causal { Operation, final_read, read, write }
+import random
+
+// The same history, with about this share of its writes marked as timed out.
+pub fn with_timeouts(history: [Operation], share: F64) -> List<Operation> {
+  var rng = random.new(2)
+  history.map(operation => Operation {
+    ..operation,
+    is_timed_out: operation.action is :write(_) and rng.chance(share),
+  })
+}
+
+// The clients take turns to write each key once.
+pub fn loading(clients: Size, keys: Size) -> List<Operation> {
+  List.filled_by(keys, n => write("c{n % clients}", "k{n}", "{n}"))
+}
+
+// Random reads and writes of a store with one copy, and then a final read of each written key.
+pub fn single_copy(clients: Size, keys: Size, size: Size) -> List<Operation> {
+  var rng = random.new(1), values = Map<Text, Text>(), history = List<Operation>()
+  for at in 0..size {
+    (client, key) = ("c{rng.below(clients)}", "k{rng.below(keys)}")
+    if rng.chance(0.5) {
+      history.push(read(client, key, values.get(key)))
+    } else {
+      values[key] = "{at}"
+      history.push(write(client, key, "{at}"))
+    }
+  }
+
+  history + values.map((key, value) => final_read("r", key, value))
+}
