@@ -12,6 +12,11 @@ pub fn with_timeouts(history: [Operation], share: F64) -> List<Operation> {
   })
 }
 
+// The same sessions, one after another.
+pub fn as_joined_logs(history: [Operation]) -> List<Operation> {
+  history.group_by(operation => operation.client).values().flat_map(session => session)
+}
+
 // The clients take turns to write each key once.
 pub fn loading(clients: Size, keys: Size) -> List<Operation> {
   List.filled_by(keys, n => write("c{n % clients}", "k{n}", "{n}"))
