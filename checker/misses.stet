@@ -1,7 +1,7 @@
 // Finds the stale reads. A read *misses* a write to its key if that write leads to it, and yet it
 // returns nothing or an older value.
 //
-// Vector clocks would need a number for each lane at each operation. This takes one lane at a time
+// Vector clocks would need a number for each lane at each operation. This takes one batch at a time
 // instead, so it does the same work in memory that doesn't grow with the number of lanes.
 
 import ./causes { took_effect }
@@ -10,6 +10,8 @@ import ./horizons {
   Edge, Horizon, are_edges, are_horizons, edges_by_effect, find_horizons, is_lane,
 }
 import ./order { Order }
+import ./picks { Picks, max_picks }
+import ./reach { Reach, are_few_writes }
 
 // `write` is the first of one lane's writes that `read` missed.
 pub data Miss { read: Size, write: Size }
@@ -83,6 +85,88 @@ pub fn MissFinder.find(edit self, order: Order, writer: Size, writes: [Size]) ->
   }
 
   found
+}
+
+// A read, and which of a few writes it missed.
+pub data StaleRead { position: Size, missed: Picks }
+
+// The reads that missed any of these few writes, which may be of any lanes.
+pub fn MissFinder.find_stale_reads(self, order: Order, writes: [Size]) -> List<StaleRead> {
+  proved require @is_for(order) and are_few_writes(writes, order)
+
+  claim are_stale_reads(result, order, writes, order.size())
+  claim never panics
+
+  reach = Reach(order, @edges, writes)
+  var found = List<StaleRead>()
+  for position in 0..order.size() {
+    invariant are_stale_reads(found, order, writes, position)
+
+    missed = reach.ahead_of(order, position).intersection(reach.leading_to(order, position))
+    prove every index, write in writes {
+      missed.has(index) == misses(order.operations, position, write)
+    }
+
+    if not missed.is_empty() { found.push(StaleRead { position, missed }) }
+  }
+
+  found
+}
+
+// These are the reads before `end` that missed any of the writes.
+pub spec fn are_stale_reads(reads: [StaleRead], order: Order, writes: [Size], end: Int) -> Bool {
+  reads.size <= end
+    and (every read in reads {
+      every index, write in writes {
+        read.missed.has(index) == misses(order.operations, read.position, write)
+      }
+    })
+    and every at in 0..order.size() {
+      every write in writes {
+        if at < end and misses(order.operations, at, write) {
+          any read in reads { read.position == at }
+        }
+      }
+    }
+}
+
+// Returns a Miss for each of those reads that missed a write with the lane and key of `sample`.
+pub fn misses_like(order: Order, sample: Size, reads: [StaleRead], writes: [Size]) -> List<Miss> {
+  proved require are_few_writes(writes, order) and keep_lane_order(writes, order)
+  proved require sample < order.size() and are_stale_reads(reads, order, writes, order.size())
+
+  claim every miss in result { miss.is_real(order) }
+  claim every write in writes {
+    if order.are_alike(write, sample) { has_misses_of(result, order, write) }
+  }
+
+  claim never panics
+
+  alike = Picks.of(writes, write => order.are_alike(write, sample))
+  var found = List<Miss>()
+  for done, read in reads {
+    invariant found.size <= done and every miss in found { miss.is_real(order) }
+    invariant every at in 0..done {
+      every index, write in writes {
+        if alike.has(index) and reads[at].missed.has(index) {
+          has_miss(found, order, reads[at].position, write)
+        }
+      }
+    }
+
+    first = read.missed.intersection(alike).first() else continue
+    found.push(Miss { read: read.position, write: writes[first] })
+  }
+
+  found
+}
+
+pub spec fn keep_lane_order(writes: [Size], order: Order) -> Bool {
+  (every write in writes { write < order.size() }) and every b, later in writes {
+    every a in 0..b {
+      if order.lanes[writes[a]] == order.lanes[later] { writes[a] < later }
+    }
+  }
 }
 
 pub spec fn are_writes_by(writes: [Size], writer: Int, order: Order) -> Bool {

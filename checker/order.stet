@@ -417,6 +417,11 @@ pub fn Order.is_or_replaces(self, later: Int, write: Int) -> Bool {
   0 <= write <= later < @size() and @lanes[write] == @lanes[later] and @keys[write] == @keys[later]
 }
 
+// Whether two writes are in one lane, and to one key.
+pub fn Order.are_alike(self, a: Int, b: Int) -> Bool {
+  @is_or_replaces(a, b) or @is_or_replaces(b, a)
+}
+
 // Whether this is a write, and not one that timed out and that nobody read.
 pub fn Order.took_effect(self, position: Size) -> Bool {
   proved require position < @size()

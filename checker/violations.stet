@@ -1,15 +1,14 @@
 // Runs the searches, and checks each witness that they find.
 
-import ./causes
-import ./definitions { has_best_witness, is_broken, is_first_to_break, is_stale }
+import ./definitions { has_best_witness, is_broken, is_first_to_break }
 import ./evidence { is_against, is_evidence }
 import ./finding { Finding }
 import ./history { Operation }
-import ./misses { MissFinder }
 import ./order { Order }
 import ./report { Guarantee, Violation, are_in_order }
 import ./sessions { Sessions }
 import ./stale
+import ./tally { judge_misses }
 import ./witness { Witness }
 
 // Finds the violation of each guarantee but causal consistency.
@@ -50,48 +49,6 @@ spec fn is_well_shown(violation: Violation, operations: [Operation]) -> Bool {
     and is_evidence(violation.witness, operations)
     and is_against(violation.witness, violation.guarantee)
     and has_best_witness(violation, operations)
-}
-
-// Shows every miss to the session guarantees, and finds the first stale read.
-fn judge_misses(order: Order) -> (Sessions, Size?) {
-  claim result.0.is_finished(order)
-  claim is_first_to_break(result.1, order.operations, :no_stale_reads)
-
-  var finder = MissFinder(order), sessions = Sessions(order), first_stale: Size? = none
-  by_lane = misses.writes_by_lane(order)
-  for lane, writes in by_lane {
-    invariant finder.is_for(order) and sessions.is_for(order)
-    invariant if first_stale is some(first) { is_stale(order.operations, first) }
-    invariant every write, its_lane in order.lanes {
-      every read in 0..order.size() {
-        if definitions.misses(order.operations, read, write) and not _rest.has(its_lane) {
-          sessions.has_judged(order, read, write) and first_stale is some(first) and first <= read
-        }
-      }
-    }
-
-    spec before = first_stale
-    spec judged = sessions
-    found = finder.find(order, order.clients[writes[0]], writes)
-    for done, miss in found {
-      invariant sessions.is_for(order) and sessions.improves_on(judged)
-      invariant every at in 0..done { sessions.has_judged_miss(order, found[at]) }
-      invariant if first_stale is some(first) { is_stale(order.operations, first) }
-      invariant if before is some(was) { first_stale is some(first) and first <= was }
-      invariant every at in 0..done { first_stale is some(first) and first <= found[at].read }
-
-      sessions.judge(order, miss)
-      first_stale = min(first_stale else miss.read, miss.read)
-    }
-
-    prove every write, its_lane in order.lanes {
-      if its_lane == lane and causes.took_effect(order.operations, write) {
-        writes.has(write) and misses.has_misses_of(found, order, write)
-      }
-    }
-  }
-
-  (sessions, first_stale)
 }
 
 fn find(guarantee: Guarantee, order: Order, sessions: Sessions, first_stale: Size?) -> Finding? {

@@ -1,7 +1,7 @@
 import causal { Guarantee, Operation }
 import random
 import ./crowd { crowd_of, hidden, lone_violation }
-import ./histories { random_history }
+import ./histories { random_history, with_timeouts }
 import ./store { Setup }
 
 fn expect_same_report(history: [Operation], others: [Operation], places: [Size]) {
@@ -24,6 +24,14 @@ test "a sound store's 200 clients change no verdict and no witness of some other
   var rng = random.new(seed)
   others = store.record(Setup { clients: 200 }, 400, edit rng).map(renamed)
   history = random_history(edit rng)
+  places = history.map(_ => Size(rng.below(others.size + 1))).sorted()
+  expect_same_report(history, others, places)
+}
+
+test "nor do more timed-out writes than one search can take" (seed: u64) {
+  var rng = random.new(seed)
+  others = crowd_of(150, 10).map(operation => Operation { ..operation, is_timed_out: true })
+  history = with_timeouts(random_history(edit rng), edit rng)
   places = history.map(_ => Size(rng.below(others.size + 1))).sorted()
   expect_same_report(history, others, places)
 }

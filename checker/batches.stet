@@ -1,0 +1,83 @@
+// Divides the writes into batches, each of which costs a search one pass over the history.
+//
+// Timed-out writes that are read late have a lane each, so those lanes are searched many at a time.
+
+import ./causes { took_effect }
+import ./misses { are_writes_by, keep_lane_order, writes_by_lane }
+import ./order { Order }
+import ./picks { max_picks }
+import ./reach { are_few_writes }
+
+// The writes of one lane, for horizons.stet, or a few writes of several lanes, for reach.stet.
+pub data Batch { writes: List<Size>, is_one_lane: Bool }
+
+pub spec fn Batch.is_for(self, order: Order) -> Bool {
+  first = @writes.first() else return false
+  if @is_one_lane {
+    first < order.size() and are_writes_by(@writes, order.clients[first], order)
+  } else {
+    are_few_writes(@writes, order) and keep_lane_order(@writes, order)
+  }
+}
+
+// The lanes come in the order of their first writes, and none is split. That order decides which
+// loop of writes a report shows, where there's a choice.
+pub fn batches_of(order: Order) -> List<Batch> {
+  claim result.size <= order.size() and every batch in result { batch.is_for(order) }
+  claim every write in 0..order.size() {
+    if took_effect(order.operations, write) {
+      any batch in result { batch.writes.has(write) }
+    }
+  }
+
+  claim never panics
+
+  var batches = List<Batch>()
+  by_lane = writes_by_lane(order)
+  for _, writes in by_lane {
+    invariant batches.size + _rest.size() <= by_lane.size
+    invariant every batch in batches { batch.is_for(order) }
+    invariant every batch in batches {
+      every write in batch.writes { not _rest.has(order.lanes[write]) }
+    }
+
+    invariant every write, lane in order.lanes {
+      if took_effect(order.operations, write) and not _rest.has(lane) {
+        any batch in batches { batch.writes.has(write) }
+      }
+    }
+
+    add_lane(edit batches, order, writes)
+  }
+
+  batches
+}
+
+fn add_lane(edit batches: List<Batch>, order: Order, writes: [Size]) {
+  proved require batches.size < order.size() and Batch { writes, is_one_lane: true }.is_for(order)
+  proved require every batch in batches { batch.is_for(order) }
+  proved require every batch in batches {
+    every write in batch.writes { order.lanes[write] != order.lanes[writes[0]] }
+  }
+
+  claim every at, batch in batches {
+    every write in batch.writes {
+      writes.has(write) or (at < old batches.size and (old batches)[at].writes.has(write))
+    }
+  }
+
+  claim old batches.size <= batches.size <= old batches.size + 1
+  claim every batch in batches { batch.is_for(order) }
+  claim every at, was in old batches { was.writes.is_prefix_of(batches[at].writes) }
+  claim batches.last() is some(last) and every write in writes { last.writes.has(write) }
+  claim never panics
+
+  if batches.last() is some(last)
+      and order.timed_out[last.writes[0]]
+      and order.timed_out[writes[0]]
+      and last.writes.size + writes.size <= max_picks {
+    batches[batches.size - 1] = Batch { writes: last.writes + writes, is_one_lane: false }
+  } else {
+    batches.push(Batch { writes, is_one_lane: true })
+  }
+}
