@@ -4,7 +4,8 @@
 // A timed-out write *settles* at the first of its client's other operations that it leads to, apart
 // from timed-out writes. From there on, it leads to all that its client does.
 
-import ./causes { is_link, is_or_leads_to, leads_to, same_client }
+import ./causes { is_or_leads_to, leads_to, same_client }
+import ./history { max_operations }
 import ./horizons { Horizon, edges_by_effect, find_horizons, is_lane }
 import ./order { Order, are_lanes }
 
@@ -14,27 +15,70 @@ pub fn joined_lanes(order: Order) -> List<Size> {
 
   settled = find_settling(order)
 
-  // `lasts` has the last write so far of each lane that another could join.
-  var lanes = List<Size>(), lasts = List<Size>()
+  var lanes = List<Size>(), queues = Map<Size, Queue>()
   for position, client in order.clients {
     invariant lanes.size == position and are_lanes_so_far(lanes, order)
-    invariant lasts.size <= position and are_lasts(lasts, lanes, order)
+    invariant queues.size <= position and every owner, queue in queues {
+      queue.size() <= position and every end: End {
+        if queue.has(end) { is_end(end, owner, lanes, settled, order) }
+      }
+    }
 
     if not order.timed_out[position] {
       lanes.push(client)
-    } else if not order.took_effect(position) {
-      lanes.push(order.size() + position)
-    } else if find_settled(order, settled, lasts, position) is some(index) {
-      lanes.push(lanes[lasts[index]])
-      lasts[index] = position
+    } else if settled.get(position) is some(settles) {
+      edit queue = queues.get_or_insert(client, Queue())
+      lane = queue.take_settled(order.previous[position])?.lane else (order.size() + position)
+      queue.add(End { lane, write: position, settles })
+      lanes.push(lane)
     } else {
       lanes.push(order.size() + position)
-      lasts.push(position)
     }
   }
 
   lanes
 }
+
+// The last write so far of a lane that another could join, and where that write settles.
+data End { lane: Size, write: Size, settles: Size }
+
+// The ends of one client's lanes.
+type Queue { unsettled: Heap<End> = Heap(), settled: Heap<End> = Heap() }
+
+fn Queue.new() -> Queue { Queue {} }
+
+spec fn Queue.size(self) -> Int { @unsettled.size + @settled.size }
+spec fn Queue.has(self, end: End) -> Bool { @count(end) > 0 }
+
+spec fn Queue.count(self, end: End) -> Int {
+  opaque
+  @unsettled.items().count(each => each == end) + @settled.items().count(each => each == end)
+}
+
+fn Queue.add(edit self, added: End) {
+  proved require @size() < max_operations
+
+  claim @size() == (old self).size() + 1
+  claim every end: End { @count(end) == (old self).count(end) + Int(end == added) }
+  claim never panics
+
+  @unsettled.push(added, settles_sooner)
+}
+
+// Takes out the oldest lane whose last write has settled by this position. The positions mustn't go
+// backward.
+fn Queue.take_settled(edit self, position: Size?) -> End? {
+  limit = try position
+  while @unsettled.peek() is some(end) and end.settles <= limit {
+    @settled.push(end, is_older_lane)
+    _ = @unsettled.pop(settles_sooner)
+  }
+
+  @settled.pop(is_older_lane)
+}
+
+fn settles_sooner(a: End, b: End) -> Bool { a.settles < b.settles }
+fn is_older_lane(a: End, b: End) -> Bool { a.lane < b.lane }
 
 spec fn are_lanes_so_far(lanes: [Size], order: Order) -> Bool {
   lanes.size <= order.size()
@@ -54,37 +98,21 @@ spec fn are_lanes_so_far(lanes: [Size], order: Order) -> Bool {
     }
 }
 
-spec fn are_lasts(lasts: [Size], lanes: [Size], order: Order) -> Bool {
-  lanes.size <= order.size() and every index, last in lasts {
-    last < lanes.size
-      and order.timed_out[last]
-      and (every earlier in 0..index { lasts[earlier] != last })
-      and every at, lane in lanes {
-        if lane == lanes[last] { at <= last }
-      }
-  }
-}
-
-// The index of one of these writes that had settled by the time that its client made `at`.
-fn find_settled(order: Order, settled: Map<Size, Size>, writes: [Size], at: Size) -> Size? {
-  proved require is_settling(settled, order) and at < order.size()
-  proved require every write in writes { write < order.size() }
-
-  claim if result is some(index) {
-    index < writes.size
-      and same_client(order.operations, writes[index], at)
-      and leads_to(order.operations, writes[index], at)
-  }
-
-  claim never panics
-
-  previous = try order.previous[at]
-  prove is_link(order.operations, previous, at) and leads_to(order.operations, previous, at)
-  writes.find_where(write => {
-    order.clients[write] == order.clients[at]
-      and settled.get(write) is some(start)
-      and start <= previous
-  })
+spec fn is_end(
+  end: End,
+  client: Int,
+  lanes: [Size],
+  settled: Map<Size, Size>,
+  order: Order,
+) -> Bool {
+  end.write < lanes.size <= order.size()
+    and order.timed_out[end.write]
+    and order.clients[end.write] == client
+    and settled.get(end.write) == end.settles
+    and lanes[end.write] == end.lane
+    and every at, lane in lanes {
+      if lane == end.lane { at <= end.write }
+    }
 }
 
 // Where the timed-out writes settle. One that never does gets the end of the history. A client's

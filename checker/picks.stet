@@ -64,6 +64,14 @@ pub fn Picks.difference(self, other: Picks) -> Picks {
   Picks { bits: @bits & ~other.bits }
 }
 
+pub fn Picks.contains(self, index: Size) -> Bool {
+  proved require index < max_picks
+
+  claim result == @has(index)
+
+  (@bits >> index) & 1 == 1
+}
+
 pub fn Picks.is_empty(self) -> Bool {
   claim if result {
     every index in 0..max_picks { not @has(index) }

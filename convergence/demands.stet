@@ -2,11 +2,13 @@
 // write ranks above those that it *overrules*: the other writes to its key that a read of it had
 // seen. Reads are ranked too, which changes nothing and saves listing all that a write leads to.
 
+import ../checker/batches { batches_of }
 import ../checker/causes { is_link, is_or_leads_to, is_source, leads_to, took_effect }
 import ../checker/history { Operation }
 import ../checker/horizons { Horizon, are_horizons, edges_by_effect, find_horizons, is_lane }
-import ../checker/misses { writes_by_lane }
 import ../checker/order { Order }
+import ../checker/picks { Picks, max_picks }
+import ../checker/reach { Reach, are_few_writes }
 import ./overruling { overrules }
 import ./promises { is_final }
 
@@ -125,22 +127,89 @@ fn find_overruled(operations: [Operation], order: Order) -> List<List<u32>> {
   finals = operations.map(operation => operation.is_final_read())
   var horizons = List.filled(order.size(), Horizon { past_end: 0, future_start: 0 })
   var overruled = List.filled(order.size(), List<u32>())
-  by_lane = writes_by_lane(order)
-  spec var done = 0
-  for _, writes in by_lane {
+  batches = batches_of(order)
+  for done, batch in batches {
     invariant horizons.size == order.size() and are_overruled(overruled, order)
-    invariant done + _rest.size() == by_lane.size
-      and every losers in overruled { losers.size <= done }
-    invariant every loser, lane in order.lanes {
-      _rest.has(lane) or is_accounted_for(overruled, order, loser)
+    invariant every losers in overruled { losers.size <= max_picks * done }
+    invariant every at in 0..done {
+      every loser in batches[at].writes { is_accounted_for(overruled, order, loser) }
     }
 
-    find_horizons(order, edges, writes, edit horizons)
-    add_overruled(order, finals, writes, horizons, edit overruled)
-    spec done += 1
+    if batch.is_one_lane {
+      find_horizons(order, edges, batch.writes, edit horizons)
+      add_overruled(order, finals, batch.writes, horizons, edit overruled)
+    } else {
+      add_few_overruled(order, finals, Reach(order, edges, batch.writes), edit overruled)
+    }
   }
 
   overruled
+}
+
+// Adds to each write's list what it overrules of the few writes that `reach` is for.
+fn add_few_overruled(order: Order, finals: [Bool], reach: Reach, edit overruled: [List<u32>]) {
+  for winner in 0..order.size() {
+    losers = overruled_by(order, finals, winner, reach)
+    if not losers.is_empty() {
+      overruled[winner].extend(last_of_each_lane(order, reach.writes, losers))
+    }
+  }
+}
+
+// Those of the few writes that `winner` overrules, and that don't lead to it.
+fn overruled_by(order: Order, finals: [Bool], winner: Size, reach: Reach) -> Picks {
+  proved require winner < order.size() and are_finals(finals, order)
+  proved require identical(reach.order, order)
+
+  claim every index, loser in reach.writes {
+    result.has(index) == only_overrules(order.operations, winner, loser)
+  }
+
+  claim never panics
+
+  rivals = reach.at_key_of(order, winner).difference(reach.leading_to(order, winner))
+  if rivals.is_empty() { return rivals }
+
+  var seen = Picks()
+  reads = order.readers.successors(winner)
+  for done, read in reads {
+    invariant every at in 0..done { not finals[reads[at]] }
+    invariant every index, write in reach.writes {
+      seen.has(index) == any at in 0..done { leads_to(order.operations, write, reads[at]) }
+    }
+
+    if finals[read] { return rivals }
+    seen = seen.union(reach.leading_to(order, read))
+  }
+
+  rivals.intersection(seen)
+}
+
+// The picked writes, apart from any that the next one replaces in its lane.
+fn last_of_each_lane(order: Order, writes: [Size], picks: Picks) -> List<u32> {
+  proved require are_few_writes(writes, order)
+
+  claim result.size <= max_picks
+  claim every last in result {
+    any index, write in writes { picks.has(index) and write == last }
+  }
+
+  claim every index, write in writes {
+    if picks.has(index) {
+      any last in result { is_or_leads_to(order.operations, write, last) }
+    }
+  }
+
+  claim never panics
+
+  var lasts = List<u32>()
+  for index, write in reverse writes {
+    if not picks.contains(index) { continue }
+    if lasts.last() is some(next) and order.is_or_replaces(next, write) { continue }
+    lasts.push(u32(write))
+  }
+
+  lasts.reversed()
 }
 
 spec fn are_finals(finals: [Bool], order: Order) -> Bool {
@@ -159,7 +228,7 @@ fn add_overruled(
   proved require is_lane(writes, order) and are_horizons(horizons, order, writes)
   proved require every write in writes { took_effect(order.operations, write) }
   proved require are_finals(finals, order) and are_overruled(overruled, order)
-  proved require every losers in overruled { losers.size <= order.size() }
+  proved require every losers in overruled { losers.size <= max_picks * order.size() }
 
   claim are_overruled(overruled, order)
   claim every at, was in old overruled {

@@ -1,13 +1,15 @@
 // Finds the writes that a store lost. A final read *loses* a write to its key if it returns
 // nothing, an invented value or an older one, whether or not that write leads to it.
 
+import ../checker/batches { batches_of }
 import ../checker/causes { is_path }
 import ../checker/chains { Chains }
 import ../checker/finding { steps_of }
 import ../checker/history { Operation }
 import ../checker/horizons { Horizon, are_horizons, edges_by_effect, find_horizons, is_lane }
-import ../checker/misses { Source, are_writes_by, newer_writes_start, writes_by_lane }
+import ../checker/misses { Source, are_writes_by, newer_writes_start }
 import ../checker/order { Order }
+import ../checker/reach { Reach }
 import ../checker/stale { overwrites_of }
 import ../checker/witness { lone_step }
 import ./divergence { Divergence }
@@ -40,19 +42,48 @@ fn first_to_lose(operations: [Operation], order: Order) -> Size? {
   edges = edges_by_effect(order)
   var horizons = List.filled(order.size(), Horizon { past_end: 0, future_start: 0 })
   var first: Size? = none
-  by_lane = writes_by_lane(order)
-  for _, writes in by_lane {
-    invariant every write, lane in order.lanes {
-      _rest.has(lane) or has_caught(first, order, write)
+  batches = batches_of(order)
+  for done, batch in batches {
+    invariant every at in 0..done {
+      every write in batches[at].writes { has_caught(first, order, write) }
     }
 
-    find_horizons(order, edges, writes, edit horizons)
-    writer = order.clients[writes[0]]
-    read = first_to_lose_any(order, by_key, writer, writes, horizons) else continue
-    first = min(first else read, read)
+    found = if batch.is_one_lane {
+      find_horizons(order, edges, batch.writes, edit horizons)
+      first_to_lose_any(order, by_key, order.clients[batch.writes[0]], batch.writes, horizons)
+    } else {
+      first_to_lose_few(operations, order, Reach(order, edges, batch.writes))
+    }
+
+    if found is some(read) { first = min(first else read, read) }
   }
 
   first
+}
+
+// The first final read that loses any of the few writes that `reach` is for.
+fn first_to_lose_few(operations: [Operation], order: Order, reach: Reach) -> Size? {
+  proved require order.operations == operations and identical(reach.order, order)
+
+  claim if result is some(first) { loses_any(operations, first) }
+  claim every write in reach.writes { has_caught(result, order, write) }
+  claim never panics
+
+  for read, origin in order.origins {
+    invariant every at in 0..read {
+      every write in reach.writes { not loses(operations, at, write) }
+    }
+
+    lost = if origin is :invented {
+      reach.at_key_of(order, read)
+    } else {
+      reach.ahead_of(order, read)
+    }
+
+    if lost.first() is not none and operations[read].is_final_read() { return read }
+  }
+
+  none
 }
 
 // No read before this one loses the write.
