@@ -1,8 +1,10 @@
 // Divides the writes into batches, each of which costs a search one pass over the history.
 //
-// Timed-out writes that are read late have a lane each, so those lanes are searched many at a time.
+// Timed-out writes that are read late have a lane each, so those lanes are searched many at a time,
+// or left out if no read disputes them.
 
 import ./causes { took_effect }
+import ./disputes { is_disputed, undisputed_by_key }
 import ./misses { are_writes_by, keep_lane_order, writes_by_lane }
 import ./order { Order }
 import ./picks { max_picks }
@@ -25,7 +27,7 @@ pub spec fn Batch.is_for(self, order: Order) -> Bool {
 pub fn batches_of(order: Order) -> List<Batch> {
   claim result.size <= order.size() and every batch in result { batch.is_for(order) }
   claim every write in 0..order.size() {
-    if took_effect(order.operations, write) {
+    if took_effect(order.operations, write) and is_disputed(order.operations, write) {
       any batch in result { batch.writes.has(write) }
     }
   }
@@ -33,6 +35,7 @@ pub fn batches_of(order: Order) -> List<Batch> {
   claim never panics
 
   var batches = List<Batch>()
+  undisputed = undisputed_by_key(order)
   by_lane = writes_by_lane(order)
   for _, writes in by_lane {
     invariant batches.size + _rest.size() <= by_lane.size
@@ -42,11 +45,14 @@ pub fn batches_of(order: Order) -> List<Batch> {
     }
 
     invariant every write, lane in order.lanes {
-      if took_effect(order.operations, write) and not _rest.has(lane) {
+      if took_effect(order.operations, write)
+          and is_disputed(order.operations, write)
+          and not _rest.has(lane) {
         any batch in batches { batch.writes.has(write) }
       }
     }
 
+    if writes.all(write => undisputed[order.keys[write]] == write) { continue }
     add_lane(edit batches, order, writes)
   }
 

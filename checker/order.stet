@@ -23,6 +23,7 @@ pub type Order {
   pub readonly clients: List<Size>,
   pub readonly keys: List<Size>,
   pub readonly timed_out: List<Bool>,
+  pub readonly finals: List<Bool>,
   pub readonly next_of_client: List<Size?>,
 
   // The last operation that its client made before it, apart from writes that timed out.
@@ -52,6 +53,8 @@ pub type Order {
   claim every key in @keys { key < @keys.size }
   claim @timed_out.size == @operations.size
   claim every at, flag in @timed_out { flag == is_timed_out(@operations, at) }
+  claim @finals.size == @operations.size
+  claim every at, flag in @finals { flag == @operations[at].is_final_read() }
   claim are_next_of_client(@next_of_client, @operations)
   claim are_previous(@previous, @operations)
   claim are_lanes(@lanes, @clients, @operations)
@@ -152,6 +155,7 @@ pub fn Order.new(operations: [Operation], take origins: List<Origin>) -> Order {
     clients,
     keys,
     timed_out,
+    finals: operations.map(operation => operation.is_final_read()),
     next_of_client,
     previous,
     lanes,

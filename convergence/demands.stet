@@ -80,15 +80,13 @@ pub proof fn Demands.passes_down(self, a: Int, b: Int, holds: fn(Int) -> Bool) {
   if not holds(a) { @order.passes_on(a, b, at => not holds(at)) }
 }
 
-pub fn Demands.new(operations: [Operation], order: Order) -> Demands {
-  proved require order.operations == operations
-
+pub fn Demands.new(order: Order) -> Demands {
   claim identical(result.order, order)
   claim never panics
 
   Demands {
     causes: direct_causes(order),
-    overruled: find_overruled(operations, order),
+    overruled: find_overruled(order),
     order: proof_only(order),
   }
 }
@@ -116,15 +114,12 @@ fn direct_causes(order: Order) -> List<List<u32>> {
   causes
 }
 
-fn find_overruled(operations: [Operation], order: Order) -> List<List<u32>> {
-  proved require order.operations == operations
-
+fn find_overruled(order: Order) -> List<List<u32>> {
   claim are_overruled(result, order)
   claim every loser in 0..order.size() { is_accounted_for(result, order, loser) }
   claim never panics
 
   edges = edges_by_effect(order)
-  finals = operations.map(operation => operation.is_final_read())
   var horizons = List.filled(order.size(), Horizon { past_end: 0, future_start: 0 })
   var overruled = List.filled(order.size(), List<u32>())
   batches = batches_of(order)
@@ -137,9 +132,9 @@ fn find_overruled(operations: [Operation], order: Order) -> List<List<u32>> {
 
     if batch.is_one_lane {
       find_horizons(order, edges, batch.writes, edit horizons)
-      add_overruled(order, finals, batch.writes, horizons, edit overruled)
+      add_overruled(order, batch.writes, horizons, edit overruled)
     } else {
-      add_few_overruled(order, finals, Reach(order, edges, batch.writes), edit overruled)
+      add_few_overruled(order, Reach(order, edges, batch.writes), edit overruled)
     }
   }
 
@@ -147,9 +142,9 @@ fn find_overruled(operations: [Operation], order: Order) -> List<List<u32>> {
 }
 
 // Adds to each write's list what it overrules of the few writes that `reach` is for.
-fn add_few_overruled(order: Order, finals: [Bool], reach: Reach, edit overruled: [List<u32>]) {
+fn add_few_overruled(order: Order, reach: Reach, edit overruled: [List<u32>]) {
   for winner in 0..order.size() {
-    losers = overruled_by(order, finals, winner, reach)
+    losers = overruled_by(order, winner, reach)
     if not losers.is_empty() {
       overruled[winner].extend(last_of_each_lane(order, reach.writes, losers))
     }
@@ -157,8 +152,8 @@ fn add_few_overruled(order: Order, finals: [Bool], reach: Reach, edit overruled:
 }
 
 // Those of the few writes that `winner` overrules, and that don't lead to it.
-fn overruled_by(order: Order, finals: [Bool], winner: Size, reach: Reach) -> Picks {
-  proved require winner < order.size() and are_finals(finals, order)
+fn overruled_by(order: Order, winner: Size, reach: Reach) -> Picks {
+  proved require winner < order.size()
   proved require identical(reach.order, order)
 
   claim every index, loser in reach.writes {
@@ -173,12 +168,12 @@ fn overruled_by(order: Order, finals: [Bool], winner: Size, reach: Reach) -> Pic
   var seen = Picks()
   reads = order.readers.successors(winner)
   for done, read in reads {
-    invariant every at in 0..done { not finals[reads[at]] }
+    invariant every at in 0..done { not order.finals[reads[at]] }
     invariant every index, write in reach.writes {
       seen.has(index) == any at in 0..done { leads_to(order.operations, write, reads[at]) }
     }
 
-    if finals[read] { return rivals }
+    if order.finals[read] { return rivals }
     seen = seen.union(reach.leading_to(order, read))
   }
 
@@ -212,22 +207,11 @@ fn last_of_each_lane(order: Order, writes: [Size], picks: Picks) -> List<u32> {
   lasts.reversed()
 }
 
-spec fn are_finals(finals: [Bool], order: Order) -> Bool {
-  finals.size == order.size()
-    and every at, flag in finals { flag == is_final(order.operations, at) }
-}
-
 // Adds to each write's list the last that it overrules of these writes of one lane.
-fn add_overruled(
-  order: Order,
-  finals: [Bool],
-  writes: [Size],
-  horizons: [Horizon],
-  edit overruled: [List<u32>],
-) {
+fn add_overruled(order: Order, writes: [Size], horizons: [Horizon], edit overruled: [List<u32>]) {
   proved require is_lane(writes, order) and are_horizons(horizons, order, writes)
   proved require every write in writes { took_effect(order.operations, write) }
-  proved require are_finals(finals, order) and are_overruled(overruled, order)
+  proved require are_overruled(overruled, order)
   proved require every losers in overruled { losers.size <= max_picks * order.size() }
 
   claim are_overruled(overruled, order)
@@ -251,8 +235,7 @@ fn add_overruled(
       every loser in writes { covers(overruled[at], order, at, loser) }
     }
 
-    loser =
-      last_overruled(order, finals, winner, by_key, horizons, proof_only(writes)) else continue
+    loser = last_overruled(order, winner, by_key, horizons, proof_only(writes)) else continue
     overruled[winner].push(u32(loser))
   }
 }
@@ -261,13 +244,12 @@ fn add_overruled(
 // has that lane's writes, and `horizons` are that lane's.
 fn last_overruled(
   order: Order,
-  finals: [Bool],
   winner: Size,
   by_key: Map<Size, List<Size>>,
   horizons: [Horizon],
   writes: ProofOnly<List<Size>>,
 ) -> Size? {
-  proved require winner < order.size() and are_finals(finals, order)
+  proved require winner < order.size()
   proved require is_lane(writes, order) and are_horizons(horizons, order, writes)
   proved require every write in writes { took_effect(order.operations, write) }
   proved require are_by_key(by_key, writes, order)
@@ -282,7 +264,7 @@ fn last_overruled(
   claim never panics
 
   past_end = horizons[order.components[winner]].past_end
-  seen_end = seen_by_readers(order, finals, winner, horizons, writes)
+  seen_end = seen_by_readers(order, winner, horizons, writes)
 
   // It only overrules what a read of it had seen, and what doesn't lead to it.
   prove every loser in writes {
@@ -314,12 +296,11 @@ spec fn are_by_key(by_key: Map<Size, List<Size>>, writes: [Size], order: Order) 
 // it has a final read. `horizons` are that lane's.
 fn seen_by_readers(
   order: Order,
-  finals: [Bool],
   winner: Size,
   horizons: [Horizon],
   writes: ProofOnly<List<Size>>,
 ) -> Size {
-  proved require winner < order.size() and are_finals(finals, order)
+  proved require winner < order.size()
   proved require are_horizons(horizons, order, writes)
   proved require every write in writes { took_effect(order.operations, write) }
 
@@ -335,12 +316,12 @@ fn seen_by_readers(
   var end: Size = 0
   reads = order.readers.successors(winner)
   for done, read in reads {
-    invariant every at in 0..done { not finals[reads[at]] }
+    invariant every at in 0..done { not order.finals[reads[at]] }
     invariant every write in writes {
       (write < end) == any at in 0..done { leads_to(order.operations, write, reads[at]) }
     }
 
-    if finals[read] { return order.size() }
+    if order.finals[read] { return order.size() }
     end = max(end, horizons[order.components[read]].past_end)
   }
 

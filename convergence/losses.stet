@@ -52,7 +52,7 @@ fn first_to_lose(operations: [Operation], order: Order) -> Size? {
       find_horizons(order, edges, batch.writes, edit horizons)
       first_to_lose_any(order, by_key, order.clients[batch.writes[0]], batch.writes, horizons)
     } else {
-      first_to_lose_few(operations, order, Reach(order, edges, batch.writes))
+      first_to_lose_few(order, Reach(order, edges, batch.writes))
     }
 
     if found is some(read) { first = min(first else read, read) }
@@ -62,25 +62,26 @@ fn first_to_lose(operations: [Operation], order: Order) -> Size? {
 }
 
 // The first final read that loses any of the few writes that `reach` is for.
-fn first_to_lose_few(operations: [Operation], order: Order, reach: Reach) -> Size? {
-  proved require order.operations == operations and identical(reach.order, order)
+fn first_to_lose_few(order: Order, reach: Reach) -> Size? {
+  proved require identical(reach.order, order)
 
-  claim if result is some(first) { loses_any(operations, first) }
+  claim if result is some(first) { loses_any(order.operations, first) }
   claim every write in reach.writes { has_caught(result, order, write) }
   claim never panics
 
   for read, origin in order.origins {
     invariant every at in 0..read {
-      every write in reach.writes { not loses(operations, at, write) }
+      every write in reach.writes { not loses(order.operations, at, write) }
     }
 
+    if not order.finals[read] { continue }
     lost = if origin is :invented {
       reach.at_key_of(order, read)
     } else {
       reach.ahead_of(order, read)
     }
 
-    if lost.first() is not none and operations[read].is_final_read() { return read }
+    if lost.first() is not none { return read }
   }
 
   none

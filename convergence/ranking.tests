@@ -3,7 +3,7 @@ import ../checker/history { link_reads }
 
 fn loop_start(history: [Operation]) -> Size? {
   order = Order(history, link_reads(history))
-  find_loop_start(order, Demands(history, order))
+  find_loop_start(order, Demands(order))
 }
 
 test "two writes can be ranked unless each overrules the other" {

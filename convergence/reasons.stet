@@ -31,7 +31,7 @@ pub fn find_ranking_loop(operations: [Operation], order: Order) -> Divergence? {
     overruling.demands_are_enough(ranks, operations)
   }
 
-  demands = Demands(operations, order)
+  demands = Demands(order)
   start = try find_loop_start(order, demands)
   :ranking_loop(reasons_for(shortest_loop(demands, start), start, operations, order))
 }

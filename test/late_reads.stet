@@ -14,18 +14,23 @@ fn compare(title: Str, history: [Operation], share: F64) {
 type Reader = writer | stranger | anyone | final_reader
 type Sequence = forward | backward | shuffled
 
-// If `is_probed`, a writer finds each key empty before it writes there.
-data Shape { reader: Reader, sequence: Sequence, is_probed: Bool, is_joined: Bool }
+// A writer finds each probed key empty before it writes there. Reused keys are written in each
+// round.
+type KeyUse = fresh | probed | reused
 
-// Three clients write some keys, and those are read back. Then that's done again with fresh keys.
+data Shape { reader: Reader, sequence: Sequence, keys: KeyUse, is_joined: Bool }
+
+// In each of two rounds, three clients write some keys, and then those are read back.
 fn rounds_of(shape: Shape) -> List<Operation> {
   size = 20_000
+  key_count = if shape.keys is :reused { size } else { 2 * size }
   var rng = random.new(1), history = List<Operation>()
   for round in 0..2 {
     var numbers = List.filled_by(size, n => round * size + n)
     for n in numbers {
-      if shape.is_probed { history.push(read("c{n % 3}", "k{n}", none)) }
-      history.push(write("c{n % 3}", "k{n}", "{n}"))
+      (client, key) = ("c{n % 3}", "k{n % key_count}")
+      if shape.keys is :probed { history.push(read(client, key, none)) }
+      history.push(write(client, key, "{n}"))
     }
 
     match shape.sequence {
@@ -35,12 +40,14 @@ fn rounds_of(shape: Shape) -> List<Operation> {
     }
 
     for n in numbers {
-      history.push(match shape.reader {
-        :writer => read("c{n % 3}", "k{n}", "{n}")
-        :stranger => read("r", "k{n}", "{n}")
-        :anyone => read("c{rng.below(100)}", "k{n}", "{n}")
-        :final_reader => final_read("r", "k{n}", "{n}")
-      })
+      client = match shape.reader {
+        :writer => "c{n % 3}"
+        :anyone => "c{rng.below(100)}"
+        :stranger | :final_reader => "r"
+      }
+
+      is_final = shape.reader is :final_reader and round == 1
+      history.push(Operation { ..read(client, "k{n % key_count}", "{n}"), is_final })
     }
   }
 
@@ -50,8 +57,12 @@ fn rounds_of(shape: Shape) -> List<Operation> {
 fn main() {
   for reader in Reader.all {
     for sequence in Sequence.all {
-      for (is_probed, is_joined) in [(false, false), (true, false), (true, true)] {
-        shape = Shape { reader, sequence, is_probed, is_joined }
+      for (keys, is_joined) in [
+        (KeyUse.fresh, false),
+        (KeyUse.probed, true),
+        (KeyUse.reused, false),
+      ] {
+        shape = Shape { reader, sequence, keys, is_joined }
         compare("{shape}", rounds_of(shape), 0.1)
       }
     }
