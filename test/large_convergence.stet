@@ -4,6 +4,7 @@
 import causal { Operation, final_read, read, write }
 import random
 import /tests/store { Setup }
+import /tests/workloads { watched }
 
 data WrongVerdicts { title: Text, found: Text }
 data TooSlow { title: Text, time: Duration }
@@ -58,14 +59,6 @@ fn ring(clients: Size) -> List<Operation> {
   })
 }
 
-// The writers never read, so each write that the watcher reads overrules one by every other writer.
-fn watched(writers: Size) -> List<Operation> {
-  List.filled_by(million, at => {
-    turn = at / 2
-    if at % 2 == 0 { write("c{turn % writers}", "x", "{turn}") } else { read("c", "x", "{turn}") }
-  })
-}
-
 // Each key gets one write and one final read.
 fn many_keys() -> List<Operation> {
   List.filled_by(million, at => {
@@ -95,7 +88,9 @@ fn main() {
   )
 
   try_history("five replicas", recorded(Setup { ..busy, replicas: 5 }), "")
-  history = watched(99)
+
+  // Each write that the watcher reads overrules one by every other writer.
+  history = watched(99, million)
   try_history("a watcher", history, "")
   history.push(read("c", "x", "{million / 2 - 2}"))
   try_history("a watcher who goes back", history, "2 writes from #{million - 4}")

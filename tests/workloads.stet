@@ -37,3 +37,11 @@ pub fn single_copy(clients: Size, keys: Size, size: Size) -> List<Operation> {
 
   history + values.map((key, value) => final_read("r", key, value))
 }
+
+// The writers take turns to write one key and never read, and a watcher reads each value.
+pub fn watched(writers: Size, size: Size) -> List<Operation> {
+  List.filled_by(size, at => {
+    turn = at / 2
+    if at % 2 == 0 { write("c{turn % writers}", "x", "{turn}") } else { read("c", "x", "{turn}") }
+  })
+}
