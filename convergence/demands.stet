@@ -9,6 +9,7 @@ import ../checker/horizons { Horizon, are_horizons, edges_by_effect, find_horizo
 import ../checker/order { Order }
 import ../checker/picks { Picks, max_picks }
 import ../checker/reach { Reach, are_few_writes }
+import ./groups { Groups }
 import ./overruling { overrules }
 import ./promises { is_final }
 
@@ -17,15 +18,16 @@ pub type Demands {
   // Its client's previous operation, and the write that it read.
   pub readonly causes: List<List<u32>>,
 
-  // Each lane's last write that it overrules, unless that one leads to it. All the others follow
-  // from these and the causes.
+  // Groups that have each lane's last write that it overrules, unless that one leads to it. All the
+  // others follow from these and the causes.
   pub readonly overruled: List<List<u32>>,
 
+  pub readonly groups: Groups,
   pub readonly order: ProofOnly<Order>,
 }
   claim are_causes(@causes, @order, @order.size())
-  claim are_overruled(@overruled, @order)
-  claim every loser in 0..@order.size() { is_accounted_for(@overruled, @order, loser) }
+  claim are_overruled(@overruled, @groups, @order)
+  claim every loser in 0..@order.size() { is_accounted_for(@overruled, @groups, @order, loser) }
 
 // These are the links to the operations before `end`.
 spec fn are_causes(causes: [List<u32>], order: Order, end: Int) -> Bool {
@@ -45,9 +47,16 @@ spec fn lists(all: [List<u32>], at: Int, item: Int) -> Bool {
   0 <= at < all.size and any listed in all[at] { listed == item }
 }
 
-spec fn are_overruled(overruled: [List<u32>], order: Order) -> Bool {
-  overruled.size == order.size() and every winner, losers in overruled {
-    every loser in losers { only_overrules(order.operations, winner, loser) }
+spec fn are_overruled(overruled: [List<u32>], groups: Groups, order: Order) -> Bool {
+  overruled.size == groups.operation_count() == order.size()
+    and every winner, losers in overruled { are_losers(losers, groups, order, winner) }
+}
+
+spec fn are_losers(losers: [u32], groups: Groups, order: Order, winner: Int) -> Bool {
+  every group in losers {
+    group < groups.count() and every loser in 0..order.size() {
+      if groups.has(group, loser) { only_overrules(order.operations, winner, loser) }
+    }
   }
 }
 
@@ -55,13 +64,20 @@ pub spec fn only_overrules(operations: [Operation], winner: Int, loser: Int) -> 
   overrules(operations, winner, loser) and not leads_to(operations, loser, winner)
 }
 
-spec fn is_accounted_for(overruled: [List<u32>], order: Order, loser: Int) -> Bool {
-  every winner, losers in overruled { covers(losers, order, winner, loser) }
+spec fn is_accounted_for(overruled: [List<u32>], groups: Groups, order: Order, loser: Int) -> Bool {
+  every winner, losers in overruled { covers(losers, groups, order, winner, loser) }
 }
 
-pub spec fn covers(losers: [u32], order: Order, winner: Int, loser: Int) -> Bool {
-  if only_overrules(order.operations, winner, loser) {
-    any listed in losers { is_or_leads_to(order.operations, loser, listed) }
+spec fn covers(losers: [u32], groups: Groups, order: Order, winner: Int, loser: Int) -> Bool {
+  if only_overrules(order.operations, winner, loser) { leads_to_any(losers, groups, order, loser) }
+}
+
+// The write is in one of these groups, or leads to one that is.
+spec fn leads_to_any(losers: [u32], groups: Groups, order: Order, write: Int) -> Bool {
+  any group in losers {
+    any listed in 0..order.size() {
+      groups.has(group, listed) and is_or_leads_to(order.operations, write, listed)
+    }
   }
 }
 
@@ -84,14 +100,11 @@ pub fn Demands.new(order: Order) -> Demands {
   claim identical(result.order, order)
   claim never panics
 
-  Demands {
-    causes: direct_causes(order),
-    overruled: find_overruled(order),
-    order: proof_only(order),
-  }
+  (overruled, groups) = find_overruled(order)
+  Demands { causes: direct_causes(order), overruled, groups, order: proof_only(order) }
 }
 
-// Counts through what's directly below an operation, with its causes first.
+// Counts through the groups directly below an operation, with its causes first.
 pub fn Demands.below(self, position: Size, index: Size) -> u32? {
   proved require position < @causes.size
 
@@ -114,41 +127,98 @@ fn direct_causes(order: Order) -> List<List<u32>> {
   causes
 }
 
-fn find_overruled(order: Order) -> List<List<u32>> {
-  claim are_overruled(result, order)
-  claim every loser in 0..order.size() { is_accounted_for(result, order, loser) }
+fn find_overruled(order: Order) -> (List<List<u32>>, Groups) {
+  claim are_overruled(result.0, result.1, order)
+  claim every loser in 0..order.size() { is_accounted_for(result.0, result.1, order, loser) }
   claim never panics
 
   edges = edges_by_effect(order)
   var horizons = List.filled(order.size(), Horizon { past_end: 0, future_start: 0 })
-  var overruled = List.filled(order.size(), List<u32>())
+  var overruled = List.filled(order.size(), List<u32>()), groups = Groups(order.size())
   batches = batches_of(order)
   for done, batch in batches {
-    invariant horizons.size == order.size() and are_overruled(overruled, order)
+    invariant horizons.size == order.size() and are_overruled(overruled, groups, order)
     invariant every losers in overruled { losers.size <= max_picks * done }
     invariant every at in 0..done {
-      every loser in batches[at].writes { is_accounted_for(overruled, order, loser) }
+      every loser in batches[at].writes { is_accounted_for(overruled, groups, order, loser) }
     }
 
     if batch.is_one_lane {
       find_horizons(order, edges, batch.writes, edit horizons)
-      add_overruled(order, batch.writes, horizons, edit overruled)
+      add_overruled(order, batch.writes, horizons, edit overruled, proof_only(groups))
     } else {
-      add_few_overruled(order, Reach(order, edges, batch.writes), edit overruled)
+      add_few_overruled(order, Reach(order, edges, batch.writes), edit overruled, edit groups)
     }
   }
 
-  overruled
+  (overruled, groups)
 }
 
 // Adds to each write's list what it overrules of the few writes that `reach` is for.
-fn add_few_overruled(order: Order, reach: Reach, edit overruled: [List<u32>]) {
-  for winner in 0..order.size() {
-    losers = overruled_by(order, winner, reach)
-    if not losers.is_empty() {
-      overruled[winner].extend(last_of_each_lane(order, reach.writes, losers))
-    }
+fn add_few_overruled(order: Order, reach: Reach, edit overruled: [List<u32>], edit groups: Groups) {
+  proved require identical(reach.order, order) and are_overruled(overruled, groups, order)
+  proved require every losers in overruled { losers.size <= max_picks * order.size() }
+
+  claim are_overruled(overruled, groups, order) and groups.extends(old groups)
+  claim every at, was in old overruled {
+    was.is_prefix_of(overruled[at]) and overruled[at].size <= was.size + max_picks
   }
+
+  claim every loser in reach.writes { is_accounted_for(overruled, groups, order, loser) }
+  claim never panics
+
+  var known = Map<Picks, List<u32>>()
+  for winner in 0..order.size() {
+    invariant are_overruled(overruled, groups, order) and groups.extends(old groups)
+    invariant every at, was in old overruled {
+      was.is_prefix_of(overruled[at])
+        and overruled[at].size <= was.size + max_picks * Int(at < winner)
+    }
+
+    invariant known.size <= winner
+      and every picks, losers in known { stand_for(losers, groups, order, reach.writes, picks) }
+    invariant every at in 0..winner {
+      every loser in reach.writes { covers(overruled[at], groups, order, at, loser) }
+    }
+
+    picks = overruled_by(order, winner, reach)
+    if picks.is_empty() { continue }
+    if not known.has(picks) {
+      known[picks] = groups_for(order, reach.writes, picks, edit groups)
+    }
+
+    overruled[winner].extend(known[picks])
+  }
+}
+
+fn groups_for(order: Order, writes: [Size], picks: Picks, edit groups: Groups) -> List<u32> {
+  proved require are_few_writes(writes, order) and groups.operation_count() == order.size()
+
+  claim groups.extends(old groups) and stand_for(result, groups, order, writes, picks)
+  claim never panics
+
+  groups.add(last_of_each_lane(order, writes, picks))
+}
+
+// These groups have only picked writes, and any other that's picked leads to one of those.
+spec fn stand_for(
+  losers: [u32],
+  groups: Groups,
+  order: Order,
+  writes: [Size],
+  picks: Picks,
+) -> Bool {
+  losers.size <= max_picks
+    and (every group in losers {
+      group < groups.count() and every member in 0..order.size() {
+        if groups.has(group, member) {
+          any index, write in writes { picks.has(index) and write == member }
+        }
+      }
+    })
+    and every index, write in writes {
+      if picks.has(index) { leads_to_any(losers, groups, order, write) }
+    }
 }
 
 // Those of the few writes that `winner` overrules, and that don't lead to it.
@@ -208,31 +278,37 @@ fn last_of_each_lane(order: Order, writes: [Size], picks: Picks) -> List<u32> {
 }
 
 // Adds to each write's list the last that it overrules of these writes of one lane.
-fn add_overruled(order: Order, writes: [Size], horizons: [Horizon], edit overruled: [List<u32>]) {
+fn add_overruled(
+  order: Order,
+  writes: [Size],
+  horizons: [Horizon],
+  edit overruled: [List<u32>],
+  groups: ProofOnly<Groups>,
+) {
   proved require is_lane(writes, order) and are_horizons(horizons, order, writes)
   proved require every write in writes { took_effect(order.operations, write) }
-  proved require are_overruled(overruled, order)
+  proved require are_overruled(overruled, groups, order)
   proved require every losers in overruled { losers.size <= max_picks * order.size() }
 
-  claim are_overruled(overruled, order)
+  claim are_overruled(overruled, groups, order)
   claim every at, was in old overruled {
     was.is_prefix_of(overruled[at]) and overruled[at].size <= was.size + 1
   }
 
-  claim every loser in writes { is_accounted_for(overruled, order, loser) }
+  claim every loser in writes { is_accounted_for(overruled, groups, order, loser) }
   claim never panics
 
   by_key = writes.group_by(write => order.keys[write])
   prove are_by_key(by_key, writes, order)
   for winner in 0..order.size() {
-    invariant are_overruled(overruled, order)
+    invariant are_overruled(overruled, groups, order)
     invariant every at, was in old overruled {
       was.is_prefix_of(overruled[at]) and overruled[at].size <= was.size + Int(at < winner)
     }
 
     // The winners so far have all that they overrule in this lane.
     invariant every at in 0..winner {
-      every loser in writes { covers(overruled[at], order, at, loser) }
+      every loser in writes { covers(overruled[at], groups, order, at, loser) }
     }
 
     loser = last_overruled(order, winner, by_key, horizons, proof_only(writes)) else continue

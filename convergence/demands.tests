@@ -2,7 +2,10 @@ import random
 import ../causal { Operation, read, write }
 import ../checker/history { link_reads }
 
-fn Demands.stored_count(self) -> Int { @overruled.sum(losers => losers.size) }
+fn Demands.stored_count(self) -> Int {
+  sizes = List.filled_by(@groups.count(), group => @groups.members(u32(group)).size)
+  sizes.sum() + @overruled.sum(losers => losers.size)
+}
 
 test "what's kept for a write grows with the batches, and not with the writes that it overrules" (
   seed: u64,

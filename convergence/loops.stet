@@ -92,18 +92,37 @@ fn Search.add_losers(edit self, demands: Demands, count: Size) {
 
   winners = replace(edit @frontier, [])
   spec before = self
+  var is_added = List.filled(demands.groups.count(), false)
   for done, winner in winners {
-    invariant @is_at(count) and @extends(before, count)
+    invariant @is_at(count) and @extends(before, count) and @has_groups(is_added, count)
     invariant every at in 0..done { @has_losers_of(winners[at], count) }
 
     spec outer = self
-    losers = demands.overruled[winner]
-    for added, loser in losers {
+    groups = demands.overruled[winner]
+    for added, group in groups {
       invariant @is_at(count) and @extends(before, count) and @extends(outer, count)
-      invariant every at in 0..added { @is_within(losers[at], count) }
+      invariant @has_groups(is_added, count)
+      invariant every at in 0..added { @has_group(groups[at], count) }
 
-      @arrive(loser, Arrival { by: Overruling { loser, winner }, count })
+      if not is_added[group] { @add_group(demands, group, winner, count) }
+      is_added[group] = true
     }
+  }
+}
+
+fn Search.add_group(edit self, demands: Demands, group: u32, winner: Size, count: Size) {
+  proved require identical(@demands, demands) and count > 0 and @is_at(count)
+  proved require @takes(winner, count - 1) and demands.overruled[winner].has(group)
+
+  claim @is_at(count) and @extends(old self, count) and @has_group(group, count)
+
+  losers = demands.groups.members(group)
+  for added, loser in losers {
+    invariant @is_at(count) and @extends(old self, count)
+    invariant every at in 0..added { @is_within(losers[at], count) }
+
+    prove demands.groups.has(group, loser) and loser < @arrivals.size
+    @arrive(loser, Arrival { by: Overruling { loser, winner }, count })
   }
 }
 
@@ -206,7 +225,19 @@ spec fn Search.has_causes_of(self, at: Int, count: Int) -> Bool {
 
 spec fn Search.has_losers_of(self, at: Int, count: Int) -> Bool {
   0 <= at < @demands.overruled.size
-    and every loser in @demands.overruled[at] { @is_within(loser, count) }
+    and every group in @demands.overruled[at] { @has_group(group, count) }
+}
+
+spec fn Search.has_group(self, group: u32, count: Int) -> Bool {
+  every member in 0..@arrivals.size {
+    if @demands.groups.has(group, member) { @is_within(member, count) }
+  }
+}
+
+spec fn Search.has_groups(self, is_added: [Bool], count: Int) -> Bool {
+  is_added.size == @demands.groups.count() and every group: u32 {
+    if group < is_added.size and is_added[group] { @has_group(group, count) }
+  }
 }
 
 spec fn Search.has_causes_below(self, limit: Int) -> Bool {
@@ -246,8 +277,10 @@ proof fn Search.reaches_loser(self, limit: Int, winner: Int, loser: Int, count: 
 
   claim @is_within(loser, count)
 
-  prove every listed in @demands.overruled[winner] {
-    if is_or_leads_to(@demands.order.operations, loser, listed) { @is_within(loser, count) }
+  prove every listed in 0..@arrivals.size {
+    if @is_within(listed, count) and is_or_leads_to(@demands.order.operations, loser, listed) {
+      @is_within(loser, count)
+    }
   } by {
     @reaches_causes(limit, listed, count)
   }

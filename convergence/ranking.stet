@@ -26,7 +26,11 @@ pub fn find_loop_start(order: Order, demands: Demands) -> Size? {
   claim never panics
   claim terminates
 
-  var search = Search { marks: List.filled(order.size(), :unvisited) }
+  var search = Search {
+    marks: List.filled(order.size(), :unvisited),
+    passed: List.filled(demands.groups.count(), 0),
+  }
+
   for position in 0..order.size() {
     if search.marks[position] is not :unvisited { continue }
     depth = search.explore(demands, position) else continue
@@ -44,13 +48,22 @@ pub fn find_loop_start(order: Order, demands: Demands) -> Size? {
 // An open operation is on the search's path.
 type Mark = unvisited | open(depth: Size) | ranked(rank: Size)
 
-// The first `done` operations that are directly below this one have been ranked.
+// The first `done` groups that are directly below this one have been ranked.
 data Frame { position: Size, done: Size }
 
-type Search { marks: List<Mark>, path: List<Frame> = [], ranked_count: Size = 0 }
+type Search {
+  marks: List<Mark>,
+
+  // By group, how many of its first members are known to be ranked.
+  passed: List<Size>,
+
+  path: List<Frame> = [],
+  ranked_count: Size = 0,
+}
 
 spec fn Search.is_for(self, demands: Demands) -> Bool {
   are_ranks(@marks, demands, @ranked_count)
+    and are_passed(@passed, @marks, demands)
     and @ranked_count + @path.size + @unvisited_count() == @marks.size
     and (every at, mark in @marks {
       if mark is :open(depth) { depth < @path.size and @path[depth].position == at }
@@ -72,7 +85,11 @@ spec fn are_ranks(marks: [Mark], demands: Demands, count: Int) -> Bool {
       if mark is :ranked(rank) {
         rank < count
           and (every cause in demands.causes[at] { ranks_below(marks, cause, rank) })
-          and every loser in demands.overruled[at] { ranks_below(marks, loser, rank) }
+          and every group in demands.overruled[at] {
+            every loser in 0..marks.size {
+              if demands.groups.has(group, loser) { ranks_below(marks, loser, rank) }
+            }
+          }
       }
     })
     and every a, mark in marks {
@@ -90,6 +107,22 @@ spec fn is_ranked(marks: [Mark], at: Int) -> Bool {
   0 <= at < marks.size and marks[at] is :ranked(_)
 }
 
+spec fn is_group_ranked(marks: [Mark], demands: Demands, group: u32) -> Bool {
+  every member in 0..marks.size {
+    if demands.groups.has(group, member) { is_ranked(marks, member) }
+  }
+}
+
+spec fn are_passed(passed: [Size], marks: [Mark], demands: Demands) -> Bool {
+  passed.size == demands.groups.count() and every group: u32 {
+    if group < passed.size {
+      every at, member in demands.groups.members(group) {
+        if at < passed[group] { is_ranked(marks, member) }
+      }
+    }
+  }
+}
+
 spec fn has_ranked(marks: [Mark], demands: Demands, frame: Frame) -> Bool {
   require frame.position < demands.order.size()
 
@@ -98,15 +131,16 @@ spec fn has_ranked(marks: [Mark], demands: Demands, frame: Frame) -> Bool {
     and (every at, cause in causes {
       if at < frame.done { is_ranked(marks, cause) }
     })
-    and every at, loser in losers {
-      if causes.size + at < frame.done { is_ranked(marks, loser) }
+    and every at, group in losers {
+      if causes.size + at < frame.done { is_group_ranked(marks, demands, group) }
     }
 }
 
 spec fn points_to(frame: Frame, demands: Demands, below: Int) -> Bool {
   frame.position < demands.order.size()
-    and demands.below(frame.position, frame.done) is some(next)
-    and next == below
+    and demands.below(frame.position, frame.done) is some(group)
+    and 0 <= below < demands.order.size()
+    and demands.groups.has(group, below)
 }
 
 // The last frame points to the one at this depth.
@@ -144,16 +178,45 @@ fn Search.explore(edit self, demands: Demands, position: Size) -> Size? {
 
     decreases (2 * @unvisited_count() + @path.size, @left_in_frame(demands))
 
-    below = demands.below(frame.position, frame.done) else {
+    group = demands.below(frame.position, frame.done) else {
       @leave(proof_only(demands))
       continue
     }
 
-    match @marks[below] {
-      :unvisited => @enter(below, proof_only(demands))
-      :open(depth) => return depth
-      :ranked(_) => @path[@path.size - 1].done += 1
+    below = @first_unranked(demands, group) else {
+      @path[@path.size - 1].done += 1
+      continue
     }
+
+    if @marks[below] is :open(depth) { return depth }
+    @enter(below, proof_only(demands))
+  }
+
+  none
+}
+
+fn Search.first_unranked(edit self, demands: Demands, group: u32) -> u32? {
+  proved require @marks.size == demands.order.size() and group < demands.groups.count()
+  proved require are_passed(@passed, @marks, demands)
+
+  claim identical(self, Search { ..old self, passed: @passed })
+    and are_passed(@passed, @marks, demands)
+  claim match result {
+    some(member) =>
+      member < @marks.size and demands.groups.has(group, member) and not is_ranked(@marks, member)
+    none => is_group_ranked(@marks, demands, group)
+  }
+
+  claim never panics
+  claim terminates
+
+  members = demands.groups.members(group)
+  while members.get(@passed[group]) is some(member) {
+    invariant are_passed(@passed, @marks, demands)
+    decreases members.size - @passed[group]
+
+    if @marks[member] is not :ranked(_) { return member }
+    @passed[group] += 1
   }
 
   none
