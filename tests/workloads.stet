@@ -45,3 +45,21 @@ pub fn watched(writers: Size, size: Size) -> List<Operation> {
     if at % 2 == 0 { write("c{turn % writers}", "x", "{turn}") } else { read("c", "x", "{turn}") }
   })
 }
+
+// Random reads and writes. Each key has a lag, and a read returns what its key held that many
+// operations earlier.
+pub fn lagging(clients: Size, lags: [Size], size: Size) -> List<Operation> {
+  var rng = random.new(1), writes = List.filled(lags.size, List<Int>()), history = List<Operation>()
+  for at in 0..size {
+    (client, key) = ("c{rng.below(clients)}", rng.below(lags.size))
+    if rng.chance(0.5) {
+      arrived = writes[key].partition_point(source => source <= at - lags[key])
+      history.push(read(client, "k{key}", writes[key].get(arrived - 1).map(source => "{source}")))
+    } else {
+      writes[key].push(at)
+      history.push(write(client, "k{key}", "{at}"))
+    }
+  }
+
+  history
+}
