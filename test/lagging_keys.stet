@@ -3,7 +3,7 @@
 
 import causal { Operation }
 import /tests/timing { expect_within }
-import /tests/workloads { lagging }
+import /tests/workloads { as_joined_logs, lagging, with_timeouts }
 
 data WrongWitnesses { found: Text }
 
@@ -16,7 +16,35 @@ fn expect_witnesses(history: [Operation], expected: Str) {
   if found != expected { fail WrongWitnesses { found } }
 }
 
+type Recording = mixed | joined | with_timeouts
+
+fn recorded(lags: [Size], recording: Recording) -> List<Operation> {
+  history = lagging(200, lags, 200_000)
+  match recording {
+    :mixed => history
+    :joined => as_joined_logs(history)
+    :with_timeouts => with_timeouts(history, 0.01)
+  }
+}
+
+fn compare(lags: [Size], recording: Recording) {
+  (history, baseline) = (recorded(lags, recording), recorded(lags.map(_ => 0), recording))
+  expect_within(
+    "lags of {lags}, {recording}",
+    10,
+    () => { _ = causal.check(history) },
+    () => { _ = causal.check(baseline) },
+  )
+}
+
 fn main() {
+  for recording in Recording.all {
+    compare([10_000, 0], recording)
+    compare([40_000, 0], recording)
+    compare([10_000, 500], recording)
+    compare([10_000, 20_000, 0, 0], recording)
+  }
+
   (history, baseline) = (lagging(300, [20_000, 0], 1_000_000), lagging(300, [0, 0], 1_000_000))
   witnesses = """
     read your writes [63, 93]
