@@ -422,8 +422,8 @@ pub fn Order.is_or_replaces(self, later: Int, write: Int) -> Bool {
 }
 
 // Whether two writes are in one lane, and to one key.
-pub fn Order.are_alike(self, a: Int, b: Int) -> Bool {
-  @is_or_replaces(a, b) or @is_or_replaces(b, a)
+pub fn Order.are_alike(self, a: Size, b: Size) -> Bool {
+  a < @size() and b < @size() and @lanes[a] == @lanes[b] and @keys[a] == @keys[b]
 }
 
 // Whether this is a write, and not one that timed out and that nobody read.
