@@ -18,25 +18,49 @@ pub fn joined_lanes(order: Order) -> List<Size> {
   var lanes = List<Size>(), queues = Map<Size, Queue>()
   for position, client in order.clients {
     invariant lanes.size == position and are_lanes_so_far(lanes, order)
-    invariant queues.size <= position and every owner, queue in queues {
-      queue.size() <= position and every end: End {
-        if queue.has(end) { is_end(end, owner, lanes, settled, order) }
-      }
-    }
+    invariant queues.size <= position
+      and every owner, queue in queues { queue.is_for(owner, lanes, settled, order) }
 
     if not order.timed_out[position] {
       lanes.push(client)
-    } else if settled.get(position) is some(settles) {
-      edit queue = queues.get_or_insert(client, Queue())
-      lane = queue.take_settled(order.previous[position])?.lane else (order.size() + position)
-      queue.add(End { lane, write: position, settles })
-      lanes.push(lane)
+    } else if settled.has(position) {
+      join(edit lanes, edit queues.get_or_insert(client, Queue()), settled, order)
     } else {
       lanes.push(order.size() + position)
     }
   }
 
   lanes
+}
+
+// Gives the next operation, which is a timed-out write, a lane that has settled or else a new one.
+fn join(edit lanes: List<Size>, edit queue: Queue, settled: Map<Size, Size>, order: Order) {
+  proved require lanes.size < order.size() and are_lanes_so_far(lanes, order)
+  proved require order.timed_out[lanes.size]
+    and settled.has(lanes.size)
+    and is_settling(settled, order)
+  proved require queue.is_for(order.clients[lanes.size], lanes, settled, order)
+
+  claim lanes.size == old lanes.size + 1 and (old lanes).is_prefix_of(lanes)
+  claim are_lanes_so_far(lanes, order)
+  claim queue.is_for(order.clients[old lanes.size], lanes, settled, order)
+  claim never panics
+
+  write = lanes.size
+  var lane = order.size() + write
+  if order.previous[write] is some(previous) and queue.take_settled(previous) is some(end) {
+    prove is_end(end, order.clients[write], lanes, settled, order)
+    prove leads_to(order.operations, previous, write)
+      and leads_to(order.operations, end.write, write)
+    lane = end.lane
+  }
+
+  prove every other: End {
+    if queue.has(other) { other.lane != lane }
+  }
+
+  lanes.push(lane)
+  queue.add(End { lane, write, settles: settled[write] })
 }
 
 // The last write so far of a lane that another could join, and where that write settles.
@@ -55,10 +79,34 @@ spec fn Queue.count(self, end: End) -> Int {
   @unsettled.items().count(each => each == end) + @settled.items().count(each => each == end)
 }
 
+spec fn Queue.has_settled_by(self, position: Int) -> Bool {
+  every end in @settled.items() { end.settles <= position }
+}
+
+spec fn Queue.is_for(
+  self,
+  client: Int,
+  lanes: [Size],
+  settled: Map<Size, Size>,
+  order: Order,
+) -> Bool {
+  @size() <= lanes.size <= order.size()
+    and (every end: End {
+      if @has(end) {
+        @count(end) == 1 and is_end(end, client, lanes, settled, order)
+      }
+    })
+    and every end in @settled.items() {
+      any at in 0..lanes.size {
+        order.clients[at] == client and not order.timed_out[at] and end.settles <= at
+      }
+    }
+}
+
 fn Queue.add(edit self, added: End) {
   proved require @size() < max_operations
 
-  claim @size() == (old self).size() + 1
+  claim @size() == (old self).size() + 1 and identical(@settled, old @settled)
   claim every end: End { @count(end) == (old self).count(end) + Int(end == added) }
   claim never panics
 
@@ -67,10 +115,21 @@ fn Queue.add(edit self, added: End) {
 
 // Takes out the oldest lane whose last write has settled by this position. The positions mustn't go
 // backward.
-fn Queue.take_settled(edit self, position: Size?) -> End? {
-  limit = try position
-  while @unsettled.peek() is some(end) and end.settles <= limit {
-    @settled.push(end, is_older_lane)
+fn Queue.take_settled(edit self, position: Size) -> End? {
+  proved require @size() <= max_operations and @has_settled_by(position)
+
+  claim @size() <= (old self).size() and @has_settled_by(position)
+  claim every end: End { @count(end) + Int(result == end) == (old self).count(end) }
+  claim if result is some(end) { end.settles <= position }
+  claim never panics
+  claim terminates
+
+  while @unsettled.peek() is some(next) and next.settles <= position {
+    invariant @size() == (old self).size() and @has_settled_by(position)
+    invariant every end: End { @count(end) == (old self).count(end) }
+    decreases @unsettled.size
+
+    @settled.push(next, is_older_lane)
     _ = @unsettled.pop(settles_sooner)
   }
 
