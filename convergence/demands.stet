@@ -4,7 +4,7 @@
 
 import ../checker/batches { batches_of }
 import ../checker/causes { is_link, is_or_leads_to, is_source, leads_to, took_effect }
-import ../checker/history { Operation }
+import ../checker/history { Operation, max_operations }
 import ../checker/horizons { Horizon, are_horizons, edges_by_effect, find_horizons, is_lane }
 import ../checker/order { Order }
 import ../checker/picks { Picks, max_picks }
@@ -312,7 +312,7 @@ fn add_overruled(
     }
 
     loser = last_overruled(order, winner, by_key, horizons, proof_only(writes)) else continue
-    overruled[winner].push(u32(loser))
+    overruled[winner].push(loser)
   }
 }
 
@@ -324,13 +324,16 @@ fn last_overruled(
   by_key: Map<Size, List<Size>>,
   horizons: [Horizon],
   writes: ProofOnly<List<Size>>,
-) -> Size? {
+) -> u32? {
   proved require winner < order.size()
   proved require is_lane(writes, order) and are_horizons(horizons, order, writes)
   proved require every write in writes { took_effect(order.operations, write) }
   proved require are_by_key(by_key, writes, order)
 
-  claim if result is some(last) { only_overrules(order.operations, winner, last) }
+  claim if result is some(last) {
+    last < order.size() and only_overrules(order.operations, winner, last)
+  }
+
   claim every loser in writes {
     if only_overrules(order.operations, winner, loser) {
       result is some(last) and is_or_leads_to(order.operations, loser, last)
@@ -355,7 +358,9 @@ fn last_overruled(
     if loser < seen_end { is_or_leads_to(order.operations, loser, last) }
   }
 
-  if last >= past_end { last } else { none }
+  // Any position fits in a u32.
+  prove last < order.size() <= max_operations
+  if last >= past_end { u32(last) } else { none }
 }
 
 spec fn are_by_key(by_key: Map<Size, List<Size>>, writes: [Size], order: Order) -> Bool {
