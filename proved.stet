@@ -3,7 +3,7 @@
 // rest on checker/definitions.stet. Users of the package can't import this file.
 
 import ./causal { ConvergenceGuarantee, Guarantee, Operation, Step, Witness }
-import ./checker/causes { is_link, leads_to, took_effect }
+import ./checker/causes { is_link, leads_to, same_key, took_effect }
 import ./checker/definitions { cycle_has_a_read, is_broken }
 import ./checker/evidence { is_chain, is_evidence }
 import ./checker/history { has_duplicates, is_read_by, max_operations }
@@ -123,26 +123,40 @@ pub proof fn no_loss_means_written_values(operations: [Operation], write: Size, 
 // And every written key has a final read, or else the report lists it.
 pub proof fn no_key_goes_unread_in_silence(operations: [Operation], write: Size) {
   require operations.size <= max_operations, write < operations.size, took_effect(operations, write)
-  decreases write
 
   claim if causal.check_convergence(operations) returns report {
     report.keys_without_final_read.has(operations[write].key)
       or any read in operations { read.is_final_read() and read.key == operations[write].key }
   }
 
-  // The report goes by the key's first write.
-  earlier = range_list(0, write)
-    .first_where(at => took_effect(operations, at) and causes.same_key(operations, at, write))
-  if earlier is some(at) {
-    no_key_goes_unread_in_silence(operations, at)
-  } else {
-    prove every at in 0..write {
-      range_list(0, write)[at] == at
-        and not (took_effect(operations, at) and causes.same_key(operations, at, write))
-    }
+  if causal.check_convergence(operations) returns report {
+    unread_key_is_listed(report.keys_without_final_read, operations, write, write)
+  }
+}
 
-    prove promises.is_first_unchecked(operations, write)
-      or any read in operations { read.is_final_read() and read.key == operations[write].key }
+// The list goes by each key's first write, so this looks for that among those before `end`.
+proof fn unread_key_is_listed(keys: [Text], operations: [Operation], write: Int, end: Int) {
+  require promises.are_keys_without_final_read(keys, operations)
+  require took_effect(operations, write), 0 <= end <= write
+  require every at in end..write {
+    not (took_effect(operations, at) and same_key(operations, at, write))
+  }
+
+  decreases end
+
+  claim keys.has(operations[write].key) or any at in 0..operations.size {
+    promises.is_final(operations, at) and same_key(operations, at, write)
+  }
+
+  if end > 0 {
+    is_earlier = took_effect(operations, end - 1) and same_key(operations, end - 1, write)
+    unread_key_is_listed(keys, operations, if is_earlier { end - 1 } else { write }, end - 1)
+  } else {
+    // This is the first.
+    unfold promises.are_keys_without_final_read(keys, operations)
+    prove promises.is_first_unchecked(operations, write) or any at in 0..operations.size {
+      promises.is_final(operations, at) and same_key(operations, at, write)
+    }
   }
 }
 

@@ -28,10 +28,6 @@ pub fn undisputed_by_key(order: Order) -> List<Size?> {
 
   var undisputed = List<Size?>.filled(order.size(), none)
   for write, key in order.keys {
-    invariant every found in undisputed {
-      if found is some(at) { at < order.size() }
-    }
-
     if order.timed_out[write] and order.took_effect(write) { undisputed[key] = write }
   }
 

@@ -55,10 +55,6 @@ fn join(edit lanes: List<Size>, edit queue: Queue, settled: Map<Size, Size>, ord
     lane = end.lane
   }
 
-  prove every other: End {
-    if queue.has(other) { other.lane != lane }
-  }
-
   lanes.push(lane)
   queue.add(End { lane, write, settles: settled[write] })
 }
@@ -125,7 +121,6 @@ fn Queue.take_settled(edit self, position: Size) -> End? {
   claim terminates
 
   while @unsettled.peek() is some(next) and next.settles <= position {
-    invariant @size() == (old self).size() and @has_settled_by(position)
     invariant every end: End { @count(end) == (old self).count(end) }
     decreases @unsettled.size
 

@@ -103,9 +103,6 @@ pub fn MissFinder.find_stale_reads(self, order: Order, writes: [Size]) -> List<S
     invariant are_stale_reads(found, order, writes, position)
 
     missed = reach.ahead_of(order, position).intersection(reach.leading_to(order, position))
-    prove every index, write in writes {
-      missed.has(index) == misses(order.operations, position, write)
-    }
 
     if not missed.is_empty() { found.push(StaleRead { position, missed }) }
   }
@@ -145,7 +142,6 @@ pub fn misses_like(order: Order, sample: Size, reads: [StaleRead], writes: [Size
   alike = Picks.of(writes, write => order.are_alike(write, sample))
   var found = List<Miss>()
   for done, read in reads {
-    invariant found.size <= done and every miss in found { miss.is_real(order) }
     invariant every at in 0..done {
       every index, write in writes {
         if alike.has(index) and reads[at].missed.has(index) {

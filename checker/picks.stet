@@ -42,7 +42,6 @@ pub fn Picks.add(edit self, added: Size) {
 
   claim every index in 0..max_picks { @has(index) == ((old self).has(index) or index == added) }
 
-  proof set_bit_if(@bits, added, true)
   @bits |= u64(1) <<% added
 }
 

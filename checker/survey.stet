@@ -34,10 +34,6 @@ pub fn Survey.new(order: Order, visits: [Visit], lane: Size, take keys: List<Boo
 
   var ends = List.filled(order.size() + 1, u32(0))
   for position, its_lane in order.lanes {
-    invariant every at in 0..position {
-      if order.lanes[at] == lane and keys[order.keys[at]] { at < ends[at] }
-    }
-
     if its_lane == lane and keys[order.keys[position]] { ends[position] = u32(position + 1) }
   }
 

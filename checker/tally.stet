@@ -79,11 +79,6 @@ fn Tally.add_stale_reads(edit self, order: Order, reads: [StaleRead], writes: [S
   }
 
   for done, sample in writes {
-    invariant @is_for(order)
-    invariant every write in 0..order.size() {
-      if (old self).has_judged(order, write) { @has_judged(order, write) }
-    }
-
     invariant every at in 0..done {
       every write in writes {
         if order.are_alike(write, writes[at]) { @has_judged(order, write) }

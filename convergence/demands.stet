@@ -118,8 +118,6 @@ fn direct_causes(order: Order) -> List<List<u32>> {
 
   var causes = List.filled(order.size(), List<u32>())
   for position, origin in order.origins {
-    invariant are_causes(causes, order, position)
-
     if order.previous[position] is some(previous) { causes[position].push(u32(previous)) }
     if origin is :write(write) { causes[position].push(u32(write)) }
   }

@@ -101,7 +101,6 @@ fn Search.add_losers(edit self, demands: Demands, count: Size) {
     groups = demands.overruled[winner]
     for added, group in groups {
       invariant @is_at(count) and @extends(before, count) and @extends(outer, count)
-      invariant @has_groups(is_added, count)
       invariant every at in 0..added { @has_group(groups[at], count) }
 
       if not is_added[group] { @add_group(demands, group, winner, count) }

@@ -70,10 +70,6 @@ fn first_to_lose_few(order: Order, reach: Reach) -> Size? {
   claim never panics
 
   for read, origin in order.origins {
-    invariant every at in 0..read {
-      every write in reach.writes { not loses(order.operations, at, write) }
-    }
-
     if not order.finals[read] { continue }
     lost = if origin is :invented {
       reach.at_key_of(order, read)

@@ -212,7 +212,6 @@ fn Search.first_unranked(edit self, demands: Demands, group: u32) -> u32? {
 
   members = demands.groups.members(group)
   while members.get(@passed[group]) is some(member) {
-    invariant are_passed(@passed, @marks, demands)
     decreases members.size - @passed[group]
 
     if @marks[member] is not :ranked(_) { return member }
