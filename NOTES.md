@@ -1,7 +1,7 @@
 # Notes
 
 ## Open questions about the spec
-- Should a timed-out write that was read come before its client's later operations? The ticket says that it "counts as a write by its client". But it may take effect late: Ann's write of 1 to x times out, she finds nothing at x, and then she reads 1. To call that a violation would break rule 1, so rule 1 is kept. The write comes after its client's earlier operations, and only leads on through the reads of it. Every case in the ticket gets the ticket's answer. A tester who knows that a write took effect before its client went on can record it as an ordinary one.
+None.
 
 ## Rules that must always hold
 1. A store that kept its promise is never accused. Two writes with no causal link may be seen in either order without breaking any of the eight causal guarantees. A write that timed out may take effect late, or never.

@@ -245,21 +245,44 @@ write. On one core, a million operations by 100 clients take about 2 seconds and
 by 10,000 clients take about 5 seconds. So keep sessions long: 100,000 clients that each write and
 read once take over a minute. A history can have up to 2^30 operations.
 
-Stale reads add to the time. A million operations by 300 writers and 300 readers of one key take
-about 10 seconds if a fifth of them are stale reads. It's worse if many clients each read a busy key
-steadily backward: a million such operations by 300 clients took 30 seconds.
+Stale reads add to the time, by how many writers each one misses. For a million operations:
+
+| History | Seconds |
+|-|-:|
+| 300 writers and 300 readers of one key, and a fifth of the operations are stale reads | 10 |
+| 300 clients on two keys, and reads of one are 20,000 operations behind | 12 |
+| 300 clients on 30 keys, and reads of half of them are 50,000 behind | 25 |
+| The same, but each key has its own lag, of up to 58,000 | 35 |
+| 150 writers of a busy key, and 150 readers who read it steadily backward | 8 |
+| The same, with 500 of each | 30 |
 
 With convergence asked for, a million operations by 100 clients take about 5 seconds and up to 550 MB,
 whether it holds or not, and 100,000 by 10,000 clients take about 20 seconds. Memory can then grow
 with the operations times the clients that write, if a key has many unrelated writes that are all
-read. One client that read each of 50,000 writes to one key by 10,000 others took 3 GB.
+read. One client that read each of 50,000 writes to one key by 10,000 others took 30 seconds and
+3 GB.
 
-If one write in a hundred times out, a million operations by 100 clients on 100 keys take about twice
-as long, and no more memory: about 4 seconds, or 10 with convergence. On 10,000 keys, where a write
-takes longer to be noticed, that's 6 and 30 seconds. A timed-out write that nobody read costs nothing
-extra. One that was read can cost as much as another client that writes, unless an earlier timed-out
-write by its client leads to it. So it's worst if the writers never read. With 99 such writers of one
-key, and a client that read every write, it took a minute, or with convergence 3 minutes and 8 GB.
+A timed-out write that nobody read costs nothing extra. Nor, usually, does one to a key that's only
+written once and read back. Any other can cost a few hundredths of what another writing client does,
+so with many of them, the time grows with their number times the length of the history. Memory grows
+that way too, with convergence, if a key's writers never read. For a million operations:
+
+| History | Writes that time out | Seconds, with convergence | GB |
+|-|-:|-:|-:|
+| Five clients write 500,000 keys, and read them back | all | 1 | 0.4 |
+| Five clients write 250,000 keys and read them back, twice over | 1% | 2 | 0.4 |
+| The same | 10% | 15 | 0.4 |
+| 100 clients on 100 keys | 1% | 10 | 0.4 |
+| The same | 30% | 30 | 0.4 |
+| 100 clients on 10,000 keys | 1% | 20 | 0.4 |
+| 100 clients on a million keys, and then a final read of each written one | 1% | 14 | 0.6 |
+| One client writes one key, and another reads each value | 1% | 3 | 0.4 |
+| The same | 10% | 30 | 1.5 |
+| 99 clients write one key, and another reads each value | 1% | 10 | 0.7 |
+
+Without convergence, those take about half as long or less. Where new clients keep joining, a
+timed-out write that was read can cost as much as a whole client: 100,000 operations by 10,000
+clients take about 30 seconds with convergence if half of the writes time out.
 
 ## How sure it is
 **Proved,** for every history of up to 2^30 operations. The claims are on `check` and
@@ -317,6 +340,7 @@ the history and its guarantee. A longer history than 2^30 operations is a panic.
 - That `write`, `timed_out_write`, `read` and `final_read` record just what you give them.
 - That marking reads as final changes no witness of the eight, apart from the marks that it quotes.
 - That leaving out timed-out writes that nobody read changes only a witness's positions.
+- Which witness is shown, where several fit the descriptions above.
 
 The tests also compare `check` and `check_convergence` with a slow model on generated histories, hide
 a lone violation among as many as 5,000 writers or 70,000 readers, and run them on simulated stores,

@@ -8,11 +8,11 @@ import /tests/workloads { as_joined_logs, lagging, with_timeouts }
 data WrongWitnesses { found: Text }
 
 fn expect_witnesses(history: [Operation], expected: Str) {
-  found = causal.check(history).violations
-    .map(
-      violation => "{violation.guarantee.title} {violation.witness.steps.map(step => step.position)}"
-    )
-    .join("\n")
+  lines = causal.check(history).violations.map(violation => {
+    "{violation.guarantee.title} {violation.witness.steps.map(step => step.position)}"
+  })
+
+  found = lines.join("\n")
   if found != expected { fail WrongWitnesses { found } }
 }
 
