@@ -1,5 +1,6 @@
 import causal {
-  ConvergenceGuarantee, DuplicateValue, Guarantee, Operation, final_read, read, write,
+  ConvergenceGuarantee, DuplicateValue, Guarantee, Operation, final_read, read, timed_out_write,
+  write,
 }
 import ./helpers { outline, positions }
 
@@ -26,6 +27,8 @@ fn printed(history: [Operation]) -> Text {
 }
 
 fn two_writes() -> List<Operation> { [write("ann", "x", "1"), write("bo", "x", "2")] }
+
+fn back_and_forth() -> List<Operation> { ["1", "2", "1"].map(value => read("cy", "x", value)) }
 
 test "final reads have to agree, on either of two unrelated writes" {
   history = two_writes() + [final_read("r1", "x", "1"), final_read("r2", "x", "2")]
@@ -119,7 +122,7 @@ test "in a cycle, only a client's own later write can be lost" {
 }
 
 test "reading 1, 2, 1 breaks one order of writes, and nothing else" {
-  history = two_writes() + [read("cy", "x", "1"), read("cy", "x", "2"), read("cy", "x", "1")]
+  history = two_writes() + back_and_forth()
   expect verdicts(history) == ["holds", "holds", "seen 0 2 3, seen 1 3 4"]
   expect printed(history) == """
     final reads agree: holds, as there were no final reads to judge
@@ -225,4 +228,26 @@ test "a value that's written twice is refused when convergence is asked for too"
     first: 0,
     second: 2,
   }
+}
+
+test "a loop gives a final read in place of a chain that shows the same" {
+  history =
+    two_writes() + back_and_forth() + [final_read("r1", "x", "2"), final_read("r2", "x", "2")]
+  expect verdicts(history) == ["holds", "holds", "final 0 5, seen 1 3 4"]
+}
+
+test "a loop may start at a write that timed out" {
+  history = [timed_out_write("ann", "x", "1"), write("ann", "x", "2")] + back_and_forth()
+  expect verdicts(history) == ["holds", "holds", "seen 0 2 3, seen 1 3 4"]
+  expect printed(history).lines()[4].trim() == `#0 ann writes "1" to x (timed out)`
+}
+
+test "all eleven hold of an empty history" {
+  expect all_hold([])
+  expect causal.check_convergence([]).keys_without_final_read.is_empty()
+  expect printed([]) == """
+    final reads agree: holds, as there were no final reads to judge
+    no lost writes: holds, as there were no final reads to judge
+    one order of writes: holds
+    """
 }

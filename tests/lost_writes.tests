@@ -52,6 +52,13 @@ test "it doesn't lose a timed-out write that nobody read" {
   ]
 }
 
+test "it loses nothing at a key that nobody wrote" {
+  history = [write("ann", "x", "1"), final_read("r1", "x", "1"), final_read("r1", "y", "gone")]
+  expect line_for(history) == "no lost writes: holds"
+  expect violations(history)
+    == ["no invented values: 2", "causal consistency: 2", "one order of writes: causal 2"]
+}
+
 test "the witness is the first final read that loses a write in any way" {
   history = [
     write("ann", "x", "1"),
@@ -91,6 +98,13 @@ test "the line names the first written key with no final read, and counts the re
   expect line_for(four_keys() + [final_read("r1", "z", "2")]) == "{start} y"
   expect line_for([write("ann", "my\nkey", "1"), final_read("r1", "x", none)])
     == "{start} \"my\\nkey\""
+}
+
+test "a large count has no commas" {
+  history = List.filled_by(1002, n => write("ann", "k{n}", "{n}")) + [final_read("r1", "k0", "0")]
+  expect violations(history) == []
+  expect line_for(history)
+    == "no lost writes: holds, but there was no final read of k1, or of 1000 other written keys"
 }
 
 test "as data, those keys come in the order of their first writes that count" {

@@ -1,6 +1,6 @@
-import causal { DuplicateValue, read, write }
+import causal { DuplicateValue, final_read, read, write }
 import json
-import ./helpers { witness_for }
+import ./helpers { violations, witness_for }
 
 test "an overwritten value's witness names both writes, and lines up its positions" {
   var history = [write("ann", "x", "1")] + List.filled(9, read("bo", "y", none))
@@ -27,6 +27,30 @@ test "odd names and values are quoted, and stay on their line" {
     #0 reads a value that nobody wrote to that key
                 #0 "" reads "a\\nb" from "my key"
     """
+}
+
+test "a name is only left bare if it's a plain word" {
+  (history, step) = each(
+    ([read("node-1:80", "a/b_c.d", "1")], `#0 node-1:80 reads "1" from a/b_c.d`),
+    ([read("zoë", "x (timed out)", "1")], `#0 "zoë" reads "1" from "x (timed out)"`),
+  )
+
+  expect "{witness_for(history, :no_invented_values)}".lines()[1].trim() == step
+  expect violations(history)
+    == ["no invented values: 0", "causal consistency: 0", "one order of writes: causal 0"]
+}
+
+test "an invisible character makes a value differ, and is printed as it is" {
+  history = [write("ann", "x", "1"), final_read("r1", "x", "1"), final_read("r2", "x", "\u{feff}1")]
+  expect violations(history) == [
+    "no invented values: 2",
+    "causal consistency: 2",
+    "final reads agree: 1 differs from 2",
+    "no lost writes: 2 loses 0",
+    "one order of writes: causal 2",
+  ]
+
+  expect "{causal.check_convergence(history)}".contains("#2 r2 reads \"\u{feff}1\" from x\n")
 }
 
 test "a corrupt value can't start a line of the report, or turn one around" {
