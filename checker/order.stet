@@ -7,10 +7,7 @@ import ./causes {
   in_order, is_link, is_or_leads_to, is_source, is_timed_out, leads_to, made_before, same_client,
   same_key, took_effect,
 }
-import ./chains { Chains }
 import ./components { Causes, components_of }
-import ./definitions { is_broken }
-import ./finding { Finding }
 import ./history { Operation, Origin, are_origins, has_duplicates, max_operations }
 import ./lanes { joined_lanes }
 
@@ -458,31 +455,4 @@ pub fn Order.writes_to_key_of(self, read: Size) -> List<Size> {
   }
 
   writes
-}
-
-pub fn Order.find_invented_value(self) -> Finding? {
-  claim (result is none) == not is_broken(@operations, :no_invented_values)
-  claim if result is some(found) { found.is_sound(:no_invented_values, @operations) }
-  claim if result is some(found) { found.is_best(:no_invented_values, @operations) }
-
-  Finding { anomaly: :invented_value, chain: [try @origins.find(:invented)] }
-}
-
-// Finds the first read that leads to the write that it read, and a shortest cycle through the two.
-pub fn Order.find_cycle(self) -> Finding? {
-  claim (result is none) == not is_broken(@operations, :no_cycles)
-  claim if result is some(found) { found.is_sound(:no_cycles, @operations) }
-  claim if result is some(found) { found.is_best(:no_cycles, @operations) }
-  claim never panics
-
-  for read, origin in @origins {
-    // This is the first read in a cycle, if it's in one.
-    invariant every at in 0..read { not definitions.reads_own_effect(@operations, at) }
-
-    if origin is :write(write) and @components[write] == @components[read] {
-      return Finding { anomaly: :cycle, chain: [write] + Chains(self, read).to(write) }
-    }
-  }
-
-  none
 }

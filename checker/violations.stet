@@ -1,9 +1,11 @@
 // Runs the searches, and checks each witness that they find.
 
+import ./cycles { find_cycle }
 import ./definitions { has_best_witness, is_broken, is_first_to_break }
 import ./evidence { is_against, is_evidence }
 import ./finding { Finding }
 import ./history { Operation }
+import ./inventions { find_invented_value }
 import ./order { Order }
 import ./report { Guarantee, Violation, are_in_order }
 import ./sessions { Sessions }
@@ -67,8 +69,8 @@ fn find(guarantee: Guarantee, order: Order, sessions: Sessions, first_stale: Siz
   match guarantee {
     :read_your_writes | :monotonic_reads | :monotonic_writes | :writes_follow_reads =>
       sessions.finding(order, guarantee)
-    :no_invented_values => order.find_invented_value()
-    :no_cycles => order.find_cycle()
+    :no_invented_values => find_invented_value(order)
+    :no_cycles => find_cycle(order)
     :no_stale_reads => first_stale.map(read => stale.explain(order, read))
     :causal_consistency => none  // It follows from the others.
   }
