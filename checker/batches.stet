@@ -5,7 +5,7 @@
 
 import ./causes { took_effect }
 import ./disputes { is_disputed, undisputed_by_key }
-import ./misses { are_writes_by, keep_lane_order, writes_by_lane }
+import ./horizons { is_lane }
 import ./order { Order }
 import ./picks { max_picks }
 import ./reach { are_few_writes }
@@ -19,6 +19,20 @@ pub spec fn Batch.is_for(self, order: Order) -> Bool {
     first < order.size() and are_writes_by(@writes, order.clients[first], order)
   } else {
     are_few_writes(@writes, order) and keep_lane_order(@writes, order)
+  }
+}
+
+pub spec fn keep_lane_order(writes: [Size], order: Order) -> Bool {
+  (every write in writes { write < order.size() }) and every b, later in writes {
+    every a in 0..b {
+      if order.lanes[writes[a]] == order.lanes[later] { writes[a] < later }
+    }
+  }
+}
+
+pub spec fn are_writes_by(writes: [Size], writer: Int, order: Order) -> Bool {
+  is_lane(writes, order) and every write in writes {
+    took_effect(order.operations, write) and order.clients[write] == writer
   }
 }
 
@@ -86,4 +100,33 @@ fn add_lane(edit batches: List<Batch>, order: Order, writes: [Size]) {
   } else {
     batches.push(Batch { writes, is_one_lane: true })
   }
+}
+
+fn writes_by_lane(order: Order) -> Map<Size, List<Size>> {
+  claim are_writes(result, order, order.size())
+  claim never panics
+
+  var writes = Map<Size, List<Size>>()
+  for position, lane in order.lanes {
+    invariant are_writes(writes, order, position)
+
+    if order.took_effect(position) { writes.get_or_insert(lane, []).push(position) }
+  }
+
+  writes
+}
+
+// These are the writes before `end` that took effect, by lane.
+spec fn are_writes(writes: Map<Size, List<Size>>, order: Order, end: Int) -> Bool {
+  writes.size <= end
+    and (every lane, own in writes {
+      0 < own.size <= end and is_lane(own, order) and every write in own {
+        write < end and took_effect(order.operations, write) and order.lanes[write] == lane
+      }
+    })
+    and every at, lane in order.lanes {
+      if at < end and took_effect(order.operations, at) {
+        writes.get(lane) is some(own) and own.has(at)
+      }
+    }
 }

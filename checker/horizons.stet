@@ -120,6 +120,24 @@ spec fn horizon_at(horizons: [Horizon], order: Order, at: Int) -> Horizon? {
   }
 }
 
+// A write that a read returned, with all that it takes to compare it with a lane's writes.
+pub data Source { position: u32, component: u32, lane: u32 }
+
+pub fn Source.new(order: Order, write: Size) -> Source {
+  proved require write < order.size()
+
+  Source { position: u32(write), component: order.components[write], lane: u32(order.lanes[write]) }
+}
+
+// In one of the writer's lanes, the writes from this position on are newer than the source. A cycle
+// makes a write both a cause and an effect of the source, and then it only counts as newer by the
+// writer's own order, which takes a source in the writer's own lane.
+pub fn newer_writes_start(source: Source, writer: Size, horizons: [Horizon]) -> u32 {
+  horizon = horizons[source.component]
+  start = max(horizon.future_start, horizon.past_end)
+  if source.lane == writer { min(start, source.position + 1) } else { start }
+}
+
 // In this order, every edge into a component comes before every edge out of it.
 pub fn edges_by_effect(order: Order) -> List<Edge> {
   claim are_edges(result, order)

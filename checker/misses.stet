@@ -4,10 +4,12 @@
 // Vector clocks would need a number for each lane at each operation. This takes one batch at a time
 // instead, so it does the same work in memory that doesn't grow with the number of lanes.
 
+import ./batches { are_writes_by, keep_lane_order }
 import ./causes { took_effect }
 import ./definitions { misses }
 import ./horizons {
-  Edge, Horizon, are_edges, are_horizons, edges_by_effect, find_horizons, is_lane,
+  Edge, Horizon, Source, are_edges, are_horizons, edges_by_effect, find_horizons,
+  newer_writes_start,
 }
 import ./order { Order }
 import ./picks { Picks, max_picks }
@@ -25,13 +27,6 @@ pub spec fn Miss.covers(self, order: Order, write: Int) -> Bool {
 
 // What the search needs of a read, kept together so that it doesn't jump about in memory.
 data Read { position: u32, component: u32, source: Source? }
-pub data Source { position: u32, component: u32, lane: u32 }
-
-pub fn Source.new(order: Order, write: Size) -> Source {
-  proved require write < order.size()
-
-  Source { position: u32(write), component: order.components[write], lane: u32(order.lanes[write]) }
-}
 
 // What the searches for all the lanes share. Each search overwrites the horizons.
 pub type MissFinder { edges: List<Edge>, reads: Map<Size, List<Read>>, horizons: List<Horizon> }
@@ -157,20 +152,6 @@ pub fn misses_like(order: Order, sample: Size, reads: [StaleRead], writes: [Size
   found
 }
 
-pub spec fn keep_lane_order(writes: [Size], order: Order) -> Bool {
-  (every write in writes { write < order.size() }) and every b, later in writes {
-    every a in 0..b {
-      if order.lanes[writes[a]] == order.lanes[later] { writes[a] < later }
-    }
-  }
-}
-
-pub spec fn are_writes_by(writes: [Size], writer: Int, order: Order) -> Bool {
-  is_lane(writes, order) and every write in writes {
-    took_effect(order.operations, write) and order.clients[write] == writer
-  }
-}
-
 // Each read that missed this write is in the list.
 pub spec fn has_misses_of(found: [Miss], order: Order, write: Int) -> Bool {
   every read in 0..order.size() {
@@ -252,15 +233,6 @@ fn first_missed(
   if write < past_end { write } else { none }
 }
 
-// In one of the writer's lanes, the writes from this position on are newer than the source. A cycle
-// makes a write both a cause and an effect of the source, and then it only counts as newer by the
-// writer's own order, which takes a source in the writer's own lane.
-pub fn newer_writes_start(source: Source, writer: Size, horizons: [Horizon]) -> u32 {
-  horizon = horizons[source.component]
-  start = max(horizon.future_start, horizon.past_end)
-  if source.lane == writer { min(start, source.position + 1) } else { start }
-}
-
 // A read of an invented value is left out, since that value is neither older nor newer than any.
 fn reads_by_key(order: Order) -> Map<Size, List<Read>> {
   claim are_reads(result, order, order.size())
@@ -304,34 +276,5 @@ spec fn is_read(read: Read, order: Order) -> Bool {
       some(source) => order.origins[read.position] == :write(source.position)
         and source.component == order.components[source.position]
         and source.lane == order.lanes[source.position]
-    }
-}
-
-pub fn writes_by_lane(order: Order) -> Map<Size, List<Size>> {
-  claim are_writes(result, order, order.size())
-  claim never panics
-
-  var writes = Map<Size, List<Size>>()
-  for position, lane in order.lanes {
-    invariant are_writes(writes, order, position)
-
-    if order.took_effect(position) { writes.get_or_insert(lane, []).push(position) }
-  }
-
-  writes
-}
-
-// These are the writes before `end` that took effect, by lane.
-pub spec fn are_writes(writes: Map<Size, List<Size>>, order: Order, end: Int) -> Bool {
-  writes.size <= end
-    and (every lane, own in writes {
-      0 < own.size <= end and is_lane(own, order) and every write in own {
-        write < end and took_effect(order.operations, write) and order.lanes[write] == lane
-      }
-    })
-    and every at, lane in order.lanes {
-      if at < end and took_effect(order.operations, at) {
-        writes.get(lane) is some(own) and own.has(at)
-      }
     }
 }

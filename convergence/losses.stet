@@ -1,13 +1,14 @@
 // Finds the writes that a store lost. A final read *loses* a write to its key if it returns
 // nothing, an invented value or an older one, whether or not that write leads to it.
 
-import ../checker/batches { batches_of }
+import ../checker/batches { are_writes_by, batches_of }
 import ../checker/causes { is_path }
 import ../checker/chains { Chains }
 import ../checker/finding { steps_of }
 import ../checker/history { Operation }
-import ../checker/horizons { Horizon, are_horizons, edges_by_effect, find_horizons, is_lane }
-import ../checker/misses { Source, are_writes_by, newer_writes_start }
+import ../checker/horizons {
+  Horizon, Source, are_horizons, edges_by_effect, find_horizons, is_lane, newer_writes_start,
+}
 import ../checker/order { Order }
 import ../checker/reach { Reach }
 import ../checker/stale { overwrites_of }
