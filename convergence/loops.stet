@@ -2,8 +2,10 @@
 
 import ../checker/causes { Length, is_or_leads_to, leads_to }
 import ../checker/history { Operation }
-import ./demands { Demands, only_overrules }
-import ./overruling { climbs, has_no_loop_below, is_at_or_below, is_loop_start, overrules }
+import ./demands { Demands }
+import ./overruling {
+  climbs, has_no_loop_below, is_at_or_below, is_loop_start, only_overrules, overrules,
+}
 
 pub data Overruling { loser: Size, winner: Size }
 

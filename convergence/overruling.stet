@@ -13,6 +13,10 @@ pub spec fn overrules(operations: [Operation], winner: Int, loser: Int) -> Bool 
   }
 }
 
+pub spec fn only_overrules(operations: [Operation], winner: Int, loser: Int) -> Bool {
+  overrules(operations, winner, loser) and not leads_to(operations, loser, winner)
+}
+
 // There's a way up from `a` to `b` by this many overrulings, with or without chains around them.
 pub spec fn climbs(operations: [Operation], a: Int, b: Int, count: Int) -> Bool {
   opaque

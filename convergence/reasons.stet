@@ -6,10 +6,10 @@ import ../checker/finding { steps_of }
 import ../checker/history { Operation, has_duplicates }
 import ../checker/order { Order }
 import ../checker/witness { lone_step }
-import ./demands { Demands, only_overrules }
+import ./demands { Demands }
 import ./divergence { Divergence, Reason }
 import ./loops { Overruling, go_up_from, shortest_loop }
-import ./overruling { meets_demands }
+import ./overruling { meets_demands, only_overrules }
 import ./promises { has_lost_write, has_ranking }
 import ./ranking { find_loop_start }
 import ./routes { Routes }
