@@ -1,4 +1,4 @@
-// Compares the final reads of each key.
+// Compares the final reads of each key. It takes no Order, which doesn't keep what they returned.
 
 import ../checker/history { Operation }
 import ../checker/witness { lone_step }

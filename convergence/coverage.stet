@@ -11,23 +11,23 @@ pub fn find_keys_without_final_read(operations: [Operation], order: Order) -> Li
   claim are_keys_without_final_read(result, operations)
   claim never panics
 
-  writes = first_unchecked_writes(operations, order)
+  writes = first_unchecked_writes(order)
   writes.map(write => operations[write].key)
 }
 
-fn first_unchecked_writes(operations: [Operation], order: Order) -> List<Size> {
-  proved require order.operations == operations
+fn first_unchecked_writes(order: Order) -> List<Size> {
+  spec operations = order.operations
 
   claim are_first_unchecked(result, operations, operations.size)
   claim never panics
 
   var has_final_read = List.filled(order.size(), false)
-  for position, operation in operations {
-    invariant every key, flag in has_final_read {
-      flag == any at in 0..position { is_final(operations, at) and order.keys[at] == key }
+  for position, key in order.keys {
+    invariant every other, flag in has_final_read {
+      flag == any at in 0..position { is_final(operations, at) and order.keys[at] == other }
     }
 
-    if operation.is_final_read() { has_final_read[order.keys[position]] = true }
+    if order.finals[position] { has_final_read[key] = true }
   }
 
   var is_written = List.filled(order.size(), false), writes = List<Size>()

@@ -44,7 +44,7 @@ pub fn judge_convergence(
   add_violation(edit violations, :final_reads_agree, disagreement)
   add_violation(edit violations, :no_lost_writes, lost_write)
   add_violation(edit violations, :one_order_of_writes, disorder)
-  has_final_reads = operations.any(operation => operation.is_final_read())
+  has_final_reads = order.finals.has(true)
   keys_without_final_read = find_keys_without_final_read(operations, order)
   ConvergenceReport { causal, violations, has_final_reads, keys_without_final_read }
 }

@@ -25,19 +25,17 @@ pub fn find_lost_write(operations: [Operation], order: Order) -> Divergence? {
   claim if result is some(witness) { shows_lost_write(witness, operations) }
   claim never panics
 
-  read = try first_to_lose(operations, order)
+  read = try first_to_lose(order)
   chain = chain_to_lost_write(order, read)
   :lost_write(lone_step(read, operations), steps_of(chain, operations, order.origins))
 }
 
-fn first_to_lose(operations: [Operation], order: Order) -> Size? {
-  proved require order.operations == operations
-
-  claim if result is some(first) { loses_any(operations, first) }
+fn first_to_lose(order: Order) -> Size? {
+  claim if result is some(first) { loses_any(order.operations, first) }
   claim every write in 0..order.size() { has_caught(result, order, write) }
   claim never panics
 
-  by_key = final_reads_by_key(operations, order)
+  by_key = final_reads_by_key(order)
   if by_key.is_empty() { return none }
 
   edges = edges_by_effect(order)
@@ -146,16 +144,14 @@ fn first_to_lose_any(
   first
 }
 
-fn final_reads_by_key(operations: [Operation], order: Order) -> Map<Size, List<Size>> {
-  proved require order.operations == operations
-
+fn final_reads_by_key(order: Order) -> Map<Size, List<Size>> {
   claim are_final_reads(result, order, order.size())
 
   var reads = Map<Size, List<Size>>()
-  for position, operation in operations {
+  for position, key in order.keys {
     invariant are_final_reads(reads, order, position)
 
-    if operation.is_final_read() { reads.get_or_insert(order.keys[position], []).push(position) }
+    if order.finals[position] { reads.get_or_insert(key, []).push(position) }
   }
 
   reads

@@ -99,7 +99,7 @@ fn reason_for(found: Overruling, operations: [Operation], order: Order, routes: 
   claim never panics
 
   reads = order.readers.successors(found.winner)
-  if reads.first_where(read => operations[read].is_final_read()) is some(read) {
+  if reads.first_where(read => order.finals[read]) is some(read) {
     return :final_read(lone_step(found.loser, operations), lone_step(read, operations))
   }
 
