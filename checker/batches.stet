@@ -14,12 +14,16 @@ import ./reach { are_few_writes }
 pub data Batch { writes: List<Size>, is_one_lane: Bool }
 
 pub spec fn Batch.is_for(self, order: Order) -> Bool {
-  first = @writes.first() else return false
   if @is_one_lane {
-    first < order.size() and are_writes_by(@writes, order.clients[first], order)
+    are_of_one_lane(@writes, order)
   } else {
-    are_few_writes(@writes, order) and keep_lane_order(@writes, order)
+    @writes.size > 0 and are_few_writes(@writes, order) and keep_lane_order(@writes, order)
   }
+}
+
+pub spec fn are_of_one_lane(writes: [Size], order: Order) -> Bool {
+  first = writes.first() else return false
+  first < order.size() and are_writes_by(writes, order.clients[first], order)
 }
 
 pub spec fn keep_lane_order(writes: [Size], order: Order) -> Bool {
@@ -74,7 +78,7 @@ pub fn batches_of(order: Order) -> List<Batch> {
 }
 
 fn add_lane(edit batches: List<Batch>, order: Order, writes: [Size]) {
-  proved require batches.size < order.size() and Batch { writes, is_one_lane: true }.is_for(order)
+  proved require batches.size < order.size() and are_of_one_lane(writes, order)
   proved require every batch in batches { batch.is_for(order) }
   proved require every batch in batches {
     every write in batch.writes { order.lanes[write] != order.lanes[writes[0]] }

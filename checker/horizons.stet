@@ -10,6 +10,11 @@ pub data Horizon { past_end: u32, future_start: u32 }
 // A link between two components of the order.
 pub data Edge { cause: u32, effect: u32 }
 
+// Room for `find_horizons` to work in, which can be used again for each lane.
+pub fn blank_horizons(order: Order) -> List<Horizon> {
+  List.filled(order.size(), Horizon { past_end: 0, future_start: 0 })
+}
+
 // Works out each component's horizon for the writes of one lane.
 pub fn find_horizons(order: Order, edges: [Edge], writes: [Size], edit horizons: [Horizon]) {
   proved require are_edges(edges, order)

@@ -6,7 +6,7 @@
 
 import ./causes { is_or_leads_to, leads_to, same_client }
 import ./history { max_operations }
-import ./horizons { Horizon, edges_by_effect, find_horizons, is_lane }
+import ./horizons { blank_horizons, edges_by_effect, find_horizons, is_lane }
 import ./order { Order, are_lanes }
 
 pub fn joined_lanes(order: Order) -> List<Size> {
@@ -176,7 +176,7 @@ fn find_settling(order: Order) -> Map<Size, Size> {
   claim never panics
 
   edges = edges_by_effect(order)
-  var horizons = List.filled(order.size(), Horizon { past_end: 0, future_start: 0 })
+  var horizons = blank_horizons(order)
   var settled = Map<Size, Size>()
   positions: List<Size> = List.filled_by(order.size(), position => position)
   by_lane = positions.group_by(position => order.lanes[position])

@@ -1,16 +1,10 @@
 // Finds the stale reads. A read *misses* a write to its key if that write leads to it, and yet it
 // returns nothing or an older value.
-//
-// Vector clocks would need a number for each lane at each operation. This takes one batch at a time
-// instead, so it does the same work in memory that doesn't grow with the number of lanes.
 
-import ./batches { are_writes_by, keep_lane_order }
+import ./batches { are_of_one_lane, are_writes_by, keep_lane_order }
 import ./causes { took_effect }
 import ./definitions { misses }
-import ./horizons {
-  Edge, Horizon, Source, are_edges, are_horizons, edges_by_effect, find_horizons,
-  newer_writes_start,
-}
+import ./horizons { Horizon, Source, are_horizons, newer_writes_start }
 import ./order { Order }
 import ./picks { Picks, max_picks }
 import ./reach { Reach, are_few_writes }
@@ -28,47 +22,44 @@ pub spec fn Miss.covers(self, order: Order, write: Int) -> Bool {
 // What the search needs of a read, kept together so that it doesn't jump about in memory.
 data Read { position: u32, component: u32, source: Source? }
 
-// What the searches for all the lanes share. Each search overwrites the horizons.
-pub type MissFinder { edges: List<Edge>, reads: Map<Size, List<Read>>, horizons: List<Horizon> }
+// The reads that could miss a write.
+pub type Reads { by_key: Map<Size, List<Read>> }
 
-pub spec fn MissFinder.is_for(self, order: Order) -> Bool {
-  are_edges(@edges, order)
-    and are_reads(@reads, order, order.size())
-    and @horizons.size == order.size()
-}
+pub spec fn Reads.is_for(self, order: Order) -> Bool { are_reads(@by_key, order, order.size()) }
 
-pub fn MissFinder.new(order: Order) -> MissFinder {
+pub fn Reads.new(order: Order) -> Reads {
   claim result.is_for(order)
   claim never panics
 
-  MissFinder {
-    edges: edges_by_effect(order),
-    reads: reads_by_key(order),
-    horizons: List.filled(order.size(), Horizon { past_end: 0, future_start: 0 }),
-  }
+  Reads { by_key: reads_by_key(order) }
 }
 
-// Returns a Miss for each read that missed any of these writes of one lane, which `writer` made.
-pub fn MissFinder.find(edit self, order: Order, writer: Size, writes: [Size]) -> List<Miss> {
-  proved require @is_for(order) and are_writes_by(writes, writer, order)
+// Returns a Miss for each read that missed any of these writes.
+pub fn Reads.misses_of_one_lane(
+  self,
+  order: Order,
+  writes: [Size],
+  horizons: [Horizon],
+) -> List<Miss> {
+  proved require @is_for(order)
+  proved require are_of_one_lane(writes, order) and are_horizons(horizons, order, writes)
 
-  claim @is_for(order)
   claim every miss in result { miss.is_real(order) }
   claim every write in writes { has_misses_of(result, order, write) }
   claim never panics
 
-  find_horizons(order, @edges, writes, edit @horizons)
+  writer = order.clients[writes[0]]
   var found = List<Miss>()
-  by_key = writes.group_by(write => order.keys[write])
-  for key, writes_to_key in by_key {
+  writes_by_key = writes.group_by(write => order.keys[write])
+  for key, writes_to_key in writes_by_key {
     invariant every miss in found { miss.is_real(order) }
     invariant every write in writes {
       _rest.has(order.keys[write]) or has_misses_of(found, order, write)
     }
 
-    reads = @reads.get(key) else continue
+    reads = @by_key.get(key) else continue
     spec before = found
-    add_misses(order, reads, writer, writes_to_key, @horizons, edit found)
+    add_misses(order, reads, writer, writes_to_key, horizons, edit found)
     prove every write in writes {
       if has_misses_of(before, order, write) { has_misses_of(found, order, write) }
     }
@@ -85,17 +76,16 @@ pub fn MissFinder.find(edit self, order: Order, writer: Size, writes: [Size]) ->
 // A read, and which of a few writes it missed.
 pub data StaleRead { position: Size, missed: Picks }
 
-// The reads that missed any of these few writes, which may be of any lanes.
-pub fn MissFinder.find_stale_reads(self, order: Order, writes: [Size]) -> List<StaleRead> {
-  proved require @is_for(order) and are_few_writes(writes, order)
+// The reads that missed any of the writes that `reach` is for.
+pub fn misses_of_several_lanes(order: Order, reach: Reach) -> List<StaleRead> {
+  proved require identical(reach.order, order)
 
-  claim are_stale_reads(result, order, writes, order.size())
+  claim are_stale_reads(result, order, reach.writes, order.size())
   claim never panics
 
-  reach = Reach(order, @edges, writes)
   var found = List<StaleRead>()
   for position in 0..order.size() {
-    invariant are_stale_reads(found, order, writes, position)
+    invariant are_stale_reads(found, order, reach.writes, position)
 
     missed = reach.ahead_of(order, position).intersection(reach.leading_to(order, position))
 
