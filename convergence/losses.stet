@@ -1,17 +1,15 @@
 // Finds the writes that a store lost. A final read *loses* a write to its key if it returns
 // nothing, an invented value or an older one, whether or not that write leads to it.
 
-import ../checker/batches { are_writes_by, batches_of }
 import ../checker/causes { is_path }
 import ../checker/chains { Chains }
 import ../checker/finding { steps_of }
 import ../checker/history { Operation }
-import ../checker/horizons {
-  Horizon, Source, are_horizons, edges_by_effect, find_horizons, is_lane, newer_writes_start,
-}
+import ../checker/horizons { Horizon, Source, is_lane, newer_writes_start }
 import ../checker/order { Order }
 import ../checker/reach { Reach }
 import ../checker/stale { overwrites_of }
+import ../checker/walk { BatchSearch, walk_batches }
 import ../checker/witness { lone_step }
 import ./divergence { Divergence }
 import ./promises { has_lost_write, is_final, loses, loses_any }
@@ -35,51 +33,10 @@ fn first_to_lose(order: Order) -> Size? {
   claim every write in 0..order.size() { has_caught(result, order, write) }
   claim never panics
 
-  by_key = final_reads_by_key(order)
-  if by_key.is_empty() { return none }
-
-  edges = edges_by_effect(order)
-  var horizons = List.filled(order.size(), Horizon { past_end: 0, future_start: 0 })
-  var first: Size? = none
-  batches = batches_of(order)
-  for done, batch in batches {
-    invariant every at in 0..done {
-      every write in batches[at].writes { has_caught(first, order, write) }
-    }
-
-    found = if batch.is_one_lane {
-      find_horizons(order, edges, batch.writes, edit horizons)
-      first_to_lose_any(order, by_key, order.clients[batch.writes[0]], batch.writes, horizons)
-    } else {
-      first_to_lose_few(order, Reach(order, edges, batch.writes))
-    }
-
-    if found is some(read) { first = min(first else read, read) }
-  }
-
-  first
-}
-
-// The first final read that loses any of the few writes that `reach` is for.
-fn first_to_lose_few(order: Order, reach: Reach) -> Size? {
-  proved require identical(reach.order, order)
-
-  claim if result is some(first) { loses_any(order.operations, first) }
-  claim every write in reach.writes { has_caught(result, order, write) }
-  claim never panics
-
-  for read, origin in order.origins {
-    if not order.finals[read] { continue }
-    lost = if origin is :invented {
-      reach.at_key_of(order, read)
-    } else {
-      reach.ahead_of(order, read)
-    }
-
-    if lost.first() is not none { return read }
-  }
-
-  none
+  var losses = Losses { final_reads: final_reads_by_key(order) }
+  if losses.final_reads.is_empty() { return none }
+  walk_batches(order, edit losses)
+  losses.first
 }
 
 // No read before this one loses the write.
@@ -89,59 +46,70 @@ spec fn has_caught(found: Size?, order: Order, write: Int) -> Bool {
   }
 }
 
-// The first final read that loses any of these writes of one lane, which `writer` made.
-fn first_to_lose_any(
-  order: Order,
-  by_key: Map<Size, List<Size>>,
-  writer: Size,
-  writes: [Size],
-  horizons: [Horizon],
-) -> Size? {
-  proved require are_writes_by(writes, writer, order) and are_horizons(horizons, order, writes)
-  proved require are_final_reads(by_key, order, order.size())
+// The final reads by key, and the first of them that loses any of the writes so far.
+data Losses { final_reads: Map<Size, List<Size>>, first: Size? = none }
 
-  claim if result is some(first) { loses_any(order.operations, first) }
-  claim every write in writes { has_caught(result, order, write) }
-  claim never panics
-
-  var first: Size? = none
-  writes_by_key = writes.group_by(write => order.keys[write])
-  for key, writes_to_key in writes_by_key {
-    invariant every write in writes {
-      _rest.has(order.keys[write]) or has_caught(first, order, write)
-    }
-
-    // A read that loses any of a lane's writes loses its last one to that key.
-    last = writes_to_key[writes_to_key.size - 1]
-    prove writes.has(last) and order.keys[last] == key
-    prove is_lane(writes_to_key, order)
-    prove every write in writes {
-      if order.keys[write] == key { writes_to_key.has(write) and write <= last }
-    }
-
-    reads = by_key.get(key) else continue
-    prove every read in reads {
-      every write in writes {
-        if order.keys[write] == key {
-          loses(order.operations, read, write) == would_lose(order, read, write, horizons)
-        }
-      }
-    }
-
-    // So the last write stands for them all.
-    prove every write in writes {
-      every read in 0..order.size() {
-        if order.keys[write] == key and loses(order.operations, read, write) {
-          reads.has(read) and would_lose(order, read, last, horizons)
-        }
-      }
-    }
-
-    read = reads.first_where(read => would_lose(order, read, last, horizons)) else continue
-    first = min(first else read, read)
+Losses is BatchSearch {
+  spec fn is_for(self, order: Order) -> Bool {
+    are_final_reads(@final_reads, order, order.size())
+      and if @first is some(first) { loses_any(order.operations, first) }
   }
 
-  first
+  spec fn has_searched(self, order: Order, write: Int) -> Bool { has_caught(@first, order, write) }
+
+  fn search_one_lane(edit self, order: Order, writes: [Size], horizons: [Horizon]) {
+    writes_by_key = writes.group_by(write => order.keys[write])
+    for key, writes_to_key in writes_by_key {
+      invariant every write in writes {
+        _rest.has(order.keys[write]) or has_caught(@first, order, write)
+      }
+
+      // A read that loses any of a lane's writes loses its last one to that key.
+      last = writes_to_key[writes_to_key.size - 1]
+      prove writes.has(last) and order.keys[last] == key
+      prove is_lane(writes_to_key, order)
+      prove every write in writes {
+        if order.keys[write] == key { writes_to_key.has(write) and write <= last }
+      }
+
+      reads = @final_reads.get(key) else continue
+      prove every read in reads {
+        every write in writes {
+          if order.keys[write] == key {
+            loses(order.operations, read, write) == would_lose(order, read, write, horizons)
+          }
+        }
+      }
+
+      // So the last write stands for them all.
+      prove every write in writes {
+        every read in 0..order.size() {
+          if order.keys[write] == key and loses(order.operations, read, write) {
+            reads.has(read) and would_lose(order, read, last, horizons)
+          }
+        }
+      }
+
+      read = reads.first_where(read => would_lose(order, read, last, horizons)) else continue
+      @first = min(@first else read, read)
+    }
+  }
+
+  fn search_several_lanes(edit self, order: Order, reach: Reach) {
+    for read, origin in order.origins {
+      if not order.finals[read] { continue }
+      lost = if origin is :invented {
+        reach.at_key_of(order, read)
+      } else {
+        reach.ahead_of(order, read)
+      }
+
+      if lost.first() is not none {
+        @first = min(@first else read, read)
+        return
+      }
+    }
+  }
 }
 
 fn final_reads_by_key(order: Order) -> Map<Size, List<Size>> {
