@@ -1,15 +1,26 @@
 // Finds what each write overrules: the other writes to its key that a read of it had seen.
 
-import ../checker/batches { batches_of }
 import ../checker/causes { is_or_leads_to, is_source, leads_to, took_effect }
 import ../checker/history { max_operations }
-import ../checker/horizons { Horizon, are_horizons, edges_by_effect, find_horizons, is_lane }
+import ../checker/horizons { Horizon, are_horizons, is_lane }
 import ../checker/order { Order }
 import ../checker/picks { Picks, max_picks }
 import ../checker/reach { Reach, are_few_writes }
+import ../checker/walk { BatchSearch, walk_batches }
 import ./groups { Groups }
 import ./overruling { only_overrules }
 import ./promises { is_final }
+
+// Returns the fields `overruled` and `groups` of Demands, which says what they hold.
+pub fn find_overruled(order: Order) -> (List<List<u32>>, Groups) {
+  claim are_overruled(result.0, result.1, order)
+  claim every loser in 0..order.size() { is_accounted_for(result.0, result.1, order, loser) }
+  claim never panics
+
+  var search = Overruled { losers: List.filled(order.size(), []), groups: Groups(order.size()) }
+  walk_batches(order, edit search)
+  (search.losers, search.groups)
+}
 
 pub spec fn are_overruled(overruled: [List<u32>], groups: Groups, order: Order) -> Bool {
   overruled.size == groups.operation_count() == order.size()
@@ -46,192 +57,69 @@ spec fn leads_to_any(losers: [u32], groups: Groups, order: Order, write: Int) ->
   }
 }
 
-pub fn find_overruled(order: Order) -> (List<List<u32>>, Groups) {
-  claim are_overruled(result.0, result.1, order)
-  claim every loser in 0..order.size() { is_accounted_for(result.0, result.1, order, loser) }
-  claim never panics
+// For each write, the groups of writes that it overrules in the batches so far.
+data Overruled { losers: List<List<u32>>, groups: Groups, batches: Size = 0 }
 
-  edges = edges_by_effect(order)
-  var horizons = List.filled(order.size(), Horizon { past_end: 0, future_start: 0 })
-  var overruled = List.filled(order.size(), List<u32>()), groups = Groups(order.size())
-  batches = batches_of(order)
-  for done, batch in batches {
-    invariant horizons.size == order.size() and are_overruled(overruled, groups, order)
-    invariant every losers in overruled { losers.size <= max_picks * done }
-    invariant every at in 0..done {
-      every loser in batches[at].writes { is_accounted_for(overruled, groups, order, loser) }
-    }
-
-    if batch.is_one_lane {
-      find_horizons(order, edges, batch.writes, edit horizons)
-      add_overruled(order, batch.writes, horizons, edit overruled, proof_only(groups))
-    } else {
-      add_few_overruled(order, Reach(order, edges, batch.writes), edit overruled, edit groups)
-    }
+Overruled is BatchSearch {
+  spec fn is_for(self, order: Order) -> Bool {
+    are_overruled(@losers, @groups, order)
+      and every losers in @losers { losers.size <= max_picks * @batches }
   }
 
-  (overruled, groups)
-}
-
-// Adds to each write's list what it overrules of the few writes that `reach` is for.
-fn add_few_overruled(order: Order, reach: Reach, edit overruled: [List<u32>], edit groups: Groups) {
-  proved require identical(reach.order, order) and are_overruled(overruled, groups, order)
-  proved require every losers in overruled { losers.size <= max_picks * order.size() }
-
-  claim are_overruled(overruled, groups, order) and groups.extends(old groups)
-  claim every at, was in old overruled {
-    was.is_prefix_of(overruled[at]) and overruled[at].size <= was.size + max_picks
+  spec fn has_searched(self, order: Order, write: Int) -> Bool {
+    is_accounted_for(@losers, @groups, order, write)
   }
 
-  claim every loser in reach.writes { is_accounted_for(overruled, groups, order, loser) }
-  claim never panics
+  spec fn batches_kept(self) -> Int { @batches }
 
-  var known = Map<Picks, List<u32>>()
-  for winner in 0..order.size() {
-    invariant are_overruled(overruled, groups, order) and groups.extends(old groups)
-    invariant every at, was in old overruled {
-      was.is_prefix_of(overruled[at])
-        and overruled[at].size <= was.size + max_picks * Int(at < winner)
-    }
-
-    invariant known.size <= winner
-      and every picks, losers in known { stand_for(losers, groups, order, reach.writes, picks) }
-    invariant every at in 0..winner {
-      every loser in reach.writes { covers(overruled[at], groups, order, at, loser) }
-    }
-
-    picks = overruled_by(order, winner, reach)
-    if picks.is_empty() { continue }
-    if not known.has(picks) {
-      known[picks] = groups_for(order, reach.writes, picks, edit groups)
-    }
-
-    overruled[winner].extend(known[picks])
-  }
-}
-
-fn groups_for(order: Order, writes: [Size], picks: Picks, edit groups: Groups) -> List<u32> {
-  proved require are_few_writes(writes, order) and groups.operation_count() == order.size()
-
-  claim groups.extends(old groups) and stand_for(result, groups, order, writes, picks)
-  claim never panics
-
-  groups.add(last_of_each_lane(order, writes, picks))
-}
-
-// These groups have only picked writes, and any other that's picked leads to one of those.
-spec fn stand_for(
-  losers: [u32],
-  groups: Groups,
-  order: Order,
-  writes: [Size],
-  picks: Picks,
-) -> Bool {
-  losers.size <= max_picks
-    and (every group in losers {
-      group < groups.count() and every member in 0..order.size() {
-        if groups.has(group, member) {
-          any index, write in writes { picks.has(index) and write == member }
-        }
+  // Adds to each write's list the last of these that it overrules.
+  fn search_one_lane(edit self, order: Order, writes: [Size], horizons: [Horizon]) {
+    by_key = writes.group_by(write => order.keys[write])
+    prove are_by_key(by_key, writes, order)
+    for winner in 0..order.size() {
+      invariant are_overruled(@losers, @groups, order)
+      invariant every at, was in old @losers {
+        was.is_prefix_of(@losers[at]) and @losers[at].size <= was.size + Int(at < winner)
       }
-    })
-    and every index, write in writes {
-      if picks.has(index) { leads_to_any(losers, groups, order, write) }
-    }
-}
 
-// Those of the few writes that `winner` overrules, and that don't lead to it.
-fn overruled_by(order: Order, winner: Size, reach: Reach) -> Picks {
-  proved require winner < order.size()
-  proved require identical(reach.order, order)
+      // The winners so far have all that they overrule in this lane.
+      invariant every at in 0..winner {
+        every loser in writes { covers(@losers[at], @groups, order, at, loser) }
+      }
 
-  claim every index, loser in reach.writes {
-    result.has(index) == only_overrules(order.operations, winner, loser)
-  }
-
-  claim never panics
-
-  rivals = reach.at_key_of(order, winner).difference(reach.leading_to(order, winner))
-  if rivals.is_empty() { return rivals }
-
-  var seen = Picks()
-  reads = order.readers.successors(winner)
-  for done, read in reads {
-    invariant every at in 0..done { not order.finals[reads[at]] }
-    invariant every index, write in reach.writes {
-      seen.has(index) == any at in 0..done { leads_to(order.operations, write, reads[at]) }
+      loser = last_overruled(order, winner, by_key, horizons, proof_only(writes)) else continue
+      @losers[winner].push(loser)
     }
 
-    if order.finals[read] { return rivals }
-    seen = seen.union(reach.leading_to(order, read))
+    @batches += 1
   }
 
-  rivals.intersection(seen)
-}
+  // Writes that overrule the same ones share their groups.
+  fn search_several_lanes(edit self, order: Order, reach: Reach) {
+    var known = Map<Picks, List<u32>>()
+    for winner in 0..order.size() {
+      invariant are_overruled(@losers, @groups, order) and @groups.extends(old @groups)
+      invariant every at, was in old @losers {
+        was.is_prefix_of(@losers[at])
+          and @losers[at].size <= was.size + max_picks * Int(at < winner)
+      }
 
-// The picked writes, apart from any that the next one replaces in its lane.
-fn last_of_each_lane(order: Order, writes: [Size], picks: Picks) -> List<u32> {
-  proved require are_few_writes(writes, order)
+      invariant known.size <= winner
+        and every picks, losers in known { stand_for(losers, @groups, order, reach.writes, picks) }
+      invariant every at in 0..winner {
+        every loser in reach.writes { covers(@losers[at], @groups, order, at, loser) }
+      }
 
-  claim result.size <= max_picks
-  claim every last in result {
-    any index, write in writes { picks.has(index) and write == last }
-  }
+      picks = overruled_by(order, winner, reach)
+      if picks.is_empty() { continue }
+      if not known.has(picks) {
+        known[picks] = groups_for(order, reach.writes, picks, edit @groups)
+      }
 
-  claim every index, write in writes {
-    if picks.has(index) {
-      any last in result { is_or_leads_to(order.operations, write, last) }
-    }
-  }
-
-  claim never panics
-
-  var lasts = List<u32>()
-  for index, write in reverse writes {
-    if not picks.contains(index) { continue }
-    if lasts.last() is some(next) and order.is_or_replaces(next, write) { continue }
-    lasts.push(u32(write))
-  }
-
-  lasts.reversed()
-}
-
-// Adds to each write's list the last that it overrules of these writes of one lane.
-fn add_overruled(
-  order: Order,
-  writes: [Size],
-  horizons: [Horizon],
-  edit overruled: [List<u32>],
-  groups: ProofOnly<Groups>,
-) {
-  proved require is_lane(writes, order) and are_horizons(horizons, order, writes)
-  proved require every write in writes { took_effect(order.operations, write) }
-  proved require are_overruled(overruled, groups, order)
-  proved require every losers in overruled { losers.size <= max_picks * order.size() }
-
-  claim are_overruled(overruled, groups, order)
-  claim every at, was in old overruled {
-    was.is_prefix_of(overruled[at]) and overruled[at].size <= was.size + 1
-  }
-
-  claim every loser in writes { is_accounted_for(overruled, groups, order, loser) }
-  claim never panics
-
-  by_key = writes.group_by(write => order.keys[write])
-  prove are_by_key(by_key, writes, order)
-  for winner in 0..order.size() {
-    invariant are_overruled(overruled, groups, order)
-    invariant every at, was in old overruled {
-      was.is_prefix_of(overruled[at]) and overruled[at].size <= was.size + Int(at < winner)
+      @losers[winner].extend(known[picks])
     }
 
-    // The winners so far have all that they overrule in this lane.
-    invariant every at in 0..winner {
-      every loser in writes { covers(overruled[at], groups, order, at, loser) }
-    }
-
-    loser = last_overruled(order, winner, by_key, horizons, proof_only(writes)) else continue
-    overruled[winner].push(loser)
+    @batches += 1
   }
 }
 
@@ -326,4 +214,90 @@ fn seen_by_readers(
   }
 
   end
+}
+
+fn groups_for(order: Order, writes: [Size], picks: Picks, edit groups: Groups) -> List<u32> {
+  proved require are_few_writes(writes, order) and groups.operation_count() == order.size()
+
+  claim groups.extends(old groups) and stand_for(result, groups, order, writes, picks)
+  claim never panics
+
+  groups.add(last_of_each_lane(order, writes, picks))
+}
+
+// These groups have only picked writes, and any other that's picked leads to one of those.
+spec fn stand_for(
+  losers: [u32],
+  groups: Groups,
+  order: Order,
+  writes: [Size],
+  picks: Picks,
+) -> Bool {
+  losers.size <= max_picks
+    and (every group in losers {
+      group < groups.count() and every member in 0..order.size() {
+        if groups.has(group, member) {
+          any index, write in writes { picks.has(index) and write == member }
+        }
+      }
+    })
+    and every index, write in writes {
+      if picks.has(index) { leads_to_any(losers, groups, order, write) }
+    }
+}
+
+// Those of the few writes that `winner` overrules, and that don't lead to it.
+fn overruled_by(order: Order, winner: Size, reach: Reach) -> Picks {
+  proved require winner < order.size()
+  proved require identical(reach.order, order)
+
+  claim every index, loser in reach.writes {
+    result.has(index) == only_overrules(order.operations, winner, loser)
+  }
+
+  claim never panics
+
+  rivals = reach.at_key_of(order, winner).difference(reach.leading_to(order, winner))
+  if rivals.is_empty() { return rivals }
+
+  var seen = Picks()
+  reads = order.readers.successors(winner)
+  for done, read in reads {
+    invariant every at in 0..done { not order.finals[reads[at]] }
+    invariant every index, write in reach.writes {
+      seen.has(index) == any at in 0..done { leads_to(order.operations, write, reads[at]) }
+    }
+
+    if order.finals[read] { return rivals }
+    seen = seen.union(reach.leading_to(order, read))
+  }
+
+  rivals.intersection(seen)
+}
+
+// The picked writes, apart from any that the next one replaces in its lane.
+fn last_of_each_lane(order: Order, writes: [Size], picks: Picks) -> List<u32> {
+  proved require are_few_writes(writes, order)
+
+  claim result.size <= max_picks
+  claim every last in result {
+    any index, write in writes { picks.has(index) and write == last }
+  }
+
+  claim every index, write in writes {
+    if picks.has(index) {
+      any last in result { is_or_leads_to(order.operations, write, last) }
+    }
+  }
+
+  claim never panics
+
+  var lasts = List<u32>()
+  for index, write in reverse writes {
+    if not picks.contains(index) { continue }
+    if lasts.last() is some(next) and order.is_or_replaces(next, write) { continue }
+    lasts.push(u32(write))
+  }
+
+  lasts.reversed()
 }
