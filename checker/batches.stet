@@ -134,3 +134,24 @@ spec fn are_writes(writes: Map<Size, List<Size>>, order: Order, end: Int) -> Boo
       }
     }
 }
+
+// Divides one lane's writes by key, and keeps their order.
+pub fn split_by_key(order: Order, writes: [Size]) -> Map<Size, List<Size>> {
+  proved require is_lane(writes, order)
+
+  claim are_by_key(result, writes, order)
+  claim never panics
+
+  writes.group_by(write => order.keys[write])
+}
+
+pub spec fn are_by_key(by_key: Map<Size, List<Size>>, writes: [Size], order: Order) -> Bool {
+  (every key, of_key in by_key {
+    of_key.size > 0
+      and is_lane(of_key, order)
+      and every write in of_key { writes.has(write) and order.keys[write] == key }
+  })
+    and every write in writes {
+      write < order.size() and by_key.get(order.keys[write]) is some(of_key) and of_key.has(write)
+    }
+}

@@ -1,7 +1,7 @@
 // Finds the stale reads. A read *misses* a write to its key if that write leads to it, and yet it
 // returns nothing or an older value.
 
-import ./batches { are_of_one_lane, are_writes_by, keep_lane_order }
+import ./batches { are_of_one_lane, are_writes_by, keep_lane_order, split_by_key }
 import ./causes { took_effect }
 import ./definitions { misses }
 import ./horizons { Horizon, Source, are_horizons, newer_writes_start }
@@ -50,7 +50,7 @@ pub fn Reads.misses_of_one_lane(
 
   writer = order.clients[writes[0]]
   var found = List<Miss>()
-  writes_by_key = writes.group_by(write => order.keys[write])
+  writes_by_key = split_by_key(order, writes)
   for key, writes_to_key in writes_by_key {
     invariant every miss in found { miss.is_real(order) }
     invariant every write in writes {

@@ -1,6 +1,7 @@
 // Finds the writes that a store lost. A final read *loses* a write to its key if it returns
 // nothing, an invented value or an older one, whether or not that write leads to it.
 
+import ../checker/batches { split_by_key }
 import ../checker/causes { is_path }
 import ../checker/chains { Chains }
 import ../checker/finding { steps_of }
@@ -58,7 +59,7 @@ Losses is BatchSearch {
   spec fn has_searched(self, order: Order, write: Int) -> Bool { has_caught(@first, order, write) }
 
   fn search_one_lane(edit self, order: Order, writes: [Size], horizons: [Horizon]) {
-    writes_by_key = writes.group_by(write => order.keys[write])
+    writes_by_key = split_by_key(order, writes)
     for key, writes_to_key in writes_by_key {
       invariant every write in writes {
         _rest.has(order.keys[write]) or has_caught(@first, order, write)

@@ -1,5 +1,6 @@
 // Finds what each write overrules: the other writes to its key that a read of it had seen.
 
+import ../checker/batches { are_by_key, split_by_key }
 import ../checker/causes { is_or_leads_to, is_source, leads_to, took_effect }
 import ../checker/history { max_operations }
 import ../checker/horizons { Horizon, are_horizons, is_lane }
@@ -74,8 +75,7 @@ Overruled is BatchSearch {
 
   // Adds to each write's list the last of these that it overrules.
   fn search_one_lane(edit self, order: Order, writes: [Size], horizons: [Horizon]) {
-    by_key = writes.group_by(write => order.keys[write])
-    prove are_by_key(by_key, writes, order)
+    by_key = split_by_key(order, writes)
     for winner in 0..order.size() {
       invariant are_overruled(@losers, @groups, order)
       invariant every at, was in old @losers {
@@ -168,16 +168,6 @@ fn last_overruled(
   // Any position fits in a u32.
   prove last < order.size() <= max_operations
   if last >= past_end { u32(last) } else { none }
-}
-
-spec fn are_by_key(by_key: Map<Size, List<Size>>, writes: [Size], order: Order) -> Bool {
-  (every key, of_key in by_key {
-    is_lane(of_key, order)
-      and every write in of_key { writes.has(write) and order.keys[write] == key }
-  })
-    and every write in writes {
-      write < order.size() and by_key.get(order.keys[write]) is some(of_key) and of_key.has(write)
-    }
 }
 
 // Of one lane's writes, those before this position lead to a read of `winner`, or else all do if
