@@ -1,5 +1,6 @@
 // What shows that a store's replicas don't converge.
 
+import ../checker/history { is_read_by }
 import ../checker/witness { Step, Witness, steps_text }
 
 // - disagreement: two final reads of a key returned different things. `first` is that key's first.
@@ -47,18 +48,18 @@ Divergence is Shown {
   }
 }
 
+// If the read returned any write's value, the chain starts at that write.
 fn loss_summary(read: Step, chain: [Step]) -> Text {
   (first, lost) = (chain[0].position, chain[chain.size - 1].position)
-  if read.operation.action is :read(none) {
-    return "the final read #{read.position} finds nothing, though #{lost} wrote to that key"
+  outcome = if read.operation.action is :read(none) {
+    "finds nothing, though #{lost} wrote to that key"
+  } else if is_read_by(chain[0].operation, read.operation) {
+    "returns the value of #{first}, which #{lost} overwrote"
+  } else {
+    "returns a value that nobody wrote to that key, though #{lost} wrote to it"
   }
 
-  if chain.size == 1 {
-    invented = "a value that nobody wrote to that key"
-    return "the final read #{read.position} returns {invented}, though #{lost} wrote to it"
-  }
-
-  "the final read #{read.position} returns the value of #{first}, which #{lost} overwrote"
+  "the final read #{read.position} {outcome}"
 }
 
 fn loop_text(reasons: [Reason]) -> Text {

@@ -80,19 +80,27 @@ fn ConvergenceReport.verdict_text(self, guarantee: ConvergenceGuarantee) -> Text
   "VIOLATED, since {witness}"
 }
 
+// Says so if a guarantee only holds for want of final reads. "One order of writes" judges ordinary
+// reads too, so it never does.
 fn ConvergenceReport.holds_text(self, guarantee: ConvergenceGuarantee) -> Text {
-  if guarantee is :one_order_of_writes { return "holds" }
-  if not @has_final_reads { return "holds, as there were no final reads to judge" }
-  if guarantee is :final_reads_agree { return "holds" }
+  unjudged = "holds, as there were no final reads to judge"
+  match guarantee {
+    :final_reads_agree => if @has_final_reads { "holds" } else { unjudged }
+    :no_lost_writes => if @has_final_reads { "holds{@coverage_warning()}" } else { unjudged }
+    :one_order_of_writes => "holds"
+  }
+}
 
-  first = @keys_without_final_read.first() else return "holds"
+// This is empty if every written key has a final read.
+fn ConvergenceReport.coverage_warning(self) -> Text {
+  first = @keys_without_final_read.first() else return ""
   rest = match @keys_without_final_read.size - 1 {
     0 => ""
     1 => ", or of 1 other written key"
     count => ", or of {count} other written keys"
   }
 
-  "holds, but there was no final read of {name_text(first)}{rest}"
+  ", but there was no final read of {name_text(first)}{rest}"
 }
 
 // The first of the eleven guarantees that has this witness.
