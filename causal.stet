@@ -108,9 +108,8 @@ pub fn check(operations: [Operation]) -> Report fails DuplicateValue {
     }) and every other in result.violations { witness.steps.size <= other.witness.steps.size }
   }
 
-  order = Order(operations, history.link_reads(operations))
   proof definitions.overall_verdict_follows(operations)
-  report.with_overall_verdict(violations.find_violations(operations, order))
+  causal_report(operations, Order(operations, history.link_reads(operations)))
 }
 
 // Judges a history as `check` does, and also by whether the store's replicas converge.
@@ -146,6 +145,14 @@ pub fn check_convergence(operations: [Operation]) -> ConvergenceReport fails Dup
     every violation in result.violations { is_well_shown(violation, result, operations) }
   }
 
-  causal = check(operations)
-  judge.judge_convergence(operations, Order(operations, history.link_reads(operations)), causal)
+  order = Order(operations, history.link_reads(operations))
+  proof definitions.overall_verdict_follows(operations)
+  judge.judge_convergence(operations, order, causal_report(operations, order))
+}
+
+// The eight verdicts. It takes the order so that `check_convergence` only has to build one.
+fn causal_report(operations: [Operation], order: Order) -> Report {
+  proved require order.operations == operations
+
+  report.with_overall_verdict(violations.find_violations(operations, order))
 }
