@@ -4,8 +4,8 @@ import causal { Guarantee, Operation, read, write }
 import random
 import /tests/crowd { crowd_of, hidden, lone_violation }
 import /tests/store { Setup }
+import /tests/timing { WrongVerdicts }
 
-data WrongVerdicts { title: Text, broken: List<Guarantee> }
 data WrongReport { title: Text, guarantee: Guarantee, report: Text }
 
 fn try_history(title: Str, history: [Operation], expected: [Guarantee]) {
@@ -13,7 +13,7 @@ fn try_history(title: Str, history: [Operation], expected: [Guarantee]) {
   report = causal.check(history)
   Console.print("{title}: {history.size} operations in {Clock.monotonic() - start}")
   broken = report.violations.map(violation => violation.guarantee)
-  if broken != expected { fail WrongVerdicts { title, broken } }
+  if broken != expected { fail WrongVerdicts { found: "{broken}" } }
 }
 
 // Puts a lone violation of each guarantee after the crowd, and compares the whole report.

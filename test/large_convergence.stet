@@ -4,10 +4,10 @@
 import causal { Operation, final_read, read, write }
 import random
 import /tests/store { Setup }
+import /tests/timing { TooSlow, WrongVerdicts }
 import /tests/workloads { watched }
 
-data WrongVerdicts { title: Text, found: Text }
-data TooSlow { title: Text, time: Duration }
+const limit = 30s
 
 // None of the eight may be violated. `expected` has the other violations, with each loop's size.
 fn try_history(title: Str, history: [Operation], expected: Str) {
@@ -22,9 +22,9 @@ fn try_history(title: Str, history: [Operation], expected: Str) {
     })
     .join(", ")
 
-  if found != expected { fail WrongVerdicts { title, found } }
-  if not report.causal.violations.is_empty() { fail WrongVerdicts { title, found: "{report}" } }
-  if time > 30s { fail TooSlow { title, time } }
+  if found != expected { fail WrongVerdicts { found } }
+  if not report.causal.violations.is_empty() { fail WrongVerdicts { found: "{report}" } }
+  if time > limit { fail TooSlow { title, taken: time, limit } }
 }
 
 const million = 1_000_000

@@ -2,32 +2,25 @@
 // timed against the same store with no timeouts. With a lane for each such write, it's 8 times as
 // slow.
 
-import causal
+import causal { Operation }
 import random
 import /tests/store { Setup }
+import /tests/timing { expect_all_hold, expect_within }
 
-data WrongVerdicts { report: Text }
-data TooSlow { taken: Duration, baseline: Duration }
-
-fn time_with(timeouts: F64) -> Duration {
+fn recorded(timeouts: F64) -> List<Operation> {
   var rng = random.new(1)
   setup = Setup { clients: 100, keys: 100, replicas: 5, final_readers: 3, timeouts }
-  history = store.record(setup, 1_000_000, edit rng)
-  start = Clock.monotonic()
-  report = causal.check_convergence(history)
-  if not report.violations.is_empty() { fail WrongVerdicts { report: "{report}" } }
-  Clock.monotonic() - start
+  store.record(setup, 1_000_000, edit rng)
 }
 
-// A busy machine can slow any one run, so there's a second try.
 fn main() {
-  for tries_left in reverse 0..2 {
-    (taken, baseline) = (time_with(0.01), time_with(0.0))
-    if taken <= baseline * 5 {
-      Console.print("one write in a hundred times out: {taken}, and {baseline} if none does")
-      return
-    }
-
-    if tries_left == 0 { fail TooSlow { taken, baseline } }
-  }
+  (history, baseline) = (recorded(0.01), recorded(0.0))
+  expect_within(
+    "one write in a hundred times out",
+    5,
+    () => expect_all_hold(history),
+    () => expect_all_hold(baseline),
+    slack: 0ms,
+    tries: 2,
+  )
 }

@@ -4,8 +4,7 @@
 
 import causal { Operation, read, write }
 import random
-
-data TooSlow { title: Text, taken: Duration, baseline: Duration }
+import /tests/timing { expect_within }
 
 // Each client reads, and writes that it's done either after that or before.
 fn with_replies(reads: [Operation], clients: [Text], is_after: Bool) -> List<Operation> {
@@ -13,23 +12,14 @@ fn with_replies(reads: [Operation], clients: [Text], is_after: Bool) -> List<Ope
   if is_after { reads + done } else { done + reads }
 }
 
-fn time_of(history: [Operation]) -> Duration {
-  start = Clock.monotonic()
-  _ = causal.check(history)
-  Clock.monotonic() - start
-}
-
-// A busy machine can slow any one run, so there are a few tries.
 fn compare(title: Str, history: [Operation], without_replies: [Operation]) {
-  for tries_left in reverse 0..3 {
-    (taken, baseline) = (time_of(history), time_of(without_replies))
-    if taken <= baseline * 3 + 100ms {
-      Console.print("{title}: {taken}, and {baseline} without replies")
-      return
-    }
-
-    if tries_left == 0 { fail TooSlow { title, taken, baseline } }
-  }
+  expect_within(
+    title,
+    3,
+    () => { _ = causal.check(history) },
+    () => { _ = causal.check(without_replies) },
+    slack: 100ms,
+  )
 }
 
 // Sensors write to one key. Dashboards poll it through a cache, which often has nothing.
