@@ -1,7 +1,7 @@
 import causal { Guarantee, Operation, Witness }
 import random
-import ./helpers { broken }
-import ./histories { Draft, history_of, interleaved, random_history, with_timeouts }
+import ./helpers { broken, expect_real_links }
+import ./histories { Draft, history_of, interleaved, random_history, with_random_timeouts }
 import ./model { Model }
 
 fn expect_model_agrees(history: [Operation]) {
@@ -11,7 +11,7 @@ fn expect_model_agrees(history: [Operation]) {
     first = model.first_to_break(guarantee)
     expect report.holds(guarantee) == (first is none)
     :violated(witness) = report.verdict(guarantee) else continue
-    expect_real_links(model, history, witness)
+    expect_real_links(model, history, witness.steps)
     expect has_shape_of(guarantee, witness)
 
     read =
@@ -27,17 +27,6 @@ fn expect_model_agrees(history: [Operation]) {
     if guarantee is :no_cycles { expect links == model.cycle_links(read) }
     if guarantee is :no_stale_reads { expect links == model.stale_links(read) }
     if Guarantee.all[..4].has(guarantee) { expect links == model.session_links(read, guarantee) }
-  }
-}
-
-fn expect_real_links(model: Model, history: [Operation], witness: Witness) {
-  for at, step in witness.steps {
-    expect step.operation == history[step.position]
-    expect match step.link {
-      none => at == 0
-      some(:client_order) => model.in_order(witness.steps[at - 1].position, step.position)
-      some(:read_of_write) => model.is_read_by(witness.steps[at - 1].position, step.position)
-    }
   }
 }
 
@@ -86,7 +75,7 @@ test "the model agrees on histories that are nearly right, in any interleaving" 
 test "the model agrees when writes time out, in any interleaving" (seed: u64) {
   var rng = random.new(seed)
   for _ in 0..10 {
-    history = with_timeouts(random_history(edit rng), edit rng)
+    history = with_random_timeouts(random_history(edit rng), edit rng)
     mixed = interleaved(history, edit rng)
     expect_model_agrees(history)
     expect_model_agrees(mixed)

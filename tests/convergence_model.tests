@@ -2,8 +2,10 @@
 
 import causal { ConvergenceGuarantee, ConvergenceReport, Divergence, Operation, Reason, Step }
 import random
+import ./helpers { expect_real_links }
 import ./histories {
-  Draft, causal_history, history_of, interleaved, random_history, with_final_reads, with_timeouts,
+  Draft, causal_history, history_of, interleaved, random_history, with_final_reads,
+  with_random_timeouts,
 }
 import ./model { Model }
 
@@ -92,15 +94,7 @@ fn expect_shortest_loop(model: Model, history: [Operation], witness: Divergence)
 
 // Returns where the chain ends.
 fn expect_shortest_chain(model: Model, history: [Operation], chain: [Step]) -> Int {
-  for at, step in chain {
-    expect step.operation == history[step.position]
-    expect match step.link {
-      none => at == 0
-      some(:client_order) => model.in_order(chain[at - 1].position, step.position)
-      some(:read_of_write) => model.is_read_by(chain[at - 1].position, step.position)
-    }
-  }
-
+  expect_real_links(model, history, chain)
   end = chain[chain.size - 1].position
   expect model.distance(chain[0].position, end) == chain.size - 1
   end
@@ -138,7 +132,7 @@ test "the model agrees on both kinds when writes time out" (seed: u64) {
   for size in [9, 20, 35] {
     faulty = with_final_reads(random_history(edit rng), edit rng)
     for unmarked in [faulty, causal_history(size, edit rng)] {
-      history = with_timeouts(unmarked, edit rng)
+      history = with_random_timeouts(unmarked, edit rng)
       expect_model_agrees(history)
       expect broken(interleaved(history, edit rng)) == broken(history)
     }

@@ -1,7 +1,7 @@
 import causal { Guarantee, Operation }
 import random
 import ./crowd { crowd_of, hidden, lone_violation }
-import ./histories { random_history, with_timeouts }
+import ./histories { random_history, with_random_timeouts }
 import ./store { Setup }
 
 fn expect_same_report(history: [Operation], others: [Operation], places: [Size]) {
@@ -31,7 +31,7 @@ test "a sound store's 200 clients change no verdict and no witness of some other
 test "nor do more timed-out writes than one search can take" (seed: u64) {
   var rng = random.new(seed)
   others = crowd_of(150, 10).map(operation => Operation { ..operation, is_timed_out: true })
-  history = with_timeouts(random_history(edit rng), edit rng)
+  history = with_random_timeouts(random_history(edit rng), edit rng)
   places = history.map(_ => Size(rng.below(others.size + 1))).sorted()
   expect_same_report(history, others, places)
 }

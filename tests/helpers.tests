@@ -1,4 +1,5 @@
 import causal { Divergence, Guarantee, Operation, Step, Witness }
+import ./model { Model }
 
 // The guarantees that a history breaks.
 pub fn broken(operations: [Operation]) -> List<Guarantee> {
@@ -39,4 +40,16 @@ pub fn violations(history: [Operation]) -> List<Text> {
   expect report.causal == causal.check(history)
   report.causal.violations.map(found => "{found.guarantee.title}: {positions(found.witness.steps)}")
     + report.violations.map(found => "{found.guarantee.title}: {outline(found.witness)}")
+}
+
+// Each step is in the history, and the model agrees with its link from the one before.
+pub fn expect_real_links(model: Model, history: [Operation], chain: [Step]) {
+  for at, step in chain {
+    expect step.operation == history[step.position]
+    expect match step.link {
+      none => at == 0
+      some(:client_order) => model.in_order(chain[at - 1].position, step.position)
+      some(:read_of_write) => model.is_read_by(chain[at - 1].position, step.position)
+    }
+  }
 }

@@ -2,6 +2,7 @@
 
 import causal { Operation, final_read, read, write }
 import random { Rng }
+import ./workloads { with_timeouts }
 
 // An operation whose value is still to be filled in. A read's number picks what it returns.
 pub data Draft { client: Int, key: Int, pick: Int? }
@@ -92,12 +93,9 @@ pub fn with_final_reads(history: [Operation], edit rng: Rng) -> List<Operation> 
 }
 
 // The same history, with a few, many or all of its writes marked as timed out.
-pub fn with_timeouts(history: [Operation], edit rng: Rng) -> List<Operation> {
+pub fn with_random_timeouts(history: [Operation], edit rng: Rng) -> List<Operation> {
   share = [0.1, 0.3, 0.6, 1.0][rng.below(4)]
-  history.map(operation => Operation {
-    ..operation,
-    is_timed_out: operation.action is :write(_) and rng.chance(share),
-  })
+  with_timeouts(history, share, rng.next())
 }
 
 // The same sessions, mixed in another way.

@@ -3,7 +3,7 @@
 import causal { Operation, final_read, read, timed_out_write, write }
 import random
 import ./helpers { violations }
-import ./histories { causal_history, random_history, with_final_reads, with_timeouts }
+import ./histories { causal_history, random_history, with_final_reads, with_random_timeouts }
 import ./model { Model }
 
 fn line_for(history: [Operation]) -> Text {
@@ -126,7 +126,7 @@ test "a bare \"holds\" means that the final reads found a written value at every
   for _ in 0..10 {
     faulty = with_final_reads(random_history(edit rng), edit rng)
     for unmarked in [faulty, causal_history(12, edit rng)] {
-      for history in [unmarked, with_timeouts(unmarked, edit rng)] {
+      for history in [unmarked, with_random_timeouts(unmarked, edit rng)] {
         if line_for(history) == "no lost writes: holds" { expect_every_key_was_found(history) }
       }
     }

@@ -3,7 +3,7 @@
 import causal { Operation, final_read, read, timed_out_write, write }
 import random
 import ./helpers { broken }
-import ./histories { random_history, with_timeouts }
+import ./histories { random_history, with_random_timeouts }
 
 // What the store held at a key before the test began.
 fn starting_value(key: Str) -> Text { "start of {key}" }
@@ -103,7 +103,7 @@ fn with_made_up_clients(marked: [Operation]) -> List<Operation> {
 test "the mark finds a history causal just when made-up clients do" (seed: u64) {
   var rng = random.new(seed)
   for _ in 0..10 {
-    marked = with_timeouts(random_history(edit rng), edit rng)
+    marked = with_random_timeouts(random_history(edit rng), edit rng)
     expect broken(marked).is_empty() == broken(with_made_up_clients(marked)).is_empty()
   }
 }

@@ -1,7 +1,7 @@
 import causal { DuplicateValue, Operation, final_read, read, timed_out_write, write }
 import random
 import ./helpers { violations, witness_for }
-import ./histories { causal_history, random_history, with_final_reads, with_timeouts }
+import ./histories { causal_history, random_history, with_final_reads, with_random_timeouts }
 
 test "a timed-out write can be read" {
   history = [timed_out_write("ann", "x", "1"), read("bo", "x", "1"), final_read("r1", "x", "1")]
@@ -171,7 +171,7 @@ test "leaving out the timed-out writes that nobody read only changes the positio
   var rng = random.new(seed)
   faulty = with_final_reads(random_history(edit rng), edit rng)
   for unmarked in [faulty, causal_history(30, edit rng)] {
-    history = with_timeouts(unmarked, edit rng)
+    history = with_random_timeouts(unmarked, edit rng)
     all = List.filled_by(history.size, at => at)
     kept = all.filter(at => match history[at].action {
       :write(value) if history[at].is_timed_out =>

@@ -4,8 +4,8 @@ import causal { Operation, final_read, read, write }
 import random
 
 // The same history, with about this share of its writes marked as timed out.
-pub fn with_timeouts(history: [Operation], share: F64) -> List<Operation> {
-  var rng = random.new(2)
+pub fn with_timeouts(history: [Operation], share: F64, seed: u64 = 2) -> List<Operation> {
+  var rng = random.new(seed)
   history.map(operation => Operation {
     ..operation,
     is_timed_out: operation.action is :write(_) and rng.chance(share),
