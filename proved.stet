@@ -7,12 +7,12 @@ import ./checker/causes { is_link, leads_to, same_key, took_effect }
 import ./checker/definitions { cycle_has_a_read, is_broken }
 import ./checker/evidence { is_chain, is_evidence }
 import ./checker/history { has_duplicates, is_read_by, max_operations }
-import ./checker/interleaving { Mixing }
-import ./checker/marks { differ_only_in_final_marks }
-import ./checker/omission { Omission, has_no_unread_timeout }
-import ./convergence/mixings
-import ./convergence/omissions
 import ./convergence/promises
+import ./proofs/interleaving { Mixing }
+import ./proofs/interleaving_convergence
+import ./proofs/marks { differ_only_in_final_marks }
+import ./proofs/omission { Omission, has_no_unread_timeout }
+import ./proofs/omission_convergence
 
 // Holds (a, b) if the store knew of the operation at position a when it served the one at b.
 pub type Knowledge = SpecSet<(Int, Int)>
@@ -187,10 +187,10 @@ pub proof fn interleaving_changes_no_convergence(mixing: Mixing, guarantee: Conv
   }
 
   interleaving.undoing_is_fair(mixing)
-  mixings.bad_final_reads_stay(mixing)
-  mixings.bad_final_reads_stay(mixing.undone())
-  mixings.ranking_stays(mixing)
-  mixings.ranking_stays(mixing.undone())
+  interleaving_convergence.bad_final_reads_stay(mixing)
+  interleaving_convergence.bad_final_reads_stay(mixing.undone())
+  interleaving_convergence.ranking_stays(mixing)
+  interleaving_convergence.ranking_stays(mixing.undone())
 }
 
 // Marking reads as final changes none of the eight verdicts, and no refusal.
@@ -234,8 +234,8 @@ pub proof fn unread_timeouts_change_no_convergence(
     before.holds(guarantee) == after.holds(guarantee)
   }
 
-  omissions.bad_final_reads_stay(left_out)
-  omissions.ranking_stays(left_out)
+  omission_convergence.bad_final_reads_stay(left_out)
+  omission_convergence.ranking_stays(left_out)
 }
 
 // And no witness of the eleven has such a write.
@@ -250,7 +250,7 @@ pub proof fn unread_timeouts_are_in_no_witness(operations: [Operation]) {
 
   claim if causal.check_convergence(operations) returns report {
     every violation in report.violations {
-      omissions.avoids_unread_timeouts(violation.witness, operations)
+      omission_convergence.avoids_unread_timeouts(violation.witness, operations)
     }
   }
 
@@ -264,9 +264,9 @@ pub proof fn unread_timeouts_are_in_no_witness(operations: [Operation]) {
 
   if causal.check_convergence(operations) returns report {
     prove every violation in report.violations {
-      omissions.avoids_unread_timeouts(violation.witness, operations)
+      omission_convergence.avoids_unread_timeouts(violation.witness, operations)
     } by {
-      omissions.shown_witness_avoids_them(violation.witness, operations)
+      omission_convergence.shown_witness_avoids_them(violation.witness, operations)
     }
   }
 }

@@ -2,11 +2,11 @@
 
 import ../checker/causes { is_source }
 import ../checker/history { max_operations }
-import ../checker/interleaving { Mixing, relations_stay }
-import ./promises {
+import ../convergence/promises {
   disagree, explains, has_disagreement, has_lost_write, has_ranking, has_seen, loses,
   returns_highest,
 }
+import ./interleaving { Mixing, relations_stay }
 
 pub proof fn bad_final_reads_stay(mixing: Mixing) {
   require mixing.is_fair()

@@ -3,15 +3,15 @@
 
 import ../checker/causes { is_source, took_effect }
 import ../checker/history { Operation, max_operations }
-import ../checker/omission {
-  Omission, being_behind_stays, chain_avoids_unread_timeouts, has_no_unread_timeout, relations_stay,
-}
-import ./divergence { Divergence, Reason }
-import ./promises {
+import ../convergence/divergence { Divergence, Reason }
+import ../convergence/promises {
   disagree, explains, has_disagreement, has_lost_write, has_ranking, has_seen, is_final, loses,
   returns_highest,
 }
-import ./showing { ranks_below, shows_disagreement, shows_loop, shows_lost_write }
+import ../convergence/showing { ranks_below, shows_disagreement, shows_loop, shows_lost_write }
+import ./omission {
+  Omission, being_behind_stays, chain_avoids_unread_timeouts, has_no_unread_timeout, relations_stay,
+}
 
 pub proof fn bad_final_reads_stay(omission: Omission) {
   require omission.is_fair()

@@ -1,12 +1,12 @@
 // Proves that the definitions don't depend on how the clients are interleaved in the list.
 
-import ./causes {
+import ../checker/causes {
   finds_nothing, is_link, is_passed_on, is_source, is_write, leads_to, link_leads, made_before,
   same_client, same_key,
 }
-import ./definitions { breaks, had_read, is_behind, is_broken, is_older, is_owed }
-import ./history { Operation, has_duplicates }
-import ./report { Guarantee }
+import ../checker/definitions { breaks, had_read, is_behind, is_broken, is_older, is_owed }
+import ../checker/history { Operation, has_duplicates }
+import ../checker/report { Guarantee }
 
 // The operation at position `at` in the first list is at `moved[at]` in the second, and `back`
 // undoes that.

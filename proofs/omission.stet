@@ -1,17 +1,17 @@
 // Proves that the eight definitions don't depend on the timed-out writes that nobody read, and that
 // no witness has one.
 
-import ./causes {
+import ../checker/causes {
   in_order, is_link, is_passed_on, is_source, is_write, leads_to, link_leads, took_effect,
 }
-import ./definitions {
+import ../checker/definitions {
   breaks, had_read, is_behind, is_broken, is_owed, reads_invention, saw_later_write, saw_reply,
   went_back_in_session, went_back_to_post,
 }
-import ./evidence { is_chain, is_evidence }
-import ./history { Operation }
-import ./report { Guarantee }
-import ./witness { Step, Witness }
+import ../checker/evidence { is_chain, is_evidence }
+import ../checker/history { Operation }
+import ../checker/report { Guarantee }
+import ../checker/witness { Step, Witness }
 
 // The operation at position `at` in the shorter list is at `kept[at]` in the longer one, and `back`
 // undoes that.

@@ -1,9 +1,9 @@
 // Proves that the eight definitions don't depend on which reads are marked as final.
 
-import ./causes { is_passed_on, leads_to }
-import ./definitions { breaks, is_broken, is_owed }
-import ./history { Operation }
-import ./report { Guarantee }
+import ../checker/causes { is_passed_on, leads_to }
+import ../checker/definitions { breaks, is_broken, is_owed }
+import ../checker/history { Operation }
+import ../checker/report { Guarantee }
 
 pub spec fn differ_only_in_final_marks(first: [Operation], second: [Operation]) -> Bool {
   first.size == second.size and every at, operation in first {
