@@ -121,7 +121,7 @@ pub proof fn no_loss_means_written_values(operations: [Operation], write: Size, 
 }
 
 // And every written key has a final read, or else the report lists it.
-pub proof fn no_key_goes_unread_in_silence(operations: [Operation], write: Size) {
+pub proof fn key_has_final_read_or_is_listed(operations: [Operation], write: Size) {
   require operations.size <= max_operations, write < operations.size, took_effect(operations, write)
 
   claim if causal.check_convergence(operations) returns report {
@@ -130,12 +130,17 @@ pub proof fn no_key_goes_unread_in_silence(operations: [Operation], write: Size)
   }
 
   if causal.check_convergence(operations) returns report {
-    unread_key_is_listed(report.keys_without_final_read, operations, write, write)
+    key_without_final_read_is_listed(report.keys_without_final_read, operations, write, write)
   }
 }
 
 // The list goes by each key's first write, so this looks for that among those before `end`.
-proof fn unread_key_is_listed(keys: [Text], operations: [Operation], write: Int, end: Int) {
+proof fn key_without_final_read_is_listed(
+  keys: [Text],
+  operations: [Operation],
+  write: Int,
+  end: Int,
+) {
   require promises.are_keys_without_final_read(keys, operations)
   require took_effect(operations, write), 0 <= end <= write
   require every at in end..write {
@@ -150,11 +155,16 @@ proof fn unread_key_is_listed(keys: [Text], operations: [Operation], write: Int,
 
   if end > 0 {
     is_earlier = took_effect(operations, end - 1) and same_key(operations, end - 1, write)
-    unread_key_is_listed(keys, operations, if is_earlier { end - 1 } else { write }, end - 1)
+    key_without_final_read_is_listed(
+      keys,
+      operations,
+      if is_earlier { end - 1 } else { write },
+      end - 1,
+    )
   } else {
     // This is the first.
     unfold promises.are_keys_without_final_read(keys, operations)
-    prove promises.is_first_unchecked(operations, write) or any at in 0..operations.size {
+    prove promises.is_first_without_final_read(operations, write) or any at in 0..operations.size {
       promises.is_final(operations, at) and same_key(operations, at, write)
     }
   }

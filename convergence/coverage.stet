@@ -3,7 +3,7 @@
 import ../checker/causes { same_key, took_effect }
 import ../checker/history { Operation }
 import ../checker/order { Order }
-import ./promises { are_keys_without_final_read, are_first_unchecked, is_final }
+import ./promises { are_keys_without_final_read, are_first_without_final_read, is_final }
 
 pub fn find_keys_without_final_read(operations: [Operation], order: Order) -> List<Text> {
   proved require order.operations == operations
@@ -11,14 +11,14 @@ pub fn find_keys_without_final_read(operations: [Operation], order: Order) -> Li
   claim are_keys_without_final_read(result, operations)
   claim never panics
 
-  writes = first_unchecked_writes(order)
+  writes = first_writes_without_final_read(order)
   writes.map(write => operations[write].key)
 }
 
-fn first_unchecked_writes(order: Order) -> List<Size> {
+fn first_writes_without_final_read(order: Order) -> List<Size> {
   spec operations = order.operations
 
-  claim are_first_unchecked(result, operations, operations.size)
+  claim are_first_without_final_read(result, operations, operations.size)
   claim never panics
 
   var has_final_read = List.filled(order.size(), false)
@@ -36,7 +36,7 @@ fn first_unchecked_writes(order: Order) -> List<Size> {
       flag == any at in 0..position { took_effect(operations, at) and order.keys[at] == other }
     }
 
-    invariant writes.size <= position and are_first_unchecked(writes, operations, position)
+    invariant writes.size <= position and are_first_without_final_read(writes, operations, position)
 
     if is_written[key] or not order.took_effect(position) { continue }
     is_written[key] = true

@@ -52,23 +52,30 @@ pub spec fn has_lost_write(operations: [Operation]) -> Bool {
 pub spec fn are_keys_without_final_read(keys: [Text], operations: [Operation]) -> Bool {
   opaque
   any writes: List<Size> {
-    are_first_unchecked(writes, operations, operations.size)
+    are_first_without_final_read(writes, operations, operations.size)
       and keys.size == writes.size
       and every at, write in writes { keys[at] == operations[write].key }
   }
 }
 
 // These are the writes before `end` that are the first to a key with no final read, in order.
-pub spec fn are_first_unchecked(writes: [Size], operations: [Operation], end: Int) -> Bool {
+pub spec fn are_first_without_final_read(
+  writes: [Size],
+  operations: [Operation],
+  end: Int,
+) -> Bool {
   (every b, write in writes {
-    write < end and is_first_unchecked(operations, write) and every a in 0..b { writes[a] < write }
+    write < end
+      and is_first_without_final_read(operations, write)
+      and every a in 0..b { writes[a] < write }
   })
     and every write in 0..operations.size {
-      if write < end and is_first_unchecked(operations, write) { writes.has(write) }
+      if write < end and is_first_without_final_read(operations, write) { writes.has(write) }
     }
 }
 
-pub spec fn is_first_unchecked(operations: [Operation], write: Int) -> Bool {
+// This is the first write that took effect at its key, and that key has no final read.
+pub spec fn is_first_without_final_read(operations: [Operation], write: Int) -> Bool {
   took_effect(operations, write) and every other in 0..operations.size {
     if same_key(operations, other, write) {
       not is_final(operations, other) and not (other < write and took_effect(operations, other))

@@ -84,10 +84,10 @@ spec fn are_ranks(marks: [Mark], demands: Demands, count: Int) -> Bool {
     and (every at, mark in marks {
       if mark is :ranked(rank) {
         rank < count
-          and (every cause in demands.causes[at] { ranks_below(marks, cause, rank) })
+          and (every cause in demands.causes[at] { has_rank_below(marks, cause, rank) })
           and every group in demands.overruled[at] {
             every loser in 0..marks.size {
-              if demands.groups.has(group, loser) { ranks_below(marks, loser, rank) }
+              if demands.groups.has(group, loser) { has_rank_below(marks, loser, rank) }
             }
           }
       }
@@ -99,7 +99,7 @@ spec fn are_ranks(marks: [Mark], demands: Demands, count: Int) -> Bool {
     }
 }
 
-spec fn ranks_below(marks: [Mark], at: Int, limit: Int) -> Bool {
+spec fn has_rank_below(marks: [Mark], at: Int, limit: Int) -> Bool {
   0 <= at < marks.size and marks[at] is :ranked(rank) and rank < limit
 }
 
@@ -258,7 +258,7 @@ proof fn ranks_rise(marks: [Mark], demands: Demands, count: Int) {
       if mark is :ranked(rank)
           and (leads_to(demands.order.operations, a, b)
             or overrules(demands.order.operations, b, a)) {
-        ranks_below(marks, a, rank)
+        has_rank_below(marks, a, rank)
       }
     }
   }
@@ -266,11 +266,11 @@ proof fn ranks_rise(marks: [Mark], demands: Demands, count: Int) {
   prove every b, mark in marks {
     every a in 0..marks.size {
       if mark is :ranked(rank) and leads_to(demands.order.operations, a, b) {
-        ranks_below(marks, a, rank)
+        has_rank_below(marks, a, rank)
       }
     }
   } by {
-    demands.passes_down(a, b, at => ranks_below(marks, at, rank_of(mark) + 1))
+    demands.passes_down(a, b, at => has_rank_below(marks, at, rank_of(mark) + 1))
   }
 }
 

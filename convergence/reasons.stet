@@ -13,7 +13,7 @@ import ./overruling { meets_demands, only_overrules }
 import ./promises { has_lost_write, has_ranking }
 import ./ranking { find_loop_start }
 import ./routes { Routes }
-import ./showing { alternate, lead_up_to, overruling_count, ranks_below, shows_loop, write_of }
+import ./showing { alternate, is_reason_below, lead_up_to, overruling_count, shows_loop, write_of }
 
 pub fn find_ranking_loop(operations: [Operation], order: Order) -> Divergence? {
   proved require order.operations == operations and not has_duplicates(operations)
@@ -82,7 +82,7 @@ fn chain_between(
 
   claim result is :leads_to(_)
     and write_of(result) == write
-    and ranks_below(result, next, operations)
+    and is_reason_below(result, next, operations)
   claim never panics
 
   :leads_to(steps_of(routes.chain(order, write, [u32(next)]), operations, order.origins))
@@ -95,7 +95,7 @@ fn reason_for(found: Overruling, operations: [Operation], order: Order, routes: 
   proved require only_overrules(operations, found.winner, found.loser)
 
   claim result is not :leads_to(_) and write_of(result) == found.loser
-  claim ranks_below(result, found.winner, operations)
+  claim is_reason_below(result, found.winner, operations)
   claim never panics
 
   reads = order.readers.successors(found.winner)

@@ -85,7 +85,7 @@ pub spec fn shows_loop(witness: Divergence, operations: [Operation]) -> Bool {
 // Each reason ranks its write below the next one's, and the last ranks its write below `end`.
 pub spec fn lead_up_to(reasons: [Reason], end: Int, operations: [Operation]) -> Bool {
   every at, reason in reasons {
-    ranks_below(
+    is_reason_below(
       reason,
       if at + 1 < reasons.size { write_of(reasons[at + 1]) } else { end },
       operations,
@@ -106,7 +106,8 @@ pub spec fn overruling_count(reasons: [Reason]) -> Int {
   reasons.count(reason => reason is not :leads_to(_))
 }
 
-pub spec fn ranks_below(reason: Reason, next: Int, operations: [Operation]) -> Bool {
+// The reason is true of the history, and shows that its write has to rank below `next`.
+pub spec fn is_reason_below(reason: Reason, next: Int, operations: [Operation]) -> Bool {
   opaque
   write = write_of(reason)
   took_effect(operations, write)

@@ -8,7 +8,7 @@ import ../convergence/promises {
   disagree, explains, has_disagreement, has_lost_write, has_ranking, has_seen, is_final, loses,
   returns_highest,
 }
-import ../convergence/showing { ranks_below, shows_disagreement, shows_loop, shows_lost_write }
+import ../convergence/showing { is_reason_below, shows_disagreement, shows_loop, shows_lost_write }
 import ./omission {
   Omission, being_behind_stays, chain_avoids_unread_timeouts, has_no_unread_timeout, relations_stay,
 }

@@ -12,7 +12,7 @@ fn line_for(history: [Operation]) -> Text {
     else panic("each guarantee has a line")
 }
 
-fn unread_keys(history: [Operation]) -> List<Text> {
+fn keys_without_final_read(history: [Operation]) -> List<Text> {
   causal.check_convergence(history).keys_without_final_read
 }
 
@@ -76,7 +76,7 @@ test "the witness is the first final read that loses a write in any way" {
   ]
 
   expect line_for(history).ends_with("though #0 wrote to it")
-  expect unread_keys(history) == ["y"]
+  expect keys_without_final_read(history) == ["y"]
 }
 
 fn four_keys() -> List<Operation> {
@@ -108,15 +108,15 @@ test "a large count has no commas" {
 }
 
 test "as data, those keys come in the order of their first writes that count" {
-  expect unread_keys(four_keys()) == ["z", "y"]
-  expect unread_keys(four_keys() + [read("bo", "w", "4")]) == ["z", "y", "w"]
-  expect unread_keys([timed_out_write("ann", "y", "0")] + four_keys()) == ["z", "y"]
+  expect keys_without_final_read(four_keys()) == ["z", "y"]
+  expect keys_without_final_read(four_keys() + [read("bo", "w", "4")]) == ["z", "y", "w"]
+  expect keys_without_final_read([timed_out_write("ann", "y", "0")] + four_keys()) == ["z", "y"]
 }
 
 test "with no final reads at all, they're only given as data" {
   history = [write("ann", "x", "1"), write("ann", "y", "2")]
   expect line_for(history) == "no lost writes: holds, as there were no final reads to judge"
-  expect unread_keys(history) == ["x", "y"]
+  expect keys_without_final_read(history) == ["x", "y"]
 }
 
 test "a bare \"holds\" means that the final reads found a written value at every written key" (

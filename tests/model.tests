@@ -176,8 +176,8 @@ pub fn Model.first_to_lose(self) -> Int? {
 }
 
 pub fn Model.keys_without_final_read(self) -> List<Text> {
-  unchecked = @writes().filter(write => not @final_reads().any(read => @same_key(write, read)))
-  Set.of(unchecked.map(write => @operations[write].key)).keys()
+  writes = @writes().filter(write => not @final_reads().any(read => @same_key(write, read)))
+  Set.of(writes.map(write => @operations[write].key)).keys()
 }
 
 fn Model.has_seen(self, read: Int, write: Int) -> Bool {
