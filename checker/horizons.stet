@@ -1,10 +1,12 @@
-// Works out how every operation stands to one lane's writes, in two passes over the order.
+// Works out how every operation stands to some *members* of one lane, in two passes over the order.
+// The members can be any of the lane's operations. walk.stet passes just the writes, and lanes.stet
+// passes the reads too.
 
 import ./causes { is_link, is_or_leads_to, leads_to }
 import ./order { Order }
 
-// How an operation stands to one lane's writes: those at positions before `past_end` lead to it,
-// and it leads to those from `future_start` on.
+// How an operation stands to the members: those at positions before `past_end` lead to it, and it
+// leads to those from `future_start` on.
 pub data Horizon { past_end: u32, future_start: u32 }
 
 // A link between two components of the order.
@@ -15,31 +17,31 @@ pub fn blank_horizons(order: Order) -> List<Horizon> {
   List.filled(order.size(), Horizon { past_end: 0, future_start: 0 })
 }
 
-// Works out each component's horizon for the writes of one lane.
-pub fn find_horizons(order: Order, edges: [Edge], writes: [Size], edit horizons: [Horizon]) {
+// Works out each component's horizon for these members of one lane.
+pub fn find_horizons(order: Order, edges: [Edge], members: [Size], edit horizons: [Horizon]) {
   proved require are_edges(edges, order)
-    and is_lane(writes, order)
+    and is_lane(members, order)
     and horizons.size == order.size()
 
-  claim are_horizons(horizons, order, writes)
+  claim are_horizons(horizons, order, members)
   claim never panics
 
   horizons.fill(Horizon { past_end: 0, future_start: u32(order.size()) })
-  for done, write in writes {
-    invariant are_sound(horizons, order, writes)
+  for done, member in members {
+    invariant are_sound(horizons, order, members)
 
-    // The writes are in order, so setting `past_end` never lowers it.
+    // The members are in order, so setting `past_end` never lowers it.
     invariant every horizon in horizons {
-      horizon.past_end <= if done == 0 { 0 } else { writes[done - 1] + 1 }
+      horizon.past_end <= if done == 0 { 0 } else { members[done - 1] + 1 }
     }
 
-    edit horizon = horizons[order.components[write]]
-    horizon.past_end = u32(write + 1)
-    horizon.future_start = min(horizon.future_start, u32(write))
+    edit horizon = horizons[order.components[member]]
+    horizon.past_end = u32(member + 1)
+    horizon.future_start = min(horizon.future_start, u32(member))
   }
 
   for done, edge in edges {
-    invariant are_sound(horizons, order, writes)
+    invariant are_sound(horizons, order, members)
 
     // Every edge into a component comes before those out of it, so one pass is enough.
     invariant every at in 0..done {
@@ -51,8 +53,8 @@ pub fn find_horizons(order: Order, edges: [Edge], writes: [Size], edit horizons:
   }
 
   for left, edge in reverse edges {
-    invariant are_sound(horizons, order, writes)
-    invariant every write in writes { includes(horizons, order, write) }
+    invariant are_sound(horizons, order, members)
+    invariant every member in members { includes(horizons, order, member) }
     invariant every each in edges {
       horizons[each.cause].past_end <= horizons[each.effect].past_end
     }
@@ -75,40 +77,40 @@ pub fn find_horizons(order: Order, edges: [Edge], writes: [Size], edit horizons:
 }
 
 // These are operations of one lane, in order.
-pub spec fn is_lane(writes: [Size], order: Order) -> Bool {
-  (every write in writes { write < order.size() }) and every b in 0..writes.size {
+pub spec fn is_lane(members: [Size], order: Order) -> Bool {
+  (every member in members { member < order.size() }) and every b in 0..members.size {
     every a in 0..b {
-      writes[a] < writes[b] and order.lanes[writes[a]] == order.lanes[writes[b]]
+      members[a] < members[b] and order.lanes[members[a]] == order.lanes[members[b]]
     }
   }
 }
 
-pub spec fn are_horizons(horizons: [Horizon], order: Order, writes: [Size]) -> Bool {
+pub spec fn are_horizons(horizons: [Horizon], order: Order, members: [Size]) -> Bool {
   horizons.size == order.size() and every at, component in order.components {
-    every write in writes {
-      (write < horizons[component].past_end) == is_or_leads_to(order.operations, write, at)
-        and (write >= horizons[component].future_start)
-          == is_or_leads_to(order.operations, at, write)
+    every member in members {
+      (member < horizons[component].past_end) == is_or_leads_to(order.operations, member, at)
+        and (member >= horizons[component].future_start)
+          == is_or_leads_to(order.operations, at, member)
     }
   }
 }
 
-// The horizons may still leave out a write, but they take in none wrongly.
-spec fn are_sound(horizons: [Horizon], order: Order, writes: [Size]) -> Bool {
+// The horizons may still leave out a member, but they take in none wrongly.
+spec fn are_sound(horizons: [Horizon], order: Order, members: [Size]) -> Bool {
   horizons.size == order.size() and every at, component in order.components {
-    every write in writes {
-      (if write < horizons[component].past_end { is_or_leads_to(order.operations, write, at) })
-        and if write >= horizons[component].future_start {
-          is_or_leads_to(order.operations, at, write)
+    every member in members {
+      (if member < horizons[component].past_end { is_or_leads_to(order.operations, member, at) })
+        and if member >= horizons[component].future_start {
+          is_or_leads_to(order.operations, at, member)
         }
     }
   }
 }
 
-// A write's own horizon has it on both sides.
-spec fn includes(horizons: [Horizon], order: Order, write: Int) -> Bool {
-  horizon = horizon_at(horizons, order, write) else return false
-  horizon.future_start <= write < horizon.past_end
+// A member's own horizon has it on both sides.
+spec fn includes(horizons: [Horizon], order: Order, member: Int) -> Bool {
+  horizon = horizon_at(horizons, order, member) else return false
+  horizon.future_start <= member < horizon.past_end
 }
 
 spec fn rises(horizons: [Horizon], order: Order, a: Int, b: Int) -> Bool {

@@ -1,5 +1,5 @@
 // Works out how every operation stands to a few writes, in two passes over the order. It does for
-// writes of any lanes what horizons.stet does for those of one, with a bit for each.
+// writes of any lanes what horizons.stet does for the members of one, with a bit for each.
 
 import ./causes { is_or_leads_to, leads_to, same_key, took_effect }
 import ./definitions { is_behind, is_older }

@@ -1,4 +1,4 @@
-// Runs the search for misses, a batch of writes at a time.
+// Runs the search for misses on each batch of writes, and keeps what they show.
 
 import ./definitions { is_first_to_break, is_stale }
 import ./horizons { Horizon }

@@ -1,6 +1,6 @@
 // Checks a million operations by 100 clients, of whose writes one in a hundred times out. It's
-// timed against the same store with no timeouts. With a lane for each such write, it's 8 times as
-// slow.
+// timed against the same store with no timeouts. At that rate it passes whether or not lanes are
+// joined, so it doesn't test checker/lanes.stet's speed.
 
 import causal { Operation }
 import random
