@@ -34,6 +34,32 @@ test "a timed-out write that was read follows its client's earlier ones, and sho
     """
 }
 
+test "a witness skips a timed-out write that nobody read, and a read that came too early" {
+  history = [
+    write("ann", "x", "1"),
+    timed_out_write("ann", "x", "never read"),
+    timed_out_write("ann", "y", "2"),
+    read("ann", "y", none),
+    read("bo", "y", "2"),
+    read("bo", "x", none),
+  ]
+
+  expect "{causal.check(history)}" == """
+    read your writes: holds
+    monotonic reads: holds
+    monotonic writes: VIOLATED, since #5 finds nothing, though the write at #0 comes before it
+                #0 ann writes "1" to x
+      and later #2 ann writes "2" to y (timed out)
+      seen when #4 bo reads "2" from y
+      and later #5 bo finds nothing at x
+    writes follow reads: holds
+    no invented values: holds
+    no cycles: holds
+    no stale reads: VIOLATED, as shown for monotonic writes
+    causal consistency: VIOLATED, as shown for monotonic writes
+    """
+}
+
 test "a final read shows that a timed-out write took effect" {
   history = [
     timed_out_write("ann", "x", "1"),
