@@ -6,7 +6,7 @@ import ../checker/causes { is_path }
 import ../checker/chains { Chains }
 import ../checker/finding { steps_of }
 import ../checker/history { Operation }
-import ../checker/horizons { Horizon, Source, is_lane, newer_writes_start }
+import ../checker/horizons { Horizon, Source, newer_writes_start }
 import ../checker/order { Order }
 import ../checker/reach { Reach }
 import ../checker/stale { overwrites_of }
@@ -68,7 +68,6 @@ Losses is BatchSearch {
       // A read that loses any of a lane's writes loses its last one to that key.
       last = writes_to_key[writes_to_key.size - 1]
       prove writes.has(last) and order.keys[last] == key
-      prove is_lane(writes_to_key, order)
       prove every write in writes {
         if order.keys[write] == key { writes_to_key.has(write) and write <= last }
       }
