@@ -28,8 +28,6 @@ pub fn find_horizons(order: Order, edges: [Edge], members: [Size], edit horizons
 
   horizons.fill(Horizon { past_end: 0, future_start: u32(order.size()) })
   for done, member in members {
-    invariant are_sound(horizons, order, members)
-
     // The members are in order, so setting `past_end` never lowers it.
     invariant every horizon in horizons {
       horizon.past_end <= if done == 0 { 0 } else { members[done - 1] + 1 }

@@ -61,7 +61,6 @@ pub fn walk_batches<Search: BatchSearch>(order: Order, edit search: Search) {
   var horizons = blank_horizons(order)
   batches = batches_of(order)
   for done, batch in batches {
-    invariant horizons.size == order.size()
     invariant search.is_for(order) and search.batches_kept() <= done
     invariant every at in 0..done {
       every write in batches[at].writes { search.has_searched(order, write) }

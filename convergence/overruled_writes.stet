@@ -78,6 +78,8 @@ Overruled is BatchSearch {
     by_key = split_by_key(order, writes)
     for winner in 0..order.size() {
       invariant are_overruled(@losers, @groups, order)
+
+      // The lists only grow, so what earlier batches found is kept.
       invariant every at, was in old @losers {
         was.is_prefix_of(@losers[at]) and @losers[at].size <= was.size + Int(at < winner)
       }
